@@ -4,7 +4,22 @@
 // compares temperatures.
 pub type Celsius = Decimal(2)
 
+// Electric power, to the watt. It's exact, so any two totals can be compared.
+pub type Kilowatts = Decimal(3)
+
+pub type WaterTemperature = Celsius where 0 < it <= 70, "must be above 0 and at most 70"
+
+// A flow, a power or a heat, and a number of machines. The ranges are far wider than any plant's,
+// and keep every result finite.
+pub type Amount = F64 where 0.001 <= it <= 1e9, "must be from 0.001 to 1,000,000,000"
+pub type Count = Int where 1 <= it <= 1000, "must be from 1 to 1,000"
+
 // Converts a temperature for use in a formula.
 pub fn degrees(temperature: Celsius) -> F64 { F64(temperature.units) / 100.0 }
 
+pub fn to_nearest_watt(kilowatts: F64) -> Kilowatts {
+  Kilowatts.from_float(kilowatts, :half_even) else panic("a Count times an Amount fits")
+}
+
 expect degrees(-12.25) == -12.25
+expect to_nearest_watt(1.2346) == 1.235

@@ -1,0 +1,226 @@
+// A bank of like tower cells: how many to run, and how fast, to get rid of some heat.
+import ./air { water_specific_heat }
+import ./bisect
+import ./merkel { Cooling }
+import ./units { Amount, Celsius, Count, Kilowatts, WaterTemperature, degrees }
+
+// What the maker says that one cell does, at sea level and full fan speed. Here and below, a liter
+// of water is taken to weigh a kilogram.
+pub data Rating {
+  water_l_s: Amount,
+  air_m3_s: Amount,
+  fan_kw: Amount,
+  hot_water_c: WaterTemperature,
+  cold_water_c: WaterTemperature,
+  wet_bulb_c: WaterTemperature,
+} where wet_bulb_c < cold_water_c < hot_water_c, "must have wet_bulb_c < cold_water_c < hot_water_c"
+
+pub data Towers {
+  cells: Count,
+  spare_cells: Size,
+  water_l_s: Amount,  // through all of the running cells together
+  cell_rating: Rating,
+  fill_exponent: FillExponent = 0.6,
+  min_fan_percent: FanSpeed = 20,
+  min_flow_percent: Amount = 50.0,  // of a cell's rated water flow
+  max_flow_percent: Amount = 120.0,
+  min_water_c: WaterTemperature = 5,
+  max_water_c: WaterTemperature = 55,
+}
+  where spare_cells < cells, "must have more cells than spare_cells",
+    min_water_c < max_water_c, "must have min_water_c below max_water_c"
+
+pub type Percent = Decimal(1)
+pub type FanSpeed = Percent where 0 < it <= 100, "must be above 0 and at most 100"
+pub type FillExponent = F64 where 0.0 <= it <= 2.0, "must be from 0 to 2"
+
+// Heat to get rid of, and the temperature at which the water has to leave.
+pub data Duty { heat_kw: F64, cold_water: Celsius }
+
+pub data Setting { cells: Count, fan_speed: FanSpeed }
+
+// Why towers could never run, whatever the weather.
+pub table Flaw      | message: Str {
+  too_little_air    | "a cell's rated air flow is too small to carry its rated heat"
+  flow_does_not_fit | "no number of cells can take water_l_s within their flow limits and leave the spare"
+}
+
+// An Amount, with room for air that's denser than at sea level.
+type FanPower = Kilowatts where 0 <= it <= 2_000_000_000
+
+// Towers at their site.
+pub type Bank {
+  pub readonly towers: Towers,
+  pub readonly pressure: F64,
+  rated_water_to_air: F64,
+  rated_merkel_number: F64,
+  full_fan_power: FanPower,  // of one cell, in the site's air
+}
+
+pub fn Bank.new(towers: Towers, pressure: F64) -> Bank {
+  claim if succeeds { identical(result.towers, towers) }
+
+  rating = towers.cell_rating
+  wet_bulb = degrees(rating.wet_bulb_c)
+  air_kg_s = rating.air_m3_s / air.saturated_volume(wet_bulb, air.sea_level_pressure)
+  inlet_enthalpy = air.saturated_enthalpy(wet_bulb, air.sea_level_pressure)
+  cooling =
+    Cooling(degrees(rating.cold_water_c), degrees(rating.hot_water_c), air.sea_level_pressure)
+  rated_water_to_air = rating.water_l_s / air_kg_s
+  rated_merkel_number =
+    cooling.merkel_number(inlet_enthalpy, rated_water_to_air) else fail Flaw.too_little_air
+  if towers.cell_counts().is_empty() { fail Flaw.flow_does_not_fit }
+
+  full_fan_power = units.to_nearest_watt(rating.fan_kw * relative_density(pressure))
+  Bank { towers, pressure, rated_water_to_air, rated_merkel_number, full_fan_power }
+}
+
+// Whether the towers do the duty at this setting, within all of their limits.
+pub spec fn Bank.meets(self, duty: Duty, wet_bulb: Celsius, setting: Setting) -> Bool {
+  setting.cells + @towers.spare_cells <= @towers.cells
+    and @towers.flow_suits(setting.cells)
+    and setting.fan_speed >= @towers.min_fan_percent
+    and duty.cold_water > wet_bulb
+    and duty.cold_water >= @towers.min_water_c
+    and @hot_water(duty) <= degrees(@towers.max_water_c)
+    and @has_enough_fill(@cooling(duty), wet_bulb, setting)
+}
+
+// The same, and at every higher fan speed too. More air never cools less, but the proofs can't
+// follow the integral's logarithms to see that.
+pub spec fn Bank.surely_meets(self, duty: Duty, wet_bulb: Celsius, setting: Setting) -> Bool {
+  @meets(duty, wet_bulb, setting) and every fan_speed: FanSpeed {
+    if fan_speed >= setting.fan_speed {
+      @has_enough_fill(@cooling(duty), wet_bulb, Setting { cells: setting.cells, fan_speed })
+    }
+  }
+}
+
+// The setting that does the duty with the least fan power, or none if no setting does it.
+pub fn Bank.best_setting(self, duty: Duty, wet_bulb: Celsius) -> Setting? {
+  claim if result is some(best) { @meets(duty, wet_bulb, best) }
+  claim every other: Setting {
+    if @surely_meets(duty, wet_bulb, other) {
+      result is some(best) and @fan_power(best) <= @fan_power(other)
+    }
+  }
+
+  is_in_reach = duty.cold_water > wet_bulb
+    and duty.cold_water >= @towers.min_water_c
+    and @hot_water(duty) <= degrees(@towers.max_water_c)
+  if not is_in_reach { return none }
+
+  settings = @towers.cell_counts().filter_map(cells => @slowest_setting(duty, wet_bulb, cells))
+  prove every other: Setting {
+    if @surely_meets(duty, wet_bulb, other) {
+      @towers.cell_counts().has(other.cells)
+        and @slowest_setting(duty, wet_bulb, other.cells) is some(slowest)
+        and settings.has(slowest)
+        and @fan_power(slowest) <= @fan_power(other)
+    }
+  }
+
+  settings.min_by(setting => @fan_power(setting))
+}
+
+// By the fan laws, power goes as the cube of the speed.
+pub fn Bank.fan_power(self, setting: Setting) -> Kilowatts {
+  thousandths = setting.fan_speed.units
+  billionths = thousandths * thousandths * thousandths
+  Kilowatts.units(Int(i128(@full_fan_power.units * setting.cells) * billionths / 1_000_000_000))
+}
+
+// The temperature at which water comes back to the towers.
+pub fn Bank.hot_water(self, duty: Duty) -> F64 {
+  degrees(duty.cold_water) + duty.heat_kw / (@towers.water_l_s * water_specific_heat)
+}
+
+// The numbers of cells that may run.
+fn Towers.cell_counts(self) -> List<Count> {
+  claim every cells: Count {
+    result.has(cells) == (cells + @spare_cells <= @cells and @flow_suits(cells))
+  }
+
+  var counts = List<Count>()
+  for cells in 1..=@cells - @spare_cells {
+    invariant every fewer: Count { counts.has(fewer) == (fewer < cells and @flow_suits(fewer)) }
+
+    if @flow_suits(cells) { counts.push(cells) }
+  }
+
+  counts
+}
+
+// Too little water leaves part of a cell's fill dry, and too much overflows it.
+fn Towers.flow_suits(self, cells: Count) -> Bool {
+  percent = 100.0 * @water_l_s / (F64(cells) * @cell_rating.water_l_s)
+
+  // Without the rounding, a flow that's exactly at a limit could fall on either side of it.
+  @min_flow_percent <= percent.round_to(6) <= @max_flow_percent
+}
+
+fn Bank.slowest_setting(self, duty: Duty, wet_bulb: Celsius, cells: Count) -> Setting? {
+  claim if result is some(slowest) {
+    slowest.cells == cells
+      and slowest.fan_speed >= @towers.min_fan_percent
+      and @has_enough_fill(@cooling(duty), wet_bulb, slowest)
+  }
+
+  claim every other: Setting {
+    if other.cells == cells and @surely_meets(duty, wet_bulb, other) {
+      result is some(slowest) and @fan_power(slowest) <= @fan_power(other)
+    }
+  }
+
+  full_speed: Percent = 100
+  cooling = @cooling(duty)
+  tenths = try bisect.lowest_passing(@towers.min_fan_percent.units, full_speed.units, trial => {
+    @has_enough_fill(cooling, wet_bulb, Setting { cells, fan_speed: Percent.units(trial) })
+  })
+
+  setting = Setting { cells, fan_speed: Percent.units(tenths) }
+  prove every other: Setting {
+    if other.cells == cells and other.fan_speed >= setting.fan_speed {
+      @fan_power(setting) <= @fan_power(other)
+    }
+  } by {
+    faster_fans_use_more(self, setting, other)
+  }
+
+  setting
+}
+
+proof fn faster_fans_use_more(bank: Bank, slow: Setting, fast: Setting) {
+  claim if slow.cells == fast.cells and slow.fan_speed <= fast.fan_speed {
+    bank.fan_power(slow) <= bank.fan_power(fast)
+  }
+
+  // The proof is much quicker with the cubes compared first.
+  (low, high) = (slow.fan_speed.units, fast.fan_speed.units)
+  prove if low <= high { low * low * low <= high * high * high }
+}
+
+// Compares the Merkel number that the cooling takes with the one that the fill has at these flows.
+fn Bank.has_enough_fill(self, cooling: Cooling, wet_bulb: Celsius, setting: Setting) -> Bool {
+  water_to_air = @water_to_air(setting)
+  needed = cooling.merkel_number(@inlet_enthalpy(wet_bulb), water_to_air) else return false
+  needed <= @rated_merkel_number * (@rated_water_to_air / water_to_air).pow(@towers.fill_exponent)
+}
+
+fn Bank.cooling(self, duty: Duty) -> Cooling {
+  Cooling(degrees(duty.cold_water), @hot_water(duty), @pressure)
+}
+
+// In Merkel's theory, air has the enthalpy of saturated air at its wet bulb.
+fn Bank.inlet_enthalpy(self, wet_bulb: Celsius) -> F64 {
+  air.saturated_enthalpy(degrees(wet_bulb), @pressure)
+}
+
+fn Bank.water_to_air(self, setting: Setting) -> F64 {
+  relative_water = @towers.water_l_s / (F64(setting.cells) * @towers.cell_rating.water_l_s)
+  @rated_water_to_air * relative_water / (setting.relative_speed() * relative_density(@pressure))
+}
+
+fn relative_density(pressure: F64) -> F64 { pressure / air.sea_level_pressure }
+
+fn Setting.relative_speed(self) -> F64 { F64(@fan_speed.units) / 1000.0 }

@@ -1,0 +1,88 @@
+import ./samples
+
+fn at_sea_level(towers: Towers) -> Bank { Bank(towers, air.sea_level_pressure) }
+
+const one_cell = Towers { ..samples.towers, cells: 1, spare_cells: 0, water_l_s: 60.0 }
+const rated_heat_kw = 60.0 * 4.186 * 5.5
+const ordinary = Duty { heat_kw: 4000.0, cold_water: 25 }
+
+test "a cell does its rated duty at full speed, and no more" {
+  bank = at_sea_level(one_cell)
+  full = Setting { cells: 1, fan_speed: 100 }
+  expect bank.best_setting(Duty { heat_kw: rated_heat_kw - 0.01, cold_water: 29.5 }, 25.5) == full
+  expect bank.best_setting(Duty { heat_kw: rated_heat_kw + 0.01, cold_water: 29.5 }, 25.5) is none
+  expect bank.fan_power(full) == 22
+}
+
+test "fan power follows the fan laws" {
+  half_speed = Setting { cells: 4, fan_speed: 50 }
+  expect at_sea_level(samples.towers).fan_power(half_speed) == 11
+  expect Bank(samples.towers, 0.8 * air.sea_level_pressure).fan_power(half_speed) == 8.8
+}
+
+test "the work is spread over every cell but the spares" {
+  spare_cells = each(0..=2)
+  setting = at_sea_level(Towers { ..samples.towers, spare_cells }).best_setting(ordinary, 15)
+  expect setting?.cells == 5 - spare_cells
+}
+
+test "the spare stays idle even if the duty can't be done without it" {
+  expect at_sea_level(samples.towers).best_setting(ordinary, 21.7) is none
+  setting = at_sea_level(Towers { ..samples.towers, spare_cells: 0 }).best_setting(ordinary, 21.7)
+  expect setting?.cells == 5
+}
+
+test "with the fans at their slowest, only as many cells run as the water needs" {
+  setting = at_sea_level(samples.towers).best_setting(Duty { heat_kw: 500.0, cold_water: 25 }, 0)
+  expect setting == Setting { cells: 3, fan_speed: 20 }
+}
+
+test "a cell may run right at either of its flow limits" {
+  expect Towers { ..samples.towers, cells: 20, water_l_s: 360.0 }.cell_counts()
+    == [5, 6, 7, 8, 9, 10, 11, 12]
+
+  cell_rating = Rating { ..samples.cell_rating, water_l_s: 33.3 }
+  exact = Towers {
+    ..samples.towers,
+    cell_rating,
+    water_l_s: 99.9,
+    min_flow_percent: 100.0,
+    max_flow_percent: 100.0,
+  }
+
+  expect exact.cell_counts() == [3]
+}
+
+test "even with next to no heat, water stays above the wet bulb" {
+  bank = at_sea_level(samples.towers)
+  duty = Duty { heat_kw: 0.001, cold_water: 20 }
+  expect bank.best_setting(duty, 19.99) is not none
+  expect bank.best_setting(duty, 20) is none
+}
+
+test "water stays within its temperature limits" {
+  bank = at_sea_level(samples.towers)
+  expect bank.best_setting(Duty { ..ordinary, cold_water: 5 }, -30) is not none
+  expect bank.best_setting(Duty { ..ordinary, cold_water: 4.9 }, -30) is none
+  expect bank.best_setting(Duty { ..ordinary, cold_water: 50.2 }, 20) is not none
+  expect bank.best_setting(Duty { ..ordinary, cold_water: 50.3 }, 20) is none
+}
+
+test "bisection finds the same fan speed as trying every one" {
+  bank = at_sea_level(samples.towers)
+  wet_bulb = Celsius.units(each(-2000, 0, 1000, 2000, 2400))
+  cells = each(3, 4)
+  slowest = List
+    .filled_by(801, step => Setting { cells, fan_speed: Percent.units(200 + step) })
+    .filter(setting => bank.has_enough_fill(bank.cooling(ordinary), wet_bulb, setting))
+  expect bank.slowest_setting(ordinary, wet_bulb, cells) == slowest.first()
+}
+
+test "towers that could never run are refused" {
+  cell_rating = Rating { ..samples.cell_rating, air_m3_s: 10.0 }
+  expect at_sea_level(Towers { ..samples.towers, cell_rating }) fails :too_little_air
+  expect at_sea_level(Towers {
+    ..samples.towers,
+    water_l_s: each(29.0, 289.0),
+  }) fails :flow_does_not_fit
+}
