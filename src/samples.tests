@@ -1,4 +1,5 @@
 // The equipment that the tests start from.
+import ./chiller { Chillers, Curve }
 import ./tower { Rating, Towers }
 
 pub const cell_rating = Rating {
@@ -11,3 +12,14 @@ pub const cell_rating = Rating {
 }
 
 pub const towers = Towers { cells: 5, spare_cells: 1, water_l_s: 200.0, cell_rating }
+
+pub const chillers = Chillers {
+  count: 3,
+  load_percent: [25.0, 50.0, 75.0, 100.0],
+  curves: [
+    Curve { condenser_water_c: 18, capacity_kw: 2100.0, power_kw: [52.0, 78.0, 124.0, 195.0] },
+    Curve { condenser_water_c: 24, capacity_kw: 2050.0, power_kw: [72.0, 110.0, 166.0, 246.0] },
+    Curve { condenser_water_c: 30, capacity_kw: 2000.0, power_kw: [98.0, 150.0, 218.0, 308.0] },
+    Curve { condenser_water_c: 35, capacity_kw: 1850.0, power_kw: [120.0, 181.0, 256.0, 350.0] },
+  ],
+}
