@@ -1,6 +1,9 @@
 // The equipment that the tests start from.
+import ./air
 import ./chiller { Chillers, Curve }
-import ./tower { Rating, Towers }
+import ./plant { Plant }
+import ./tower { Bank, Rating, Towers }
+import ./units { Amount }
 
 pub const cell_rating = Rating {
   water_l_s: 60.0,
@@ -22,4 +25,8 @@ pub const chillers = Chillers {
     Curve { condenser_water_c: 30, capacity_kw: 2000.0, power_kw: [98.0, 150.0, 218.0, 308.0] },
     Curve { condenser_water_c: 35, capacity_kw: 1850.0, power_kw: [120.0, 181.0, 256.0, 350.0] },
   ],
+}
+
+pub fn plant_with(load_kw: Amount = 4000.0, installed: Towers = towers) -> Plant {
+  Plant { load_kw, bank: Bank(installed, air.sea_level_pressure), chillers }
 }
