@@ -1,5 +1,5 @@
 // A set of like chillers: how many to run, and the power that they draw, from the maker's curves.
-import ./units { Amount, Celsius, Count, Kilowatts, WaterTemperature, degrees }
+import ./units { Amount, Celsius, Count, Power, WaterTemperature, degrees }
 
 pub data Chillers { count: Count, load_percent: PartLoads, curves: Curves }
   where curves.all(curve => curve.power_kw.size == load_percent.size),
@@ -19,7 +19,7 @@ pub type Curves = List<Curve>
   where it.size >= 2 and is_rising(temperatures(it)), "must be two or more, from cold to warm"
 
 // So many chillers, and the power that they draw together.
-pub data Stage { running: Count, power: Kilowatts }
+pub data Stage { running: Count, power: Power }
 
 // Whether so many chillers can carry the load with this condenser water. The curves are never
 // extended, since they end where the chillers' own limits do.
@@ -69,7 +69,7 @@ pub fn Chillers.best_stage(self, load_kw: F64, water: Celsius) -> Stage? {
 }
 
 // The power that so many chillers draw when they share the load equally.
-pub fn Chillers.power(self, load_kw: F64, water: Celsius, running: Count) -> Kilowatts {
+pub fn Chillers.power(self, load_kw: F64, water: Celsius, running: Count) -> Power {
   percent = 100.0 * load_kw / (F64(running) * @capacity_kw(water))
   each_kw = @between_curves(water, curve => interpolate(@load_percent, curve.power_kw, percent))
   units.to_nearest_watt(F64(running) * each_kw)

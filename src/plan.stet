@@ -1,4 +1,6 @@
 // Finds the way to run the plant that uses the least power in some weather.
+import ./air
+import ./bisect
 import ./chiller { Stage }
 import ./plant { Plant }
 import ./tower { Duty, Setting }
@@ -9,75 +11,173 @@ pub type Setpoint = Tenths where 0 < it <= highest_setpoint
 pub type Tenths = Decimal(1)
 const highest_setpoint: Tenths = 70
 
-pub data Plan { setpoint: Setpoint, chillers: Stage, towers: Setting }
+pub type Mode = towers_alone | with_chillers
+
+pub data Plan {
+  setpoint: Setpoint,
+  chillers: Stage?,  // none if they're switched off
+  towers: Setting,
+}
+
+// The towers may be able to cool the building alone, and yet use more power than a plan with
+// chillers would.
+pub data Advice { best: Plan, can_cool_alone: Bool }
 
 pub fn Plan.duty(self, plant: Plant) -> Duty { tower_duty(plant, @setpoint, @chillers) }
 
+pub fn Plan.chiller_power(self) -> Kilowatts { @chillers?.power else 0 }
+
 pub fn Plan.total_power(self, plant: Plant) -> Kilowatts {
-  @chillers.power + plant.bank.fan_power(@towers)
+  @chiller_power() + plant.bank.fan_power(@towers)
+}
+
+pub spec fn Plan.mode(self) -> Mode {
+  if @chillers is none { :towers_alone } else { :with_chillers }
 }
 
 // Whether the plant can hold the plan's setpoint, and so meet the entire load.
 pub spec fn Plan.works(self, plant: Plant, wet_bulb: Celsius) -> Bool {
   water = celsius(@setpoint)
   plant.bank.meets(@duty(plant), wet_bulb, @towers)
-    and plant.chillers.can_carry(plant.load_kw, water, @chillers.running)
-    and @chillers.power == plant.chillers.power(plant.load_kw, water, @chillers.running)
+    and if @chillers is some(stage) {
+      plant.chillers.can_carry(plant.load_kw, water, stage.running)
+        and stage.power == plant.chillers.power(plant.load_kw, water, stage.running)
+    } else {
+      plant.exchanger_takes_load(water)
+    }
 }
 
 // The plans that the best one is proved to match or beat. Any other stage of chillers draws more
 // power, and so leaves the towers more heat too, but that it's no better is only tested.
 pub spec fn Plan.is_rival(self, plant: Plant, wet_bulb: Celsius) -> Bool {
+  water = celsius(@setpoint)
   plant.bank.surely_meets(@duty(plant), wet_bulb, @towers)
-    and plant.chillers.best_stage(plant.load_kw, celsius(@setpoint)) == @chillers
+    and if @chillers is some(stage) {
+      plant.chillers.best_stage(plant.load_kw, water) == stage
+    } else {
+      plant.exchanger_takes_load(water)
+    }
+}
+
+// Returns none if the plant can't meet its load in this weather.
+pub fn advise(plant: Plant, wet_bulb: Celsius) -> Advice? {
+  claim if result is some(advice) { advice.best.works(plant, wet_bulb) }
+  claim every rival: Plan {
+    if rival.is_rival(plant, wet_bulb) {
+      result is some(advice)
+        and advice.best.total_power(plant) <= rival.total_power(plant)
+        and (advice.can_cool_alone or rival.chillers is not none)
+    }
+  }
+
+  // The spare cells are left idle.
+  claim if result is some(advice) {
+    plant.bank.towers.cells - advice.best.towers.cells >= plant.bank.towers.spare_cells
+  }
+
+  // Water never leaves at or below the wet bulb.
+  claim if result is some(advice) { advice.best.setpoint.units * 10 > wet_bulb.units }
+
+  // With the chillers off, the water is cold enough for the building, and the towers get rid of all
+  // of its heat.
+  claim if result is some(advice) and advice.best.chillers is none {
+    cold_water = celsius(advice.best.setpoint)
+    advice.can_cool_alone
+      and plant.exchanger is some(exchanger)
+      and cold_water + exchanger.approach_c <= exchanger.supply_c
+      and plant.bank.meets(
+        Duty { heat_kw: plant.load_kw, cold_water },
+        wet_bulb,
+        advice.best.towers,
+      )
+  }
+
+  chilled = best_plan(plant, wet_bulb, :with_chillers)
+  alone = best_plan(plant, wet_bulb, :towers_alone)
+    else return Advice { best: try chilled, can_cool_alone: false }
+  Advice { best: alone.unless_beaten_by(chilled, plant), can_cool_alone: true }
+}
+
+// The highest wet bulb at which the towers can cool the building alone, or none if they never can.
+pub fn towers_alone_limit(plant: Plant) -> Celsius? {
+  span = air.highest_wet_bulb - air.lowest_wet_bulb
+  fall = try bisect.lowest_passing(0, span.units, trial => {
+    best_plan(plant, air.highest_wet_bulb - Celsius.units(trial), :towers_alone) is not none
+  })
+
+  air.highest_wet_bulb - Celsius.units(fall)
 }
 
 // Total power jumps wherever a cell or a chiller starts, so it can have several dips, and every
 // setpoint is tried. Of two that tie, the warmer wins.
-pub fn best_plan(plant: Plant, wet_bulb: Celsius) -> Plan? {
-  claim if result is some(best) { best.works(plant, wet_bulb) }
+fn best_plan(plant: Plant, wet_bulb: Celsius, mode: Mode) -> Plan? {
+  claim if result is some(best) { best.works(plant, wet_bulb) and best.mode() == mode }
   claim every rival: Plan {
-    if rival.is_rival(plant, wet_bulb) {
+    if rival.mode() == mode and rival.is_rival(plant, wet_bulb) {
       result is some(best) and best.total_power(plant) <= rival.total_power(plant)
     }
   }
 
   var best: Plan? = none
   for tenths in 1..highest_setpoint.units + 1 {
-    invariant if best is some(plan) { plan.works(plant, wet_bulb) }
+    invariant if best is some(plan) { plan.works(plant, wet_bulb) and plan.mode() == mode }
     invariant every rival: Plan {
-      if rival.setpoint.units < tenths and rival.is_rival(plant, wet_bulb) {
+      if rival.setpoint.units < tenths
+          and rival.mode() == mode
+          and rival.is_rival(plant, wet_bulb) {
         best is some(plan) and plan.total_power(plant) <= rival.total_power(plant)
       }
     }
 
-    plan = plan_at(plant, wet_bulb, Tenths.units(tenths)) else continue
-    if best is some(colder) and colder.total_power(plant) < plan.total_power(plant) { continue }
-    best = plan
+    plan = plan_at(plant, wet_bulb, mode, Tenths.units(tenths)) else continue
+    best = plan.unless_beaten_by(best, plant)
   }
 
   best
 }
 
-fn plan_at(plant: Plant, wet_bulb: Celsius, setpoint: Setpoint) -> Plan? {
-  claim if result is some(plan) { plan.works(plant, wet_bulb) }
+fn plan_at(plant: Plant, wet_bulb: Celsius, mode: Mode, setpoint: Setpoint) -> Plan? {
+  claim if result is some(plan) { plan.works(plant, wet_bulb) and plan.mode() == mode }
   claim every rival: Plan {
-    if rival.setpoint == setpoint and rival.is_rival(plant, wet_bulb) {
+    if rival.setpoint == setpoint and rival.mode() == mode and rival.is_rival(plant, wet_bulb) {
       result is some(plan) and plan.total_power(plant) <= rival.total_power(plant)
     }
   }
 
-  chillers = try plant.chillers.best_stage(plant.load_kw, celsius(setpoint))
-  towers = try plant.bank.best_setting(tower_duty(plant, setpoint, chillers), wet_bulb)
+  water = celsius(setpoint)
+  chillers: Stage? = match mode {
+    :towers_alone => if plant.exchanger_takes_load(water) { none } else { return none }
+    :with_chillers => try plant.chillers.best_stage(plant.load_kw, water)
+  }
+
+  duty = tower_duty(plant, setpoint, chillers)
+
+  // A rival has the same chillers, and so the same duty. Only its fans could do better.
+  prove every rival: Plan {
+    if rival.setpoint == setpoint and rival.mode() == mode and rival.is_rival(plant, wet_bulb) {
+      rival.chillers == chillers and plant.bank.surely_meets(duty, wet_bulb, rival.towers)
+    }
+  }
+
+  towers = try plant.bank.best_setting(duty, wet_bulb)
+  prove every rival: Plan {
+    if rival.setpoint == setpoint and rival.mode() == mode and rival.is_rival(plant, wet_bulb) {
+      plant.bank.fan_power(towers) <= plant.bank.fan_power(rival.towers)
+    }
+  }
+
   Plan { setpoint, chillers, towers }
 }
 
-// The chillers' power ends up in the water, along with the building's heat.
-fn tower_duty(plant: Plant, setpoint: Setpoint, chillers: Stage) -> Duty {
-  Duty {
-    heat_kw: plant.load_kw + F64(chillers.power.units) / 1000.0,
-    cold_water: celsius(setpoint),
-  }
+fn Plan.unless_beaten_by(self, other: Plan?, plant: Plant) -> Plan {
+  if other is some(plan) and plan.total_power(plant) < @total_power(plant) { plan } else { self }
 }
 
-pub fn celsius(setpoint: Setpoint) -> Celsius { Celsius.units(setpoint.units * 10) }
+// The chillers' power ends up in the water, along with the building's heat.
+fn tower_duty(plant: Plant, setpoint: Setpoint, chillers: Stage?) -> Duty {
+  var heat_kw: F64 = plant.load_kw
+  if chillers is some(stage) { heat_kw += F64(stage.power.units) / 1000.0 }
+  Duty { heat_kw, cold_water: celsius(setpoint) }
+}
+
+fn celsius(setpoint: Setpoint) -> Celsius { Celsius.units(setpoint.units * 10) }

@@ -1,29 +1,70 @@
 import ./samples { plant_with }
+import ./tower { Rating, Towers }
 
 fn best(plant: Plant, wet_bulb: Celsius) -> Plan {
-  best_plan(plant, wet_bulb) else panic("the plant should meet its load")
+  advise(plant, wet_bulb)?.best else panic("the plant should meet its load")
 }
 
 test "the best setpoint trades fan power against chiller power" {
   plant = plant_with()
   plan = best(plant, 18)
-  colder = plan_at(plant, 18, plan.setpoint - 1) else panic("there's fan speed to spare")
-  warmer = plan_at(plant, 18, plan.setpoint + 1) else panic("it's on the curves")
-  expect colder.chillers.power < plan.chillers.power < warmer.chillers.power
+  colder =
+    plan_at(plant, 18, :with_chillers, plan.setpoint - 1) else panic("there's fan speed to spare")
+  warmer = plan_at(plant, 18, :with_chillers, plan.setpoint + 1) else panic("it's on the curves")
+  expect colder.chiller_power() < plan.chiller_power() < warmer.chiller_power()
   expect colder.towers.fan_speed > plan.towers.fan_speed > warmer.towers.fan_speed
   expect plan.total_power(plant) < min(colder.total_power(plant), warmer.total_power(plant))
 }
 
 test "the towers are given the chillers' heat as well as the building's" {
   plant = plant_with(load_kw: 3000.0)
-  expect plan_at(plant, 20, 30)?.duty(plant) == Duty { heat_kw: 3436.0, cold_water: 30 }
+  expect plan_at(plant, 20, :with_chillers, 30)?.duty(plant)
+    == Duty { heat_kw: 3436.0, cold_water: 30 }
 }
 
 test "cold weather doesn't take the water below what the chillers accept" {
-  expect best(plant_with(), -20).setpoint == 18
+  expect best(Plant { ..plant_with(), exchanger: none }, -20).setpoint == 18
 }
 
 test "there's no plan if the towers or the chillers are too small" {
-  expect best_plan(plant_with(), 34) is none
-  expect best_plan(plant_with(load_kw: 6301.0), 0) is none
+  expect advise(plant_with(), 34) is none
+  expect advise(plant_with(load_kw: 6301.0), 0) is none
+}
+
+test "in the cold, the towers work alone, with the warmest water that will do" {
+  plant = plant_with()
+  plan = best(plant, -10)
+  expect plan.chillers is none
+  expect plan.duty(plant) == Duty { heat_kw: 4000.0, cold_water: 12.5 }
+}
+
+test "the chillers start as soon as the towers fall short" {
+  plant = plant_with()
+  limit = towers_alone_limit(plant) else panic("the plant has an exchanger")
+  expect best(plant, limit).chillers is none
+  expect best(plant, limit).towers.fan_speed > 99
+  expect best(plant, limit + 0.01).chillers is not none
+  expect advise(plant, limit + 0.01)?.can_cool_alone == false
+}
+
+test "without an exchanger, the chillers run in any weather" {
+  plant = Plant { ..plant_with(), exchanger: none }
+  expect towers_alone_limit(plant) is none
+  expect advise(plant, -60)?.can_cool_alone == false
+}
+
+test "a small flow has to start colder, so as to take all the heat before it's too warm" {
+  // 4,000 kW warms 100 L/s by 9.56 °C, and it has to leave the exchanger at 18.5 °C or less.
+  slow = plant_with(installed: Towers { ..samples.towers, water_l_s: 100.0 })
+  expect best(slow, -30).setpoint == 8.9
+
+  // This would have to start at 4.8 °C, which is colder than the towers allow.
+  slower = plant_with(installed: Towers { ..samples.towers, water_l_s: 70.0 })
+  expect towers_alone_limit(slower) is none
+}
+
+test "the chillers stay on if the fans alone would use more" {
+  cell_rating = Rating { ..samples.cell_rating, fan_kw: 500.0 }
+  advice = advise(plant_with(installed: Towers { ..samples.towers, cell_rating }), 3)
+  expect advice is some(found) and found.can_cool_alone and found.best.chillers is not none
 }

@@ -1,6 +1,24 @@
 // The building's heat load, and the equipment that removes it.
 import ./chiller { Chillers }
-import ./tower { Bank }
-import ./units { Amount }
+import ./tower { Bank, Duty }
+import ./units { Amount, Celsius, WaterTemperature, degrees }
 
-pub data Plant { load_kw: Amount, bank: Bank, chillers: Chillers }
+pub data Plant { load_kw: Amount, bank: Bank, chillers: Chillers, exchanger: Exchanger? }
+
+// A heat exchanger, by which tower water can cool the building's water without the chillers.
+pub data Exchanger {
+  supply_c: WaterTemperature,  // the water that the building needs
+  return_c: WaterTemperature,  // the water that it sends back
+  approach_c: Approach,        // how much colder tower water has to be, to take the entire load
+} where supply_c < return_c, "must have supply_c below return_c"
+
+pub type Approach = Celsius where 0 <= it <= 70, "must be from 0 to 70"
+
+// Whether tower water at this temperature takes the entire load from the building. It has to be
+// colder than the building's water at both ends of the exchanger, and it warms on its way through.
+pub fn Plant.exchanger_takes_load(self, cold_water: WaterTemperature) -> Bool {
+  exchanger = @exchanger else return false
+  hot_water = @bank.hot_water(Duty { heat_kw: @load_kw, cold_water })
+  cold_water <= exchanger.supply_c - exchanger.approach_c
+    and hot_water <= degrees(exchanger.return_c - exchanger.approach_c)
+}

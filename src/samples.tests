@@ -1,7 +1,7 @@
 // The equipment that the tests start from.
 import ./air
 import ./chiller { Chillers, Curve }
-import ./plant { Plant }
+import ./plant { Exchanger, Plant }
 import ./tower { Bank, Rating, Towers }
 import ./units { Amount }
 
@@ -27,6 +27,8 @@ pub const chillers = Chillers {
   ],
 }
 
+pub const exchanger = Exchanger { supply_c: 14, return_c: 20, approach_c: 1.5 }
+
 pub fn plant_with(load_kw: Amount = 4000.0, installed: Towers = towers) -> Plant {
-  Plant { load_kw, bank: Bank(installed, air.sea_level_pressure), chillers }
+  Plant { load_kw, bank: Bank(installed, air.sea_level_pressure), chillers, exchanger }
 }

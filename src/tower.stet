@@ -89,6 +89,7 @@ pub spec fn Bank.meets(self, duty: Duty, wet_bulb: Celsius, setting: Setting) ->
 // The same, and at every higher fan speed too. More air never cools less, but the proofs can't
 // follow the integral's logarithms to see that.
 pub spec fn Bank.surely_meets(self, duty: Duty, wet_bulb: Celsius, setting: Setting) -> Bool {
+  opaque
   @meets(duty, wet_bulb, setting) and every fan_speed: FanSpeed {
     if fan_speed >= setting.fan_speed {
       @has_enough_fill(@cooling(duty), wet_bulb, Setting { cells: setting.cells, fan_speed })

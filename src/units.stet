@@ -14,10 +14,13 @@ pub type WaterTemperature = Celsius where 0 < it <= 70, "must be above 0 and at 
 pub type Amount = F64 where 0.001 <= it <= 1e9, "must be from 0.001 to 1,000,000,000"
 pub type Count = Int where 1 <= it <= 1000, "must be from 1 to 1,000"
 
+// What a Count of machines can draw, with room for rounding.
+pub type Power = Kilowatts where 0 <= it <= 2_000_000_000_000
+
 // Converts a temperature for use in a formula.
 pub fn degrees(temperature: Celsius) -> F64 { F64(temperature.units) / 100.0 }
 
-pub fn to_nearest_watt(kilowatts: F64) -> Kilowatts {
+pub fn to_nearest_watt(kilowatts: F64) -> Power {
   Kilowatts.from_float(kilowatts, :half_even) else panic("a Count times an Amount fits")
 }
 
