@@ -26,6 +26,8 @@ pub data Towers {
   max_flow_percent: Amount = 120.0,
   min_water_c: WaterTemperature = 5,
   max_water_c: WaterTemperature = 55,
+  cycles_of_concentration: Cycles = 4.0,
+  drift_percent: Drift = 0.005,  // of the water flow
 }
   where spare_cells < cells, "must have more cells than spare_cells",
     min_water_c < max_water_c, "must have min_water_c below max_water_c"
@@ -33,11 +35,16 @@ pub data Towers {
 pub type Percent = Decimal(1)
 pub type FanSpeed = Percent where 0 < it <= 100, "must be above 0 and at most 100"
 pub type FillExponent = F64 where 0.0 <= it <= 2.0, "must be from 0 to 2"
+pub type Cycles = F64 where 1.0 < it <= 100.0, "must be above 1 and at most 100"
+pub type Drift = F64 where 0.0 <= it <= 100.0, "must be from 0 to 100"
 
 // Heat to get rid of, and the temperature at which the water has to leave.
 pub data Duty { heat_kw: F64, cold_water: Celsius }
 
 pub data Setting { cells: Count, fan_speed: FanSpeed }
+
+// Both are in m³/h. Makeup replaces all that's lost, by evaporation, blowdown and drift.
+pub data WaterUse { evaporation: F64, makeup: F64 }
 
 // Why towers could never run, whatever the weather.
 pub table Flaw      | message: Str {
@@ -134,6 +141,24 @@ pub fn Bank.fan_power(self, setting: Setting) -> Kilowatts {
 // The temperature at which water comes back to the towers.
 pub fn Bank.hot_water(self, duty: Duty) -> F64 {
   degrees(duty.cold_water) + duty.heat_kw / (@towers.water_l_s * water_specific_heat)
+}
+
+pub fn Bank.water_use(self, duty: Duty, inlet: air.Air, setting: Setting) -> WaterUse {
+  proved require @meets(duty, inlet.wet_bulb, setting)
+
+  share = @cooling(duty).evaporated_share(
+    @inlet_enthalpy(inlet.wet_bulb),
+    inlet.humidity_ratio,
+    @water_to_air(setting),
+  ) else panic("a duty that's met has a Merkel number")
+  flow = @towers.water_l_s * 3600.0 / 1000.0
+  evaporation = share * flow
+
+  // Enough has to leave as liquid to carry off the minerals. Drift counts toward that, and blowdown
+  // is the rest.
+  purge = evaporation / (@towers.cycles_of_concentration - 1.0)
+  drift = @towers.drift_percent / 100.0 * flow
+  WaterUse { evaporation, makeup: evaporation + max(purge, drift) }
 }
 
 // The numbers of cells that may run.

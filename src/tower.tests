@@ -86,3 +86,25 @@ test "towers that could never run are refused" {
     water_l_s: each(29.0, 289.0),
   }) fails :flow_does_not_fit
 }
+
+fn water_on_a_warm_day(towers: Towers) -> WaterUse {
+  bank = at_sea_level(towers)
+  inlet = air.Air(25.0, 50.0, bank.pressure)
+  setting = bank.best_setting(ordinary, inlet.wet_bulb) else panic("it's an ordinary duty")
+  bank.water_use(ordinary, inlet, setting)
+}
+
+test "evaporation is close to the rule of thumb, 1.5 liters for each kWh" {
+  expect 1.3 < water_on_a_warm_day(samples.towers).evaporation * 1000.0 / ordinary.heat_kw < 1.5
+}
+
+test "as many minerals leave as come in" {
+  cycles_of_concentration = each(1.5, 4.0, 10.0)
+  water = water_on_a_warm_day(Towers { ..samples.towers, cycles_of_concentration })
+  expect ((water.makeup - water.evaporation) * cycles_of_concentration - water.makeup).abs() < 1e-9
+}
+
+test "heavy drift is replaced in full, though no blowdown is needed" {
+  water = water_on_a_warm_day(Towers { ..samples.towers, drift_percent: 1.0 })
+  expect (water.makeup - water.evaporation - 7.2).abs() < 1e-9
+}
