@@ -1,6 +1,8 @@
 // The building's heat load, and the equipment that removes it.
+import json { Json }
+import ./air
 import ./chiller { Chillers }
-import ./tower { Bank, Duty }
+import ./tower { Bank, Duty, Towers }
 import ./units { Amount, Celsius, WaterTemperature, degrees }
 
 pub data Plant { load_kw: Amount, bank: Bank, chillers: Chillers, exchanger: Exchanger? }
@@ -13,6 +15,27 @@ pub data Exchanger {
 } where supply_c < return_c, "must have supply_c below return_c"
 
 pub type Approach = Celsius where 0 <= it <= 70, "must be from 0 to 70"
+
+data PlantFile {
+  heat_load_kw: Amount,
+  elevation_m: air.Elevation = 0.0,
+  towers: Towers,
+  chillers: Chillers,
+  heat_exchanger: Exchanger?,
+}
+
+PlantFile is Json
+
+// An unknown name is refused, so that a misspelled limit can't silently take its default.
+pub fn Plant.from_json(source: [u8]) -> Plant {
+  file = json.decode_strict<PlantFile>(source)
+  Plant {
+    load_kw: file.heat_load_kw,
+    bank: Bank(file.towers, air.pressure_at(file.elevation_m)),
+    chillers: file.chillers,
+    exchanger: file.heat_exchanger,
+  }
+}
 
 // Whether tower water at this temperature takes the entire load from the building. It has to be
 // colder than the building's water at both ends of the exchanger, and it warms on its way through.

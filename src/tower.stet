@@ -47,9 +47,13 @@ pub data Setting { cells: Count, fan_speed: FanSpeed }
 pub data WaterUse { evaporation: F64, makeup: F64 }
 
 // Why towers could never run, whatever the weather.
-pub table Flaw      | message: Str {
+pub table Flaw      | message: LogLine {
   too_little_air    | "a cell's rated air flow is too small to carry its rated heat"
   flow_does_not_fit | "no number of cells can take water_l_s within their flow limits and leave the spare"
+}
+
+pub Flaw is Shown {
+  fn text(self) -> LogLine { @message }
 }
 
 // An Amount, with room for air that's denser than at sea level.

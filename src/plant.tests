@@ -1,0 +1,46 @@
+import ./samples
+
+const example: Str = embed "../example/plant.json"
+
+// What the reader says of the example, with one part of it changed.
+fn complaint(before: Str, after: Str) -> Text {
+  _ = Plant.from_json(example.replace(before, after)) catch e { return "{e}" }
+  "accepted"
+}
+
+expect Plant.from_json(example) == samples.plant_with()
+
+test "the site's elevation sets the air pressure" {
+  plant = Plant.from_json(example.replace(`"elevation_m": 0`, `"elevation_m": 1500`))
+  expect (plant.bank.pressure - 84.556).abs() < 0.001
+}
+
+test "the spare has to be given, as a whole number that leaves enough cells to run" {
+  (spare, message) = each(
+    (`"min_fan_percent": 25`, `"towers.spare_cells": is needed`),
+    (`"spare_cells": 0.5`, `"towers.spare_cells": must be a whole number`),
+    (`"spare_cells": -1`, `"towers.spare_cells": must be at least 0, and not too large`),
+    (`"spare_cells": 5`, `"towers": must have more cells than spare_cells`),
+    (
+      `"spare_cells": 4`,
+      "no number of cells can take water_l_s within their flow limits and leave the spare",
+    ),
+  )
+  expect complaint(`"spare_cells": 1`, spare) == message
+}
+
+test "a misspelled name is refused" {
+  expect complaint("elevation_m", "elevaton_m").contains("Did you mean elevation_m?")
+}
+
+test "figures that make no sense are refused" {
+  (before, after, message) = each(
+    ("4000", "0", `"heat_load_kw": must be from 0.001 to 1,000,000,000`),
+    ("25.5", "29.5", `"towers.cell_rating": must have wet_bulb_c < cold_water_c < hot_water_c`),
+    ("[52, ", "[", `"chillers": must have a power_kw for each load_percent in every curve`),
+    ("75, 100", "100, 75", `"chillers.load_percent": must rise, and end at 100`),
+    (": 24,", ": 18,", `"chillers.curves": must be two or more, from cold to warm`),
+    (": 14,", ": 20,", `"heat_exchanger": must have supply_c below return_c`),
+  )
+  expect complaint(before, after) == message
+}

@@ -1,0 +1,24 @@
+fn complaint(source: Str) -> Text {
+  _ = from_csv(source) catch e { return "{e}" }
+  "accepted"
+}
+
+test "columns are found by name, and others are ignored" {
+  expect from_csv("humidity_percent,wind,dry_bulb_c,name\r\n80, 3, -2.5, Fog\r\n")
+    == [Weather { name: "Fog", dry_bulb_c: -2.5, humidity_percent: 80.0 }]
+}
+
+test "the weather needn't be named" {
+  expect from_csv("dry_bulb_c, humidity_percent\n20, 50\n")
+    == [Weather { name: none, dry_bulb_c: 20.0, humidity_percent: 50.0 }]
+}
+
+test "a bad value is refused, with its line and column" {
+  (row, message) = each(
+    ("95,50", "dry_bulb_c: must be from -70 to 60, on line 3"),
+    ("NaN,50", "dry_bulb_c: must be from -70 to 60, on line 3"),
+    ("20,101", "humidity_percent: must be from 0 to 100, on line 3"),
+    ("20,", "humidity_percent: is empty, but must be a number, on line 3"),
+  )
+  expect complaint("dry_bulb_c,humidity_percent\n20,50\n{row}\n") == message
+}
