@@ -176,7 +176,7 @@ fn Plan.unless_beaten_by(self, other: Plan?, plant: Plant) -> Plan {
 // The chillers' power ends up in the water, along with the building's heat.
 fn tower_duty(plant: Plant, setpoint: Setpoint, chillers: Stage?) -> Duty {
   var heat_kw: F64 = plant.load_kw
-  if chillers is some(stage) { heat_kw += F64(stage.power.units) / 1000.0 }
+  if chillers is some(stage) { heat_kw += units.kilowatts(stage.power) }
   Duty { heat_kw, cold_water: celsius(setpoint) }
 }
 

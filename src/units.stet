@@ -20,8 +20,10 @@ pub type Power = Kilowatts where 0 <= it <= 2_000_000_000_000
 // Converts a temperature for use in a formula.
 pub fn degrees(temperature: Celsius) -> F64 { F64(temperature.units) / 100.0 }
 
-pub fn to_nearest_watt(kilowatts: F64) -> Power {
-  Kilowatts.from_float(kilowatts, :half_even) else panic("a Count times an Amount fits")
+pub fn kilowatts(power: Kilowatts) -> F64 { F64(power.units) / 1000.0 }
+
+pub fn to_nearest_watt(power_kw: F64) -> Power {
+  Kilowatts.from_float(power_kw, :half_even) else panic("a Count times an Amount fits")
 }
 
 expect degrees(-12.25) == -12.25

@@ -1,0 +1,127 @@
+// Plans for each kind of weather, and lays the answers out as a table.
+import parallel
+import unicode
+import ./air { Air }
+import ./plan { Advice }
+import ./plant { Plant }
+import ./tower { WaterUse }
+import ./units { Celsius, Kilowatts }
+import ./weather { Weather }
+
+pub type Report { plant: Plant, rows: List<Row> }
+
+data Row {
+  weather: Weather,
+  wet_bulb: Celsius,
+  answer: Answer?,  // none if the plant can't meet its load
+}
+
+data Answer { advice: Advice, water: WaterUse }
+
+pub fn Report.new(plant: Plant, weathers: [Weather]) -> Report {
+  Report { plant, rows: parallel.map(weathers, weather => Row(plant, weather)) }
+}
+
+pub fn Report.shortfalls(self) -> Size { @rows.count(row => row.answer is none) }
+
+pub fn Report.text(self) -> Text {
+  lines = [headings.map(heading => heading.0), headings.map(heading => heading.1)]
+    + @rows.map(row => row.cells(@plant))
+  alignments = [unicode.Align.left] + List.filled(headings.size - 1, unicode.Align.right)
+  "{unicode.format_table(lines, alignments)}\n{@notes().join("\n")}\n"
+}
+
+// Each heading takes two lines.
+const headings: List<(Text, Text)> = [
+  ("", "Weather"),
+  ("Air", "°C"),
+  ("RH", "%"),
+  ("Wet bulb", "°C"),
+  ("Setpoint", "°C"),
+  ("Cells", "on"),
+  ("Fans", "%"),
+  ("Chillers", "on"),
+  ("Fans", "kW"),
+  ("Chillers", "kW"),
+  ("Total", "kW"),
+  ("Evap.", "m³/h"),
+  ("Makeup", "m³/h"),
+  ("Towers", "alone"),
+]
+
+fn Report.notes(self) -> List<Text> {
+  var notes: List<Text> = [towers_alone_note(@plant)]
+  advice = @rows.filter_map(row => row.answer?.advice)
+  if advice.any(item => towers_alone(item) == :could) {
+    notes.push("could: The towers could do it alone, but running chillers takes less power.")
+  }
+
+  if advice.any(item => has_slowest_fans(@plant, item)) {
+    notes.push("* The fans are at their slowest. Cycle them, or bypass, to hold the setpoint.")
+  }
+
+  if @shortfalls() > 0 {
+    kinds = @shortfalls().with_noun("kind", "kinds")
+    notes.push("NONE: No setpoint meets the load within the plant's limits, in {kinds} of weather.")
+  }
+
+  notes
+}
+
+fn towers_alone_note(plant: Plant) -> Text {
+  if plant.exchanger is none {
+    "The towers can't cool the building alone, since the plant has no heat exchanger."
+  } else if plan.towers_alone_limit(plant) is some(limit) {
+    "The towers can cool the building alone at wet bulbs up to {limit} °C."
+  } else {
+    "The towers can't cool the building alone in any weather."
+  }
+}
+
+fn Row.new(plant: Plant, weather: Weather) -> Row {
+  inlet = Air(weather.dry_bulb_c, weather.humidity_percent, plant.bank.pressure)
+  advice = plan.advise(plant, inlet.wet_bulb)
+    else return Row { weather, wet_bulb: inlet.wet_bulb, answer: none }
+  water = plant.bank.water_use(advice.best.duty(plant), inlet, advice.best.towers)
+  Row { weather, wet_bulb: inlet.wet_bulb, answer: Answer { advice, water } }
+}
+
+fn Row.cells(self, plant: Plant) -> List<Text> {
+  given: List<Text> = [
+    @weather.name else "",
+    @weather.dry_bulb_c.to_fixed(1),
+    @weather.humidity_percent.to_fixed(0),
+    "{@wet_bulb}",
+  ]
+  answer = @answer else return given + ["NONE"]
+  given + answer.cells(plant)
+}
+
+fn Answer.cells(self, plant: Plant) -> List<Text> {
+  best = @advice.best
+  mark = if has_slowest_fans(plant, @advice) { "*" } else { "" }
+  [
+    "{best.setpoint}",
+    "{best.towers.cells}",
+    "{mark}{best.towers.fan_speed}",
+    if best.chillers is some(stage) { "{stage.running}" } else { "off" },
+    power_cell(plant.bank.fan_power(best.towers)),
+    power_cell(best.chiller_power()),
+    power_cell(best.total_power(plant)),
+    @water.evaporation.to_fixed(2),
+    @water.makeup.to_fixed(2),
+    towers_alone(@advice).name,
+  ]
+}
+
+type TowersAlone = yes | could | no
+
+fn towers_alone(advice: Advice) -> TowersAlone {
+  if advice.best.chillers is none { :yes } else if advice.can_cool_alone { :could } else { :no }
+}
+
+fn has_slowest_fans(plant: Plant, advice: Advice) -> Bool {
+  advice.best.towers.fan_speed == plant.bank.towers.min_fan_percent
+}
+
+fn power_cell(power: Kilowatts) -> Text { units.kilowatts(power).to_fixed(1) }
