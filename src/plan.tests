@@ -1,5 +1,6 @@
+import ./model { Model }
 import ./samples { plant_with }
-import ./tower { Rating, Towers }
+import ./tower { Bank, Rating, Towers }
 
 fn best(plant: Plant, wet_bulb: Celsius) -> Plan {
   advise(plant, wet_bulb)?.best else panic("the plant should meet its load")
@@ -67,4 +68,29 @@ test "the chillers stay on if the fans alone would use more" {
   cell_rating = Rating { ..samples.cell_rating, fan_kw: 500.0 }
   advice = advise(plant_with(installed: Towers { ..samples.towers, cell_rating }), 3)
   expect advice is some(found) and found.can_cool_alone and found.best.chillers is not none
+}
+
+test "the least power is what a plain model finds, to within 0.3% of the air flow" {
+  set_time_limit(120s)
+  load_kw = each(600.0, 2500.0, 4000.0, 5800.0)
+  wet_bulb = each(-10, 3, 8, 18, 27, 31)
+  (towers, pressure) = each(
+    (samples.towers, 101.325),
+    (Towers { ..samples.towers, cells: 9, spare_cells: 2, min_fan_percent: 45 }, 80.0),
+    (Towers { ..samples.towers, water_l_s: 100.0, fill_exponent: 0.8, max_water_c: 40 }, 101.325),
+    (
+      Towers { ..samples.towers, cell_rating: Rating { ..samples.cell_rating, fan_kw: 300.0 } },
+      95.0,
+    ),
+  )
+  (chillers, exchanger) = (samples.chillers, samples.exchanger)
+  plant = Plant { load_kw, bank: Bank(towers, pressure), chillers, exchanger }
+  plain = Model { load_kw, pressure, towers, chillers, exchanger }
+
+  power = advise(plant, Celsius.units(100 * wet_bulb))
+      .map(advice => units.kilowatts(advice.best.total_power(plant)))
+    else F64.infinity()
+  rounding = 0.002  // The planner counts whole watts.
+  expect power >= plain.least_power(F64(wet_bulb), air_factor: 1.003) - rounding
+  expect power <= plain.least_power(F64(wet_bulb), air_factor: 0.997) + rounding
 }

@@ -1,0 +1,45 @@
+import ./air { Elevation }
+import ./samples
+import ./tower { Bank, FanSpeed, FillExponent, Rating, Towers }
+import ./units { Amount }
+
+type Load = Int where 1 <= it <= 7000
+type Spares = Int where 0 <= it <= 3
+
+// Checks the spec's rules on the text of a row.
+fn expect_sound_row(plant: Plant, weather: Weather) {
+  cells = Row(plant, weather).cells(plant)
+  if cells[4] == "NONE" { return }
+
+  numbers = cells.map(cell => cell.to_float() else F64.nan())
+  (wet_bulb, setpoint, evaporation, makeup) = (numbers[3], numbers[4], numbers[11], numbers[12])
+  towers = plant.bank.towers
+  expect cells[5].to_int() is some(running) and 1 <= running <= towers.cells - towers.spare_cells
+  expect setpoint > wet_bulb
+  expect (cells[7] == "off") == (setpoint <= 12.5)
+  expect (cells[7] == "off") == (cells[13] == "yes")
+  expect 0.0 <= evaporation <= makeup < F64.infinity()
+}
+
+test "what's printed keeps the rules, in any weather and at any load" (
+  weather: Weather,
+  elevation: Elevation,
+  load: Load,
+  spare_cells: Spares,
+) {
+  bank = Bank(Towers { ..samples.towers, cells: 6, spare_cells }, air.pressure_at(elevation))
+  expect_sound_row(Plant { ..samples.plant_with(F64(load)), bank }, weather)
+}
+
+test "what's printed keeps the rules, however odd the towers" (
+  weather: Weather,
+  load_kw: Amount,
+  extra_air: Amount,
+  fan_kw: Amount,
+  min_fan_percent: FanSpeed,
+  fill_exponent: FillExponent,
+) {
+  cell_rating = Rating { ..samples.cell_rating, air_m3_s: 30.0 + extra_air / 2.0, fan_kw }
+  towers = Towers { ..samples.towers, cell_rating, min_fan_percent, fill_exponent }
+  expect_sound_row(samples.plant_with(load_kw, towers), weather)
+}
