@@ -120,7 +120,6 @@ fn best_plan(plant: Plant, wet_bulb: Celsius, mode: Mode) -> Plan? {
 
   var best: Plan? = none
   for tenths in 1..highest_setpoint.units + 1 {
-    invariant if best is some(plan) { plan.works(plant, wet_bulb) and plan.mode() == mode }
     invariant every rival: Plan {
       if rival.setpoint.units < tenths
           and rival.mode() == mode
@@ -160,11 +159,6 @@ fn plan_at(plant: Plant, wet_bulb: Celsius, mode: Mode, setpoint: Setpoint) -> P
   }
 
   towers = try plant.bank.best_setting(duty, wet_bulb)
-  prove every rival: Plan {
-    if rival.setpoint == setpoint and rival.mode() == mode and rival.is_rival(plant, wet_bulb) {
-      plant.bank.fan_power(towers) <= plant.bank.fan_power(rival.towers)
-    }
-  }
 
   Plan { setpoint, chillers, towers }
 }

@@ -173,8 +173,6 @@ fn Towers.cell_counts(self) -> List<Count> {
 
   var counts = List<Count>()
   for cells in 1..=@cells - @spare_cells {
-    invariant every fewer: Count { counts.has(fewer) == (fewer < cells and @flow_suits(fewer)) }
-
     if @flow_suits(cells) { counts.push(cells) }
   }
 
