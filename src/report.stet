@@ -89,7 +89,7 @@ fn Row.new(plant: Plant, weather: Weather) -> Row {
 fn Row.cells(self, plant: Plant) -> List<Text> {
   given: List<Text> = [
     @weather.name else "",
-    @weather.dry_bulb_c.to_fixed(1),
+    @weather.dry_bulb_c.round_to(1).to_fixed(1),
     @weather.humidity_percent.to_fixed(0),
     "{@wet_bulb}",
   ]

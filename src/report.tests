@@ -43,3 +43,9 @@ test "what's printed keeps the rules, however odd the towers" (
   towers = Towers { ..samples.towers, cell_rating, min_fan_percent, fill_exponent }
   expect_sound_row(samples.plant_with(load_kw, towers), weather)
 }
+
+test "air that's just below freezing isn't shown as minus zero" {
+  plant = samples.plant_with()
+  weather = Weather { name: none, dry_bulb_c: -0.01, humidity_percent: 100.0 }
+  expect Row(plant, weather).cells(plant)[1] == "0.0"
+}
