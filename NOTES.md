@@ -16,3 +16,19 @@
    the building's heat and the chillers' own.
 5. No other setpoint, or number of cells or chillers, would use less power.
 6. Weather in which the plant can't meet the load is reported as that, and no other weather is.
+
+## Other rules
+- The water flow is constant, so pump power is the same in every plan, and is left out.
+- Every running cell has its fan on, at the same speed. There's no credit for natural draft.
+- If the slowest fans would overcool the water, their full power at that speed is still counted.
+  Icing in the fill isn't predicted, so `min_water_c` has to allow for it.
+- Air flow and fan power go with the site's air pressure, and not with the air's temperature.
+- Humidity and the wet bulb are over liquid water, even below freezing. The wet bulb is rounded up
+  to 0.01 °C.
+- Chiller curves are joined by straight lines. Below its lowest listed load, a chiller draws as much
+  as it does at that load. All of its power ends up in the tower water.
+- In a tie for power, the towers alone win, then the warmer setpoint, then fewer machines.
+- Towers that could never run are refused as bad input. Too few chillers give `NONE` instead, since
+  the towers may still manage alone in the cold.
+- Each number is checked against a wide range as it's read, such as 1 to 1,000 cells or chillers and
+  water up to 70 °C. An unknown name in the plant file is refused.
