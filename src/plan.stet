@@ -23,7 +23,11 @@ pub data Plan {
 // chillers would.
 pub data Advice { best: Plan, can_cool_alone: Bool }
 
-pub fn Plan.duty(self, plant: Plant) -> Duty { tower_duty(plant, @setpoint, @chillers) }
+pub fn Plan.duty(self, plant: Plant) -> Duty {
+  claim identical(result, @required_duty(plant))
+
+  tower_duty(plant, @setpoint, @chillers)
+}
 
 pub fn Plan.chiller_power(self) -> Kilowatts { @chillers?.power else 0 }
 
@@ -35,10 +39,20 @@ pub spec fn Plan.mode(self) -> Mode {
   if @chillers is none { :towers_alone } else { :with_chillers }
 }
 
+// What the towers have to do for a plan to hold: get rid of the building's heat and of every watt
+// that the chillers draw, with the water leaving at the setpoint. It calls none of the planner's
+// helpers, so that a slip in one of those can't change this too.
+pub spec fn Plan.required_duty(self, plant: Plant) -> Duty {
+  cold_water = Celsius.units(10 * @setpoint.units)
+  stage = @chillers else return Duty { heat_kw: plant.load_kw, cold_water }
+  Duty { heat_kw: plant.load_kw + F64(stage.power.units) / 1000.0, cold_water }
+}
+
 // Whether the plant can hold the plan's setpoint, and so meet the entire load.
 pub spec fn Plan.works(self, plant: Plant, wet_bulb: Celsius) -> Bool {
-  water = celsius(@setpoint)
-  plant.bank.meets(@duty(plant), wet_bulb, @towers)
+  duty = @required_duty(plant)
+  water = duty.cold_water
+  plant.bank.meets(duty, wet_bulb, @towers)
     and if @chillers is some(stage) {
       plant.chillers.can_carry(plant.load_kw, water, stage.running)
         and stage.power == plant.chillers.power(plant.load_kw, water, stage.running)
@@ -50,8 +64,9 @@ pub spec fn Plan.works(self, plant: Plant, wet_bulb: Celsius) -> Bool {
 // The plans that the best one is proved to match or beat. Any other stage of chillers draws more
 // power, and so leaves the towers more heat too, but that it's no better is only tested.
 pub spec fn Plan.is_rival(self, plant: Plant, wet_bulb: Celsius) -> Bool {
-  water = celsius(@setpoint)
-  plant.bank.surely_meets(@duty(plant), wet_bulb, @towers)
+  duty = @required_duty(plant)
+  water = duty.cold_water
+  plant.bank.surely_meets(duty, wet_bulb, @towers)
     and if @chillers is some(stage) {
       plant.chillers.best_stage(plant.load_kw, water) == stage
     } else {
