@@ -57,7 +57,7 @@ pub spec fn Plan.works(self, plant: Plant, wet_bulb: Celsius) -> Bool {
       plant.chillers.can_carry(plant.load_kw, water, stage.running)
         and stage.power == plant.chillers.power(plant.load_kw, water, stage.running)
     } else {
-      plant.exchanger_takes_load(water)
+      plant.is_cooled_by(water)
     }
 }
 
@@ -70,7 +70,7 @@ pub spec fn Plan.is_rival(self, plant: Plant, wet_bulb: Celsius) -> Bool {
     and if @chillers is some(stage) {
       plant.chillers.best_stage(plant.load_kw, water) == stage
     } else {
-      plant.exchanger_takes_load(water)
+      plant.is_cooled_by(water)
     }
 }
 
@@ -93,13 +93,12 @@ pub fn advise(plant: Plant, wet_bulb: Celsius) -> Advice? {
   // Water never leaves at or below the wet bulb.
   claim if result is some(advice) { advice.best.setpoint.units * 10 > wet_bulb.units }
 
-  // With the chillers off, the water is cold enough for the building, and the towers get rid of all
-  // of its heat.
+  // With the chillers off, the water is cold enough for the building at both ends of the exchanger,
+  // and the towers get rid of all of its heat.
   claim if result is some(advice) and advice.best.chillers is none {
-    cold_water = celsius(advice.best.setpoint)
+    cold_water = Celsius.units(10 * advice.best.setpoint.units)
     advice.can_cool_alone
-      and plant.exchanger is some(exchanger)
-      and cold_water + exchanger.approach_c <= exchanger.supply_c
+      and plant.is_cooled_by(cold_water)
       and plant.bank.meets(
         Duty { heat_kw: plant.load_kw, cold_water },
         wet_bulb,

@@ -39,7 +39,18 @@ pub fn Plant.from_json(source: [u8]) -> Plant {
 
 // Whether tower water at this temperature takes the entire load from the building. It has to be
 // colder than the building's water at both ends of the exchanger, and it warms on its way through.
+// This states the rule for the claims, so it shares no helper or constant with the code below.
+pub spec fn Plant.is_cooled_by(self, cold_water: Celsius) -> Bool {
+  exchanger = @exchanger else return false
+  warming = @load_kw / (@bank.towers.water_l_s * 4.186)
+  warmest_allowed = F64(exchanger.return_c.units - exchanger.approach_c.units) / 100.0
+  cold_water.units + exchanger.approach_c.units <= exchanger.supply_c.units
+    and F64(cold_water.units) / 100.0 + warming <= warmest_allowed
+}
+
 pub fn Plant.exchanger_takes_load(self, cold_water: WaterTemperature) -> Bool {
+  claim result == @is_cooled_by(cold_water)
+
   exchanger = @exchanger else return false
   hot_water = @bank.hot_water(Duty { heat_kw: @load_kw, cold_water })
   cold_water <= exchanger.supply_c - exchanger.approach_c
