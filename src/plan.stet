@@ -74,6 +74,11 @@ pub spec fn Plan.is_rival(self, plant: Plant, wet_bulb: Celsius) -> Bool {
     }
 }
 
+// Whether there's a way to meet the entire load with the chillers off.
+pub spec fn towers_suffice(plant: Plant, wet_bulb: Celsius) -> Bool {
+  any plan: Plan { plan.chillers is none and plan.works(plant, wet_bulb) }
+}
+
 // Returns none if the plant can't meet its load in this weather.
 pub fn advise(plant: Plant, wet_bulb: Celsius) -> Advice? {
   claim if result is some(advice) { advice.best.works(plant, wet_bulb) }
@@ -106,6 +111,9 @@ pub fn advise(plant: Plant, wet_bulb: Celsius) -> Advice? {
       )
   }
 
+  // Nobody is told that the chillers could be switched off when the towers would fall short.
+  claim if result is some(advice) and advice.can_cool_alone { towers_suffice(plant, wet_bulb) }
+
   chilled = best_plan(plant, wet_bulb, :with_chillers)
   alone = best_plan(plant, wet_bulb, :towers_alone)
     else return Advice { best: try chilled, can_cool_alone: false }
@@ -114,6 +122,21 @@ pub fn advise(plant: Plant, wet_bulb: Celsius) -> Advice? {
 
 // The highest wet bulb at which the towers can cool the building alone, or none if they never can.
 pub fn towers_alone_limit(plant: Plant) -> Celsius? {
+  // The towers suffice at the limit, and nothing just above it was missed. That they suffice at
+  // every lower wet bulb too, and at no higher one, is only tested.
+  claim if result is some(limit) { towers_suffice(plant, limit) }
+  claim if result is some(limit) and limit < air.highest_wet_bulb {
+    every rival: Plan {
+      if rival.chillers is none { not rival.is_rival(plant, limit + 0.01) }
+    }
+  }
+
+  claim if result is none {
+    every rival: Plan {
+      if rival.chillers is none { not rival.is_rival(plant, air.lowest_wet_bulb) }
+    }
+  }
+
   span = air.highest_wet_bulb - air.lowest_wet_bulb
   fall = try bisect.lowest_passing(0, span.units, trial => {
     best_plan(plant, air.highest_wet_bulb - Celsius.units(trial), :towers_alone) is not none
