@@ -29,15 +29,24 @@ pub spec fn Chillers.can_carry(self, load_kw: F64, water: Celsius, running: Coun
     and load_kw <= F64(running) * @capacity_kw(water)
 }
 
-// The stage that carries the load with the least power, or none if no stage carries it.
+// Whether the stage carries the load, and no other number of chillers would with less power.
+pub spec fn Chillers.draws_least(self, load_kw: F64, water: Celsius, stage: Stage) -> Bool {
+  @can_carry(load_kw, water, stage.running)
+    and stage.power == @power(load_kw, water, stage.running)
+    and every running: Count {
+      if @can_carry(load_kw, water, running) { stage.power <= @power(load_kw, water, running) }
+    }
+}
+
+// The stage that carries the load with the least power, or none if no stage carries it. Of two that
+// tie, the one with fewer chillers wins.
 pub fn Chillers.best_stage(self, load_kw: F64, water: Celsius) -> Stage? {
-  claim if result is some(best) {
-    @can_carry(load_kw, water, best.running) and best.power == @power(load_kw, water, best.running)
-  }
+  claim if result is some(best) { @draws_least(load_kw, water, best) }
 
   claim every running: Count {
     if @can_carry(load_kw, water, running) {
-      result is some(best) and best.power <= @power(load_kw, water, running)
+      result is some(best)
+        and (best.power, best.running) <= (@power(load_kw, water, running), running)
     }
   }
 
@@ -48,13 +57,15 @@ pub fn Chillers.best_stage(self, load_kw: F64, water: Celsius) -> Stage? {
   var best: Stage? = none
   for running in 1..@count + 1 {
     invariant if best is some(stage) {
-      @can_carry(load_kw, water, stage.running)
+      stage.running < running
+        and @can_carry(load_kw, water, stage.running)
         and stage.power == @power(load_kw, water, stage.running)
     }
 
     invariant every fewer: Count {
       if fewer < running and @can_carry(load_kw, water, fewer) {
-        best is some(stage) and stage.power <= @power(load_kw, water, fewer)
+        best is some(stage)
+          and (stage.power, stage.running) <= (@power(load_kw, water, fewer), fewer)
       }
     }
 

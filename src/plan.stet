@@ -32,6 +32,10 @@ pub fn Plan.duty(self, plant: Plant) -> Duty {
 pub fn Plan.chiller_power(self) -> Kilowatts { @chillers?.power else 0 }
 
 pub fn Plan.total_power(self, plant: Plant) -> Kilowatts {
+  // Plans are ranked by this in the claims too, so it mustn't leave anything out.
+  claim result - plant.bank.fan_power(@towers)
+    == if @chillers is some(stage) { stage.power } else { 0 }
+
   @chiller_power() + plant.bank.fan_power(@towers)
 }
 
@@ -68,10 +72,25 @@ pub spec fn Plan.is_rival(self, plant: Plant, wet_bulb: Celsius) -> Bool {
   water = duty.cold_water
   plant.bank.surely_meets(duty, wet_bulb, @towers)
     and if @chillers is some(stage) {
-      plant.chillers.best_stage(plant.load_kw, water) == stage
+      plant.chillers.draws_least(plant.load_kw, water, stage)
     } else {
       plant.is_cooled_by(water)
     }
+}
+
+// The order of plans. Less power wins. In a tie the towers alone win, then the warmer setpoint, and
+// then fewer machines.
+pub spec fn Plan.matches_or_beats(self, other: Plan, plant: Plant) -> Bool {
+  if @total_power(plant) != other.total_power(plant) {
+    @total_power(plant) < other.total_power(plant)
+  } else if @mode() != other.mode() {
+    @chillers is none
+  } else if @setpoint != other.setpoint {
+    @setpoint > other.setpoint
+  } else {
+    @towers.cells <= other.towers.cells
+      and (@chillers?.running else 0) <= (other.chillers?.running else 0)
+  }
 }
 
 // Whether there's a way to meet the entire load with the chillers off.
@@ -85,7 +104,7 @@ pub fn advise(plant: Plant, wet_bulb: Celsius) -> Advice? {
   claim every rival: Plan {
     if rival.is_rival(plant, wet_bulb) {
       result is some(advice)
-        and advice.best.total_power(plant) <= rival.total_power(plant)
+        and advice.best.matches_or_beats(rival, plant)
         and (advice.can_cool_alone or rival.chillers is not none)
     }
   }
@@ -151,7 +170,7 @@ fn best_plan(plant: Plant, wet_bulb: Celsius, mode: Mode) -> Plan? {
   claim if result is some(best) { best.works(plant, wet_bulb) and best.mode() == mode }
   claim every rival: Plan {
     if rival.mode() == mode and rival.is_rival(plant, wet_bulb) {
-      result is some(best) and best.total_power(plant) <= rival.total_power(plant)
+      result is some(best) and best.matches_or_beats(rival, plant)
     }
   }
 
@@ -161,7 +180,7 @@ fn best_plan(plant: Plant, wet_bulb: Celsius, mode: Mode) -> Plan? {
       if rival.setpoint.units < tenths
           and rival.mode() == mode
           and rival.is_rival(plant, wet_bulb) {
-        best is some(plan) and plan.total_power(plant) <= rival.total_power(plant)
+        best is some(plan) and plan.matches_or_beats(rival, plant)
       }
     }
 
@@ -176,7 +195,7 @@ fn plan_at(plant: Plant, wet_bulb: Celsius, mode: Mode, setpoint: Setpoint) -> P
   claim if result is some(plan) { plan.works(plant, wet_bulb) and plan.mode() == mode }
   claim every rival: Plan {
     if rival.setpoint == setpoint and rival.mode() == mode and rival.is_rival(plant, wet_bulb) {
-      result is some(plan) and plan.total_power(plant) <= rival.total_power(plant)
+      result is some(plan) and plan.matches_or_beats(rival, plant)
     }
   }
 
@@ -188,10 +207,11 @@ fn plan_at(plant: Plant, wet_bulb: Celsius, mode: Mode, setpoint: Setpoint) -> P
 
   duty = tower_duty(plant, setpoint, chillers)
 
-  // A rival has the same chillers, and so the same duty. Only its fans could do better.
+  // A rival's chillers draw the same power, so it has the same duty. Only its fans could do better.
   prove every rival: Plan {
     if rival.setpoint == setpoint and rival.mode() == mode and rival.is_rival(plant, wet_bulb) {
-      rival.chillers == chillers and plant.bank.surely_meets(duty, wet_bulb, rival.towers)
+      rival.chillers?.power == chillers?.power
+        and plant.bank.surely_meets(duty, wet_bulb, rival.towers)
     }
   }
 

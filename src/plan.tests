@@ -1,3 +1,4 @@
+import ./chiller { Chillers, Curve }
 import ./model { Model }
 import ./samples { plant_with }
 import ./tower { Bank, Rating, Towers }
@@ -68,6 +69,21 @@ test "the chillers stay on if the fans alone would use more" {
   cell_rating = Rating { ..samples.cell_rating, fan_kw: 500.0 }
   advice = advise(plant_with(installed: Towers { ..samples.towers, cell_rating }), 3)
   expect advice is some(found) and found.can_cool_alone and found.best.chillers is not none
+}
+
+test "in a tie, the warmest setpoint wins, with the fewest cells and chillers" {
+  // These chillers draw a tenth of their load however they're run, and slow fans draw under a watt.
+  cold = Curve { condenser_water_c: 18, capacity_kw: 2000.0, power_kw: [50.0, 200.0] }
+  curves = [cold, Curve { ..cold, condenser_water_c: 35 }]
+  chillers = Chillers { count: 6, load_percent: [25.0, 100.0], curves }
+  cell_rating = Rating { ..samples.cell_rating, fan_kw: 0.001 }
+  towers = Towers { ..samples.towers, cell_rating }
+  plant = Plant { ..plant_with(3000.0, towers), chillers, exchanger: none }
+
+  plan = best(plant, 0)
+  expect plan.total_power(plant) == 300
+  expect plan_at(plant, 0, :with_chillers, 30)?.total_power(plant) == 300
+  expect plan.setpoint == 35 and plan.towers.cells == 3 and plan.chillers?.running == 2
 }
 
 test "the least power is what a plain model finds, to within 0.3% of the air flow" {

@@ -108,12 +108,13 @@ pub spec fn Bank.surely_meets(self, duty: Duty, wet_bulb: Celsius, setting: Sett
   }
 }
 
-// The setting that does the duty with the least fan power, or none if no setting does it.
+// The setting that does the duty with the least fan power, or none if no setting does it. Of two
+// that tie, the one with fewer cells wins.
 pub fn Bank.best_setting(self, duty: Duty, wet_bulb: Celsius) -> Setting? {
   claim if result is some(best) { @meets(duty, wet_bulb, best) }
   claim every other: Setting {
     if @surely_meets(duty, wet_bulb, other) {
-      result is some(best) and @fan_power(best) <= @fan_power(other)
+      result is some(best) and (@fan_power(best), best.cells) <= (@fan_power(other), other.cells)
     }
   }
 
@@ -132,7 +133,7 @@ pub fn Bank.best_setting(self, duty: Duty, wet_bulb: Celsius) -> Setting? {
     }
   }
 
-  settings.min_by(setting => @fan_power(setting))
+  settings.min_by(setting => (@fan_power(setting), setting.cells))
 }
 
 // By the fan laws, power goes as the cube of the speed.
