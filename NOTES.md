@@ -27,7 +27,10 @@
   to 0.01 °C.
 - Chiller curves are joined by straight lines. Below its lowest listed load, a chiller draws as much
   as it does at that load. All of its power ends up in the tower water.
-- In a tie for power, the towers alone win, then the warmer setpoint, then fewer machines.
+- Chillers may carry a load that's exactly their capacity. A part in a trillion is allowed for
+  rounding.
+- Power is compared in whole watts. In a tie, the towers alone win, then the warmer setpoint, then
+  fewer machines.
 - Towers that could never run are refused as bad input. Too few chillers give `NONE` instead, since
   the towers may still manage alone in the cold.
 - Each number is checked against a wide range as it's read, such as 1 to 1,000 cells or chillers and

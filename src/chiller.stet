@@ -22,11 +22,12 @@ pub type Curves = List<Curve>
 pub data Stage { running: Count, power: Power }
 
 // Whether so many chillers can carry the load with this condenser water. The curves are never
-// extended, since they end where the chillers' own limits do.
+// extended, since they end where the chillers' own limits do. A part in a trillion is allowed for
+// rounding, which could otherwise put a load that's exactly at their capacity above it.
 pub spec fn Chillers.can_carry(self, load_kw: F64, water: Celsius, running: Count) -> Bool {
   running <= @count
     and @curves[0].condenser_water_c <= water <= @curves[@curves.size - 1].condenser_water_c
-    and load_kw <= F64(running) * @capacity_kw(water)
+    and load_kw <= F64(running) * @capacity_kw(water) * (1.0 + 1e-12)
 }
 
 // Whether the stage carries the load, and no other number of chillers would with less power.
@@ -54,6 +55,7 @@ pub fn Chillers.best_stage(self, load_kw: F64, water: Celsius) -> Stage? {
   if water > @curves[@curves.size - 1].condenser_water_c { return none }
 
   capacity_kw = @capacity_kw(water)
+  room_for_rounding = 1.0 + 1e-12
   var best: Stage? = none
   for running in 1..@count + 1 {
     invariant if best is some(stage) {
@@ -69,7 +71,7 @@ pub fn Chillers.best_stage(self, load_kw: F64, water: Celsius) -> Stage? {
       }
     }
 
-    if load_kw <= F64(running) * capacity_kw {
+    if load_kw <= F64(running) * capacity_kw * room_for_rounding {
       power = @power(load_kw, water, running)
       if best is some(stage) and stage.power <= power { continue }
       best = Stage { running, power }

@@ -26,6 +26,17 @@ test "chillers are never overloaded" {
   expect chillers.best_stage(6000.0, 30.1) is none
 }
 
+test "chillers may run right at their capacity, and not a watt above it" {
+  // As floats, three times 1,758.6 is less than 5,275.8.
+  (tenths_kw, count) = (each(17_580..17_590), each(1..=7))
+  curves = chillers.curves.map(curve => Curve { ..curve, capacity_kw: F64(tenths_kw) / 10.0 })
+  level = Chillers { ..chillers, count, curves }
+  load_kw = F64(tenths_kw * count) / 10.0
+  expect level.best_stage(load_kw, 27)
+    == Stage { running: count, power: Power.units(277_000 * count) }
+  expect level.best_stage(load_kw + 0.001, 27) is none
+}
+
 test "the curves aren't extended" {
   expect chillers.best_stage(1000.0, 17.99) is none
   expect chillers.best_stage(1000.0, 35) is not none
