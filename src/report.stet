@@ -9,6 +9,8 @@ import ./units { Celsius, Kilowatts }
 import ./weather { Weather }
 
 pub type Report { plant: Plant, rows: List<Row> }
+  // So all that's proved of `advise` holds for each row, at the wet bulb that the row shows.
+  claim every row in @rows { row.answer?.advice == plan.advise(@plant, row.wet_bulb) }
 
 data Row {
   weather: Weather,
@@ -19,6 +21,12 @@ data Row {
 data Answer { advice: Advice, water: WaterUse }
 
 pub fn Report.new(plant: Plant, weathers: [Weather]) -> Report {
+  claim identical(result.plant, plant) and result.rows.size == weathers.size
+  claim every at, weather in weathers {
+    inlet = Air(weather.dry_bulb_c, weather.humidity_percent, plant.bank.pressure)
+    identical(result.rows[at].weather, weather) and result.rows[at].wet_bulb == inlet.wet_bulb
+  }
+
   Report { plant, rows: parallel.map(weathers, weather => Row(plant, weather)) }
 }
 
