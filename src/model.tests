@@ -5,6 +5,7 @@ import ./chiller { Chillers }
 import ./plant { Exchanger }
 import ./tower { Towers }
 import ./units { Celsius }
+import ./weather { Weather }
 
 pub data Model {
   load_kw: F64,
@@ -14,80 +15,142 @@ pub data Model {
   exchanger: Exchanger?,
 }
 
-// The least power in kW, which is infinite if the load can't be met. The fans move `air_factor`
-// times the air that they should, so that two runs can bracket the true answer.
+// A way to run the plant. The fan speed is a share of full speed, and 0 chillers means they're off.
+pub data Choice { setpoint: F64, cells: Int, fan_speed: F64, chillers: Int }
+
+// Whether the plant meets its entire load this way, within all of its limits. Here and below, the
+// fans move `air_factor` times the air that they should, so that two runs can bracket the truth.
+pub fn Model.works(self, choice: Choice, wet_bulb: F64, air_factor: F64) -> Bool {
+  if not (1 <= choice.cells <= @towers.cells - @towers.spare_cells) { return false }
+  if not (F64(@towers.min_fan_percent.units) / 1000.0 <= choice.fan_speed <= 1.0) { return false }
+
+  flow_percent = 100.0 * @towers.water_l_s / F64(choice.cells) / @towers.cell_rating.water_l_s
+  if not (@towers.min_flow_percent <= flow_percent <= @towers.max_flow_percent) { return false }
+
+  cold = choice.setpoint
+  if cold <= wet_bulb or cold < float(@towers.min_water_c) { return false }
+
+  hot = @hot_water(choice) else return false
+  if hot > float(@towers.max_water_c) { return false }
+  if choice.chillers == 0 {
+    exchanger = @exchanger else return false
+    if cold > float(exchanger.supply_c - exchanger.approach_c) { return false }
+    if hot > float(exchanger.return_c - exchanger.approach_c) { return false }
+  }
+
+  ratio = @towers.water_l_s / (air_factor * @air_kg_s(choice))
+  merkel(hot, cold, wet_bulb, ratio, @pressure) <= @fill_merkel(ratio)
+}
+
+// The least power in kW, which is infinite if the load can't be met.
 pub fn Model.least_power(self, wet_bulb: F64, air_factor: F64) -> F64 {
   var least = F64.infinity()
-  for cells in 1..=@towers.cells - @towers.spare_cells {
-    flow_percent = 100.0 * @towers.water_l_s / F64(cells) / @towers.cell_rating.water_l_s
-    if not (@towers.min_flow_percent <= flow_percent <= @towers.max_flow_percent) { continue }
-
-    for running in 0..=@chillers.count {
-      least = min(least, @least_power_with(cells, running, wet_bulb, air_factor))
-    }
+  for chillers in 0..=@chillers.count {
+    least = min(least, @least_power_with(chillers, wet_bulb, air_factor))
   }
 
   least
 }
 
-fn Model.least_power_with(self, cells: Int, running: Int, wet_bulb: F64, air_factor: F64) -> F64 {
-  density = @pressure / 101.325
-  var least = F64.infinity(), speed = 1000  // in thousandths
-  for tenths in 1..=700 {
-    cold = F64(tenths) / 10.0
-    chiller_kw = if running == 0 { 0.0 } else { @chiller_kw(running, cold) else continue }
-    hot = cold + (@load_kw + chiller_kw) / (4.186 * @towers.water_l_s)
-    if cold < float(@towers.min_water_c) or hot > float(@towers.max_water_c) { continue }
-    if running == 0 {
-      exchanger = @exchanger else continue
-      if cold > float(exchanger.supply_c - exchanger.approach_c) { continue }
-      if hot > float(exchanger.return_c - exchanger.approach_c) { continue }
-    }
-
-    // Warmer water needs no more air, so the fans slow down from where they were.
-    air_per_step = air_factor * density / 1000.0
-    if not @cools(cells, F64(speed) * air_per_step, hot, cold, wet_bulb) { continue }
-    while speed > @towers.min_fan_percent.units
-        and @cools(cells, F64(speed - 1) * air_per_step, hot, cold, wet_bulb) {
-      speed -= 1
-    }
-
-    fan_kw = F64(cells) * @towers.cell_rating.fan_kw * density * (F64(speed) / 1000.0).powi(3)
-    least = min(least, chiller_kw + fan_kw)
-  }
-
-  least
+pub fn Model.can_cool_alone(self, wet_bulb: F64, air_factor: F64) -> Bool {
+  @least_power_with(0, wet_bulb, air_factor) < F64.infinity()
 }
 
-fn Model.cools(self, cells: Int, relative_air: F64, hot: F64, cold: F64, wet_bulb: F64) -> Bool {
-  rating = @towers.cell_rating
-  rated_wet_bulb = float(rating.wet_bulb_c)
-  air_density = (101.325 - vapor_kpa(rated_wet_bulb)) / (0.287 * (rated_wet_bulb + 273.15))
-  rated_ratio = rating.water_l_s / (rating.air_m3_s * air_density)
-  rated = merkel(
-    float(rating.hot_water_c),
-    float(rating.cold_water_c),
-    rated_wet_bulb,
-    rated_ratio,
-    101.325,
-  )
-
-  ratio = @towers.water_l_s / (F64(cells) * rating.air_m3_s * air_density * relative_air)
-  merkel(hot, cold, wet_bulb, ratio, @pressure)
-    <= rated * (ratio / rated_ratio).pow(-@towers.fill_exponent)
+pub fn Model.fan_kw(self, choice: Choice) -> F64 {
+  F64(choice.cells) * @towers.cell_rating.fan_kw * @pressure / 101.325 * choice.fan_speed.powi(3)
 }
 
-fn Model.chiller_kw(self, running: Int, cold: F64) -> F64? {
-  curves = @chillers.curves
+// Returns none if the chillers would be overloaded, or their water is off the curves.
+pub fn Model.chiller_kw(self, choice: Choice) -> F64? {
+  if choice.chillers == 0 { return 0.0 }
+  if choice.chillers > @chillers.count { return none }
+
+  (curves, cold, running) = (@chillers.curves[..], choice.setpoint, F64(choice.chillers))
   temperatures = curves.map(curve => float(curve.condenser_water_c))
   capacity = try read_off(temperatures, curves.map(curve => F64(curve.capacity_kw)), cold)
-  percent = max(100.0 * @load_kw / F64(running) / capacity, @chillers.load_percent[0])
+  percent = max(100.0 * @load_kw / running / capacity, @chillers.load_percent[0])
   var powers = List<F64>()
   for curve in curves {
     powers.push(try read_off(@chillers.load_percent, curve.power_kw, percent))
   }
 
-  F64(running) * try read_off(temperatures, powers, cold)
+  running * try read_off(temperatures, powers, cold)
+}
+
+// Where the air, and the water that it takes to saturate it, have the enthalpy of saturated air.
+pub fn Model.wet_bulb(self, weather: Weather) -> F64 {
+  moisture = @moisture(weather)
+  var low = -80.0, high: F64 = weather.dry_bulb_c
+  for _ in 0..40 {
+    trial = (low + high) / 2.0
+    added = (saturated_moisture(trial, @pressure) - moisture) * 4.186 * trial
+    is_too_warm =
+      saturated_enthalpy(trial, @pressure) > enthalpy(weather.dry_bulb_c, moisture) + added
+    if is_too_warm { high = trial } else { low = trial }
+  }
+
+  high
+}
+
+fn Model.least_power_with(self, chillers: Int, wet_bulb: F64, air_factor: F64) -> F64 {
+  var least = F64.infinity()
+  for cells in 1..=@towers.cells {
+    // Warmer water only needs more air if the chillers draw more, and then it's no better. So the
+    // fans slow down from where they were.
+    var slowest = 1000  // in thousandths
+    for tenths in 1..=700 {
+      from = slowest
+      for speed in reverse 1..from + 1 {
+        choice = Choice {
+          setpoint: F64(tenths) / 10.0,
+          cells,
+          fan_speed: F64(speed) / 1000.0,
+          chillers,
+        }
+
+        if not @works(choice, wet_bulb, air_factor) { break }
+
+        chiller_kw = @chiller_kw(choice) else panic("a choice that works is on the curves")
+        least = min(least, chiller_kw + @fan_kw(choice))
+        slowest = speed
+      }
+    }
+  }
+
+  least
+}
+
+fn Model.hot_water(self, choice: Choice) -> F64? {
+  choice.setpoint + (@load_kw + try @chiller_kw(choice)) / (4.186 * @towers.water_l_s)
+}
+
+// The Merkel number that the fill has at this ratio of water to air.
+fn Model.fill_merkel(self, ratio: F64) -> F64 {
+  rating = @towers.cell_rating
+  rated_ratio = rating.water_l_s / @rated_air_kg_s()
+  rated = merkel(
+    float(rating.hot_water_c),
+    float(rating.cold_water_c),
+    float(rating.wet_bulb_c),
+    rated_ratio,
+    101.325,
+  )
+  rated * (ratio / rated_ratio).pow(-@towers.fill_exponent)
+}
+
+fn Model.air_kg_s(self, choice: Choice) -> F64 {
+  F64(choice.cells) * @rated_air_kg_s() * choice.fan_speed * @pressure / 101.325
+}
+
+fn Model.rated_air_kg_s(self) -> F64 {
+  wet_bulb = float(@towers.cell_rating.wet_bulb_c)
+  @towers.cell_rating.air_m3_s * (101.325 - vapor_kpa(wet_bulb)) / (0.287 * (wet_bulb + 273.15))
+}
+
+// Moisture is in kg of water for each kg of dry air.
+fn Model.moisture(self, weather: Weather) -> F64 {
+  vapor = weather.humidity_percent / 100.0 * vapor_kpa(weather.dry_bulb_c)
+  0.622 * vapor / (@pressure - vapor)
 }
 
 fn read_off(xs: [F64], ys: [F64], x: F64) -> F64? {
@@ -102,11 +165,11 @@ fn read_off(xs: [F64], ys: [F64], x: F64) -> F64? {
 // By Simpson's rule.
 fn merkel(hot: F64, cold: F64, wet_bulb: F64, ratio: F64, pressure: F64) -> F64 {
   step = (hot - cold) / 16.0
-  inlet = enthalpy(wet_bulb, pressure)
+  inlet = saturated_enthalpy(wet_bulb, pressure)
   var sum = 0.0
   for point in 0..=16 {
     rise = step * F64(point)
-    force = enthalpy(cold + rise, pressure) - inlet - ratio * 4.186 * rise
+    force = saturated_enthalpy(cold + rise, pressure) - inlet - ratio * 4.186 * rise
     if force <= 0.0 { return F64.infinity() }
     weight = if point == 0 or point == 16 { 1.0 } else if point % 2 == 1 { 4.0 } else { 2.0 }
     sum += weight / force
@@ -115,9 +178,17 @@ fn merkel(hot: F64, cold: F64, wet_bulb: F64, ratio: F64, pressure: F64) -> F64 
   4.186 * sum * step / 3.0
 }
 
-fn enthalpy(saturated_at: F64, pressure: F64) -> F64 {
-  vapor = vapor_kpa(saturated_at)
-  1.006 * saturated_at + 0.622 * vapor / (pressure - vapor) * (2501.0 + 1.86 * saturated_at)
+fn enthalpy(temperature: F64, moisture: F64) -> F64 {
+  1.006 * temperature + moisture * (2501.0 + 1.86 * temperature)
+}
+
+fn saturated_enthalpy(temperature: F64, pressure: F64) -> F64 {
+  enthalpy(temperature, saturated_moisture(temperature, pressure))
+}
+
+fn saturated_moisture(temperature: F64, pressure: F64) -> F64 {
+  vapor = vapor_kpa(temperature)
+  0.622 * vapor / (pressure - vapor)
 }
 
 // By Buck's formula.

@@ -1,0 +1,194 @@
+// Reads the printed report as a technician would, and asks the plain model whether it's true.
+import ./chiller { Chillers, Curve }
+import ./model { Choice, Model }
+import ./plant { Exchanger, Plant }
+import ./report { Report }
+import ./samples
+import ./tower { Bank, Rating, Towers }
+import ./weather { Weather }
+
+// The model has other formulas, so the two only agree to within 0.3% of the air flow.
+const more_air = 1.003
+const less_air = 0.997
+
+const power_rounding = 0.052  // Power is counted in whole watts, and printed to 0.1 kW.
+
+const example = Model {
+  load_kw: 4000.0,
+  pressure: 101.325,
+  towers: samples.towers,
+  chillers: samples.chillers,
+  exchanger: samples.exchanger,
+}
+
+// The lines below the headings.
+fn printed_lines(plain: Model, weathers: [Weather]) -> List<Text> {
+  bank = Bank(plain.towers, plain.pressure)
+  plant = Plant {
+    load_kw: plain.load_kw,
+    bank,
+    chillers: plain.chillers,
+    exchanger: plain.exchanger,
+  }
+
+  Report(plant, weathers).text().lines()[2..].map(line => "{line}")
+}
+
+// The words of a row that has no name.
+type Column =
+  | air
+  | humidity
+  | wet_bulb
+  | setpoint
+  | cells
+  | fans
+  | chillers
+  | fan_kw
+  | chiller_kw
+  | total_kw
+  | evaporation
+  | makeup
+  | alone
+
+data Row { line: Text }
+
+fn Row.word(self, column: Column) -> Str {
+  @line.words().get(Int(column)) else panic("the row is too short")
+}
+
+fn Row.number(self, column: Column) -> F64 {
+  @word(column).trim_prefix("*").to_float() else panic("it isn't a number")
+}
+
+fn Row.count(self, column: Column) -> Int {
+  @word(column).to_int() else panic("it isn't a whole number")
+}
+
+fn Row.choice(self) -> Choice {
+  Choice {
+    setpoint: @number(:setpoint),
+    cells: @count(:cells),
+    fan_speed: (10.0 * @number(:fans)).round() / 1000.0,
+    chillers: if @word(:chillers) == "off" { 0 } else { @count(:chillers) },
+  }
+}
+
+fn weather_of(dry_bulb_c: F64, humidity_percent: F64) -> Weather {
+  Weather { name: none, dry_bulb_c, humidity_percent }
+}
+
+fn expect_true_row(plain: Model, weather: Weather, row: Row) {
+  // It's rounded up to 0.01 °C, and the two formulas differ by less than 0.005 °C.
+  wet_bulb = row.number(:wet_bulb)
+  expect -0.005 < wet_bulb - plain.wet_bulb(weather) < 0.015
+
+  least_kw = plain.least_power(wet_bulb, less_air)
+  if row.word(:setpoint) == "NONE" {
+    expect least_kw == F64.infinity()
+    return
+  }
+
+  choice = row.choice()
+  expect plain.works(choice, wet_bulb, more_air)
+  expect choice.setpoint > plain.wet_bulb(weather)
+
+  fan_kw = plain.fan_kw(choice)
+  chiller_kw = plain.chiller_kw(choice) else panic("a choice that works is on the curves")
+  expect fan_kw + chiller_kw <= least_kw + 0.002
+  expect (row.number(:fan_kw) - fan_kw).abs() <= power_rounding
+  expect (row.number(:chiller_kw) - chiller_kw).abs() <= power_rounding
+  expect (row.number(:total_kw) - fan_kw - chiller_kw).abs() <= power_rounding
+
+  is_slowest = row.number(:fans) == F64(plain.towers.min_fan_percent.units) / 10.0
+  expect row.word(:fans).starts_with("*") == is_slowest
+
+  expect (row.word(:alone) == "yes") == (choice.chillers == 0)
+  if row.word(:alone) == "no" {
+    expect not plain.can_cool_alone(wet_bulb, less_air)
+  } else {
+    expect plain.can_cool_alone(wet_bulb, more_air)
+  }
+}
+
+// Returns the wet bulb up to which the note says that the towers can work alone.
+fn expect_true_limit(plain: Model, note: Str) -> F64? {
+  rest = note.strip_prefix("The towers can cool the building alone at wet bulbs up to ") else {
+    expect note.starts_with("The towers can't cool the building alone")
+    expect not plain.can_cool_alone(plain.wet_bulb(weather_of(-70.0, 0.0)), less_air)
+    return none
+  }
+
+  limit = rest.trim_suffix(" °C.").to_float() else panic("it isn't a number")
+  expect plain.can_cool_alone(limit, more_air)
+  expect not plain.can_cool_alone(limit + 0.01, less_air)
+  limit
+}
+
+// Returns the last word of each row, so that a test can show which answers it has reached.
+fn expect_true_report(plain: Model, weathers: [Weather]) -> Text {
+  lines = printed_lines(plain, weathers)
+  limit = expect_true_limit(plain, lines[weathers.size + 1])
+  var verdicts = List<Text>()
+  for at, weather in weathers {
+    row = Row { line: lines[at] }
+    expect_true_row(plain, weather, row)
+
+    verdict = row.line.words().last() else panic("the row is empty")
+    is_within_limit = limit is some(highest) and row.number(:wet_bulb) <= highest
+    expect (verdict is "yes" | "could") == is_within_limit
+    verdicts.push(verdict)
+  }
+
+  verdicts.join(" ")
+}
+
+// Unlike the example's, these are at their best at full load, and take colder water.
+const fixed_speed_chillers = Chillers {
+  count: 6,
+  load_percent: [40.0, 100.0],
+  curves: [
+    Curve { condenser_water_c: 12.75, capacity_kw: 1000.0, power_kw: [75.0, 125.0] },
+    Curve { condenser_water_c: 38.25, capacity_kw: 700.0, power_kw: [95.0, 170.0] },
+  ],
+}
+
+const warm_exchanger = Exchanger { supply_c: 27, return_c: 40, approach_c: 2.25 }
+
+// The warm end decides.
+const narrow_exchanger = Exchanger { supply_c: 20, return_c: 22, approach_c: 1 }
+
+test "the model agrees with the report, from frost to steam" {
+  set_time_limit(120s)
+  hungry_fans = Towers {
+    ..samples.towers,
+    cell_rating: Rating { ..samples.cell_rating, fan_kw: 500.0 },
+  }
+
+  (plain, verdicts) = each(
+    (example, "yes yes no no no NONE"),
+    (Model { ..example, pressure: 65.0 }, "yes yes no no no NONE"),
+    (Model { ..example, load_kw: 500.0 }, "yes yes yes no no NONE"),
+    (Model { ..example, towers: hungry_fans }, "yes could no no no NONE"),
+    (Model { ..example, chillers: fixed_speed_chillers }, "yes yes no no no no"),
+    (
+      Model { ..example, chillers: Chillers { ..samples.chillers, count: 1 } },
+      "yes yes NONE NONE NONE NONE",
+    ),
+    (
+      Model { ..example, chillers: Chillers { ..samples.chillers, count: 2 } },
+      "yes yes no no NONE NONE",
+    ),
+    (Model { ..example, exchanger: warm_exchanger }, "yes yes yes yes no NONE"),
+    (Model { ..example, exchanger: narrow_exchanger }, "yes yes no no no NONE"),
+    (Model { ..example, exchanger: none }, "no no no no no NONE"),
+  )
+  weathers = [
+    (-25.0, 60.0),
+    (2.0, 80.0),
+    (15.0, 60.0),
+    (38.0, 15.0),
+    (34.0, 70.0),
+    (35.0, 100.0),
+  ].map(((dry_bulb, humidity)) => weather_of(dry_bulb, humidity))
+  expect expect_true_report(plain, weathers) == verdicts
+}
