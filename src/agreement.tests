@@ -1,5 +1,7 @@
 // Reads the printed report as a technician would, and asks the plain model whether it's true.
+import random
 import ./chiller { Chillers, Curve }
+import ./generated
 import ./model { Choice, Model }
 import ./plant { Exchanger, Plant }
 import ./report { Report }
@@ -10,8 +12,6 @@ import ./weather { Weather }
 // The model has other formulas, so the two only agree to within 0.3% of the air flow.
 const more_air = 1.003
 const less_air = 0.997
-
-const power_rounding = 0.052  // Power is counted in whole watts, and printed to 0.1 kW.
 
 const example = Model {
   load_kw: 4000.0,
@@ -92,6 +92,9 @@ fn expect_true_row(plain: Model, weather: Weather, row: Row) {
   expect plain.works(choice, wet_bulb, more_air)
   expect choice.setpoint > plain.wet_bulb(weather)
 
+  // Power is printed to 0.1 kW. Before that, each cell's full power and the chillers' power are
+  // rounded to the nearest watt, and the fans' total is rounded down to one.
+  power_rounding = 0.05 + 0.0005 * F64(choice.cells + 1) + 0.001
   fan_kw = plain.fan_kw(choice)
   chiller_kw = plain.chiller_kw(choice) else panic("a choice that works is on the curves")
   expect fan_kw + chiller_kw <= least_kw + 0.002
@@ -191,4 +194,25 @@ test "the model agrees with the report, from frost to steam" {
     (35.0, 100.0),
   ].map(((dry_bulb, humidity)) => weather_of(dry_bulb, humidity))
   expect expect_true_report(plain, weathers) == verdicts
+}
+
+fn expect_true_generated_report(seed: Int) -> Text {
+  var rng = random.new(seed)
+  plain = generated.any_plant(edit rng)
+  expect_true_report(plain, List.filled_by(3, _ => generated.any_weather(edit rng)))
+}
+
+test "the model agrees with the report on any generated plant" (seed: Int) {
+  set_time_limit(120s)
+  _ = expect_true_generated_report(seed)
+}
+
+test "generated plants reach every kind of answer" {
+  set_time_limit(120s)
+  verdicts = List.filled_by(100, seed => expect_true_generated_report(seed)).join(" ")
+  for verdict in ["yes", "could", "no", "NONE"] { expect verdicts.count(verdict) >= 5 }
+}
+
+test "the two agree where the air leaves the towers all but saturated" {
+  _ = expect_true_generated_report(120_000_000)
 }

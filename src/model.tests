@@ -154,6 +154,8 @@ fn Model.moisture(self, weather: Weather) -> F64 {
 }
 
 fn read_off(xs: [F64], ys: [F64], x: F64) -> F64? {
+  if x == xs[0] { return ys[0] }  // There may be only one point.
+
   for at in 1..xs.size {
     weight = (x - xs[at - 1]) / (xs[at] - xs[at - 1])
     if 0.0 <= weight <= 1.0 { return (1.0 - weight) * ys[at - 1] + weight * ys[at] }
@@ -162,16 +164,28 @@ fn read_off(xs: [F64], ys: [F64], x: F64) -> F64? {
   none
 }
 
-// By Simpson's rule.
+// By Simpson's rule, with more strips until it settles. That takes many if the air nears
+// saturation.
 fn merkel(hot: F64, cold: F64, wet_bulb: F64, ratio: F64, pressure: F64) -> F64 {
-  step = (hot - cold) / 16.0
+  var estimate = 0.0
+  for doublings in 2..=14 {
+    finer = simpson(hot, cold, wet_bulb, ratio, pressure, strips: 1 << doublings)
+    if finer == F64.infinity() or (finer - estimate).abs() < 1e-4 * finer { return finer }
+    estimate = finer
+  }
+
+  estimate
+}
+
+fn simpson(hot: F64, cold: F64, wet_bulb: F64, ratio: F64, pressure: F64, strips: Int) -> F64 {
+  step = (hot - cold) / F64(strips)
   inlet = saturated_enthalpy(wet_bulb, pressure)
   var sum = 0.0
-  for point in 0..=16 {
+  for point in 0..=strips {
     rise = step * F64(point)
     force = saturated_enthalpy(cold + rise, pressure) - inlet - ratio * 4.186 * rise
     if force <= 0.0 { return F64.infinity() }
-    weight = if point == 0 or point == 16 { 1.0 } else if point % 2 == 1 { 4.0 } else { 2.0 }
+    weight = if point == 0 or point == strips { 1.0 } else if point % 2 == 1 { 4.0 } else { 2.0 }
     sum += weight / force
   }
 
