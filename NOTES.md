@@ -7,6 +7,8 @@
   the towers cooling the building alone, so the heat exchanger takes all of the load or none.
 - **Is the required spare a number of cells?** It's taken to be a number of whole cells that stand
   idle in every weather, even if the load then can't be met. No chiller is held back as a spare.
+- **Should evaporation allow for fog in the towers?** The spec names Merkel's theory, which has none,
+  so it doesn't. In a hard frost, that can understate the water use by a fifth or more.
 
 ## Rules that must always hold
 1. A whole number of tower cells runs, and the required spare cells are always left idle.

@@ -69,6 +69,10 @@ with the chillers on and off. At each, the chillers' power is read from their cu
 the building's heat. Merkel's integral then gives the slowest fans, in steps of 0.1%, that get rid
 of that heat, for each number of cells that may run.
 
+Evaporation follows Merkel's theory too, and errs low. For the example plant, it's 3 to 6% below
+what Poppe's fuller method gives in air from 2 to 40 °C. In frost, where fog forms in the towers,
+it's about 18% below at -15 °C, and 30% below at -40 °C and 3,000 m.
+
 ## What's proved, and what's tested
 
 These are proved of the chosen plan, for every plant and wet bulb:

@@ -102,6 +102,8 @@ fn expect_true_row(plain: Model, weather: Weather, row: Row) {
   expect (row.number(:chiller_kw) - chiller_kw).abs() <= power_rounding
   expect (row.number(:total_kw) - fan_kw - chiller_kw).abs() <= power_rounding
 
+  expect_true_water_use(plain, weather, row)
+
   is_slowest = row.number(:fans) == F64(plain.towers.min_fan_percent.units) / 10.0
   expect row.word(:fans).starts_with("*") == is_slowest
 
@@ -111,6 +113,17 @@ fn expect_true_row(plain: Model, weather: Weather, row: Row) {
   } else {
     expect plain.can_cool_alone(wet_bulb, more_air)
   }
+}
+
+// Both figures have to be within 0.5%, before they're rounded for printing.
+fn expect_true_water_use(plain: Model, weather: Weather, row: Row) {
+  evaporation = plain.evaporation(row.choice(), weather, row.number(:wet_bulb), more_air)
+  expect (row.number(:evaporation) - evaporation).abs() <= 0.005 * evaporation + 0.005
+
+  cycles = plain.towers.cycles_of_concentration
+  drift = 3.6 * plain.towers.water_l_s * plain.towers.drift_percent / 100.0
+  makeup = max(evaporation * cycles / (cycles - 1.0), evaporation + drift)
+  expect (row.number(:makeup) - makeup).abs() <= 0.005 * makeup + 0.005
 }
 
 // Returns the wet bulb up to which the note says that the towers can work alone.
@@ -215,4 +228,23 @@ test "generated plants reach every kind of answer" {
 
 test "the two agree where the air leaves the towers all but saturated" {
   _ = expect_true_generated_report(120_000_000)
+}
+
+// README.md gives these figures. Merkel's theory has no fog, and that tells in a hard frost.
+test "the printed evaporation falls short of Poppe's by a known share" {
+  (dry_bulb, humidity, pressure, percent_short) = each(
+    (34.0, 70.0, 101.325, 5.0),
+    (27.0, 50.0, 101.325, 4.0),
+    (40.0, 15.0, 101.325, 3.0),
+    (9.0, 30.0, 101.325, 3.0),
+    (2.0, 80.0, 101.325, 6.0),
+    (-15.0, 70.0, 101.325, 18.0),
+    (40.0, 15.0, 70.108, 3.0),  // at 3,000 m
+    (-15.0, 70.0, 70.108, 16.0),
+    (-40.0, 50.0, 70.108, 30.0),
+  )
+  (plain, weather) = (Model { ..example, pressure }, weather_of(dry_bulb, humidity))
+  row = Row { line: printed_lines(plain, [weather])[0] }
+  share = row.number(:evaporation) / plain.evaporation_by_poppe(row.choice(), weather)
+  expect (100.0 * (1.0 - share) - percent_short).abs() < 1.0
 }

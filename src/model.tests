@@ -80,16 +80,69 @@ pub fn Model.chiller_kw(self, choice: Choice) -> F64? {
 // Where the air, and the water that it takes to saturate it, have the enthalpy of saturated air.
 pub fn Model.wet_bulb(self, weather: Weather) -> F64 {
   moisture = @moisture(weather)
-  var low = -80.0, high: F64 = weather.dry_bulb_c
-  for _ in 0..40 {
-    trial = (low + high) / 2.0
+  temperature_where(trial => {
     added = (saturated_moisture(trial, @pressure) - moisture) * 4.186 * trial
-    is_too_warm =
-      saturated_enthalpy(trial, @pressure) > enthalpy(weather.dry_bulb_c, moisture) + added
-    if is_too_warm { high = trial } else { low = trial }
+    saturated_enthalpy(trial, @pressure) > enthalpy(weather.dry_bulb_c, moisture) + added
+  })
+}
+
+// The evaporation in m³/h, by Merkel's theory. The program follows the air's moisture up the tower.
+// This follows its temperature, and puts the rest of the heat down to evaporation.
+pub fn Model.evaporation(
+  self,
+  choice: Choice,
+  weather: Weather,
+  wet_bulb: F64,
+  air_factor: F64,
+) -> F64 {
+  air_kg_s = air_factor * @air_kg_s(choice)
+  hot = @hot_water(choice) else panic("the choice has to work")
+  water_per_kj = air_kg_s / (4.186 * @towers.water_l_s)
+  inlet_moisture = @moisture(weather)
+
+  var water = choice.setpoint, heat = saturated_enthalpy(wet_bulb, @pressure)
+  var air = (heat - 2501.0 * inlet_moisture) / (1.006 + 1.86 * inlet_moisture)
+  while water < hot {
+    force = saturated_enthalpy(water, @pressure) - heat
+    contact = min(0.001, (hot - choice.setpoint) / 5000.0 / (water_per_kj * force))
+    sensible = (1.006 + 1.86 * saturated_moisture(water, @pressure)) * (water - air)
+    air += contact * sensible / (1.006 + 1.86 * moisture_of(air, heat))
+    heat += contact * force
+    water += contact * force * water_per_kj
   }
 
-  high
+  3.6 * air_kg_s * (moisture_of(air, heat) - inlet_moisture)
+}
+
+// The same by Poppe's method, which has none of Merkel's shortcuts. It starts from the air's true
+// enthalpy, counts the heat of the water that's lost, and lets heat and vapor cross at different
+// rates. Vapor beyond saturation turns to fog at once, which makes room for more.
+pub fn Model.evaporation_by_poppe(self, choice: Choice, weather: Weather) -> F64 {
+  air_kg_s = @air_kg_s(choice)
+  hot = @hot_water(choice) else panic("the choice has to work")
+  strips = 500
+  step = (hot - choice.setpoint) / F64(strips)
+  lewis_factor = 0.91
+
+  var moisture = @moisture(weather)
+  var heat = enthalpy(weather.dry_bulb_c, moisture)
+  for strip in 0..strips {
+    water = choice.setpoint + step * (F64(strip) + 0.5)
+    air = temperature_where(trial => {
+      fog = max(moisture - saturated_moisture(trial, @pressure), 0.0)
+      enthalpy(trial, moisture - fog) + fog * 4.186 * trial > heat
+    })
+
+    vapor = min(moisture, saturated_moisture(air, @pressure))
+    evaporated = saturated_moisture(water, @pressure) - vapor
+    gained =
+      lewis_factor * (1.006 + 1.86 * vapor) * (water - air) + evaporated * (2501.0 + 1.86 * water)
+    contact = 4.186 * step * @towers.water_l_s / air_kg_s / (gained - evaporated * 4.186 * water)
+    moisture += contact * evaporated
+    heat += contact * gained
+  }
+
+  3.6 * air_kg_s * (moisture - @moisture(weather))
 }
 
 fn Model.least_power_with(self, chillers: Int, wet_bulb: F64, air_factor: F64) -> F64 {
@@ -190,6 +243,20 @@ fn simpson(hot: F64, cold: F64, wet_bulb: F64, ratio: F64, pressure: F64, strips
   }
 
   4.186 * sum * step / 3.0
+}
+
+fn temperature_where(is_too_warm: fn(F64) -> Bool) -> F64 {
+  var low = -80.0, high = 75.0
+  for _ in 0..40 {
+    trial = (low + high) / 2.0
+    if is_too_warm(trial) { high = trial } else { low = trial }
+  }
+
+  high
+}
+
+fn moisture_of(temperature: F64, heat: F64) -> F64 {
+  (heat - 1.006 * temperature) / (2501.0 + 1.86 * temperature)
 }
 
 fn enthalpy(temperature: F64, moisture: F64) -> F64 {
