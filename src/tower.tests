@@ -1,3 +1,5 @@
+import random
+import ./generated
 import ./samples
 
 fn at_sea_level(towers: Towers) -> Bank { Bank(towers, air.sea_level_pressure) }
@@ -76,6 +78,43 @@ test "bisection finds the same fan speed as trying every one" {
     .filled_by(801, step => Setting { cells, fan_speed: Percent.units(200 + step) })
     .filter(setting => bank.has_enough_fill(bank.cooling(ordinary), wet_bulb, setting))
   expect bank.slowest_setting(ordinary, wet_bulb, cells) == slowest.first()
+}
+
+// The proofs stop short of this. It's why bisection can find the fan speed and the highest wet
+// bulb, and why chillers that draw more power can't make up for it at the fans.
+test "towers that just do a duty still do it with faster fans, less heat or colder air" (
+  seed: Int,
+) {
+  var rng = random.new(seed)
+  plant = generated.any_plant(edit rng)
+  bank = Bank(plant.towers, plant.pressure)
+  duty = Duty { heat_kw: plant.load_kw, cold_water: Celsius.units(rng.between(500, 4000)) }
+  setting = Setting {
+    cells: bank.towers.cell_counts()[0],
+    fan_speed: Percent.units(rng.between(100, 1000)),
+  }
+
+  cooling = bank.cooling(duty)
+  approach = bisect.lowest_passing(1, 7500, trial => {
+    bank.has_enough_fill(cooling, duty.cold_water - Celsius.units(trial), setting)
+  }) else return
+
+  wet_bulb = duty.cold_water - Celsius.units(approach)
+
+  for tenths in setting.fan_speed.units..=1000 {
+    faster = Setting { ..setting, fan_speed: Percent.units(tenths) }
+    expect bank.has_enough_fill(cooling, wet_bulb, faster)
+  }
+
+  for share in [0.999999, 0.999, 0.99, 0.9, 0.5, 0.01] {
+    lighter = Duty { ..duty, heat_kw: share * duty.heat_kw }
+    expect bank.has_enough_fill(bank.cooling(lighter), wet_bulb, setting)
+  }
+
+  for hundredths in air.lowest_wet_bulb.units..=air.highest_wet_bulb.units {
+    other = Celsius.units(hundredths)
+    expect bank.has_enough_fill(cooling, other, setting) == (other <= wet_bulb)
+  }
 }
 
 test "towers that could never run are refused" {
