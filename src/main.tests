@@ -66,6 +66,21 @@ test "it says when the towers could work alone, but had better not" with scenari
   })
 }
 
+test "a mix of weather gets every note that it needs, and fails if any isn't met" with scenarios {
+  plant_json = example_plant
+    .replace(`"fan_kw": 22`, `"fan_kw": 500`)
+    .replace(`"cells": 5`, `"cells": 5, "min_fan_percent": 45`)
+  with_example(() => {
+    ran = run_on(plant_json, "Frost,-40,70\nSteam,35,100\nFog,3,100\nSauna,50,90\nMuggy,34,70\n")
+    expect ran.exit_code == 1
+    expect body(ran)[7..] == [
+      "could: The towers could do it alone, but running chillers takes less power.",
+      "* The fans are at their slowest. Cycle them, or bypass, to hold the setpoint.",
+      "NONE: No setpoint meets the load within the plant's limits, in 2 kinds of weather.",
+    ]
+  })
+}
+
 test "it says if the towers can never work alone" with scenarios {
   (exchanger, note) = each(
     ("null", "The towers can't cool the building alone, since the plant has no heat exchanger."),

@@ -15,6 +15,15 @@ test "the site's elevation sets the air pressure" {
   expect (plant.bank.pressure - 84.556).abs() < 0.001
 }
 
+test "what's left out has the default that README.md gives" {
+  defaults = """
+    "fill_exponent": 0.6, "min_fan_percent": 20, "min_flow_percent": 50, "max_flow_percent": 120,
+    "min_water_c": 5, "max_water_c": 55, "cycles_of_concentration": 4, "drift_percent": 0.005,
+    """
+  spelled_out = example.replace(`"cells"`, defaults + `"cells"`)
+  expect Plant.from_json(example.replace(`"elevation_m": 0,`, "")) == Plant.from_json(spelled_out)
+}
+
 test "the spare has to be given, as a whole number that leaves enough cells to run" {
   (spare, message) = each(
     (`"min_fan_percent": 25`, `"towers.spare_cells": is needed`),
@@ -41,6 +50,7 @@ test "figures that make no sense are refused" {
     ("75, 100", "100, 75", `"chillers.load_percent": must rise, and end at 100`),
     (": 24,", ": 18,", `"chillers.curves": must be two or more, from cold to warm`),
     (": 14,", ": 20,", `"heat_exchanger": must have supply_c below return_c`),
+    (": 1.5", ": -1.5", `"heat_exchanger.approach_c": must be from 0 to 70`),
   )
   expect complaint(before, after) == message
 }

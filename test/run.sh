@@ -6,6 +6,13 @@ project=$(dirname "$0")/..
 "$PROGRAM" "$project/example/plant.json" "$project/example/weather.csv" > out
 diff "$project/test/example.out" out
 
+# A report that couldn't be written mustn't look like a success.
+if [ -c /dev/full ]; then
+  code=0
+  "$PROGRAM" "$project/example/plant.json" "$project/example/weather.csv" > /dev/full || code=$?
+  [ "$code" -eq 3 ]
+fi
+
 awk 'BEGIN {
   print "name,dry_bulb_c,humidity_percent"
   for (hour = 0; hour < 8760; hour++) {
