@@ -75,20 +75,41 @@ it's about 18% below at -15 °C, and 30% below at -40 °C and 3,000 m.
 
 ## What's proved, and what's tested
 
-These are proved of the chosen plan, for every plant and wet bulb:
+The report is proved to have a row for each kind of weather, in order, planned for the wet bulb that
+the row holds. These are proved of every row, for every plant:
 
 - A whole number of cells runs, and the spare cells are left idle.
 - The setpoint is above the wet bulb.
-- The chillers are off only if there's a heat exchanger, the water is cold enough for it, and the
-  towers pass Merkel's test for the entire load.
-- Otherwise the running chillers have the capacity for the load, and the towers pass Merkel's test
-  for the heat that they're given.
-- No other setpoint, number of cells or fan speed that works uses less power, and if one works, a
-  plan is found. This covers plans that still work with faster fans, and whose chillers are off, or
-  are the number that draws least at that setpoint. That no other plan does better is only tested.
+- The chillers are off only if there's a heat exchanger, the water is cold enough at both of its
+  ends, and the towers pass Merkel's test for the entire load.
+- Otherwise the running chillers have the capacity for the load, to a part in a trillion, and the
+  towers pass Merkel's test for the building's heat plus all of the chillers' power.
+- The towers are said to be able to work alone only if some plan works with the chillers off.
 
-The physics is only tested. The wet bulb and Merkel's integral are compared with handbook values,
-chiller curves and the towers' heat with cases worked by hand, water use with rules of thumb, and
-the least power with a separate plain model. Reading the files, printing the table, and the wet bulb
-up to which the towers can work alone are only tested too. Nothing has been compared with a real
-plant.
+These are proved too, but only against *rivals*. A rival is a plan that works, that still works at
+every higher fan speed, and whose chillers are off or are a number that draws least at its setpoint.
+
+- No rival uses less power than the chosen plan. In a tie, the towers alone win, then the warmer
+  setpoint, then fewer cells and chillers.
+- If there's a rival, a plan is found. If its chillers are off, the towers are said to be able to
+  work alone.
+- The towers can work alone at the wet bulb that's given as their limit, and no rival does at
+  0.01 °C above it, unless the limit is 60 °C. If there's no limit, none does even at -71 °C.
+
+The proofs stop there, and the rest is only tested:
+
+- **The physics,** which the claims share with the code: the wet bulb, Merkel's test and the
+  temperatures that go into it, a cell's flow limits, fan power, and the chillers' capacity and
+  power. These are compared with handbook values, cases worked by hand and the plain model below.
+- **That more air, less heat or colder air never hurts.** This is why a plan that isn't a rival does
+  no better, and why the towers can work alone at every wet bulb up to the limit, and at none above.
+- **Water use.** It's within 0.5% of the plain model's, and it's compared with Poppe's method.
+- **Reading the files, printing the table and the exit codes.**
+
+The plain model shares no code with the program. On chosen and generated plants, from frost to
+desert heat and up to 5,000 m, it's asked whether each printed plan works and uses the least power,
+and whether `NONE`, `could` and the limit are true, all to within 0.3% of the air flow.
+
+Overflow and indexes are checked as the program runs, and it isn't proved that those checks never
+stop it. Setpoints and fan speeds between the steps aren't considered. The handbook values and the
+model's formulas were written from memory, and nothing has been compared with a real plant.

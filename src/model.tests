@@ -86,8 +86,8 @@ pub fn Model.wet_bulb(self, weather: Weather) -> F64 {
   })
 }
 
-// The evaporation in m³/h, by Merkel's theory. The program follows the air's moisture up the tower.
-// This follows its temperature, and puts the rest of the heat down to evaporation.
+// The evaporation in m³/h, by Merkel's theory. The program follows the air's moisture up the
+// tower. This follows its temperature, and puts the rest of the heat down to evaporation.
 pub fn Model.evaporation(
   self,
   choice: Choice,
