@@ -94,6 +94,29 @@ test "it says if the towers can never work alone" with scenarios {
   with_example(() => { expect body(run_on(plant_json, "")) == ["", note] })
 }
 
+test "the towers work alone if the only setpoint for that is between two tenths" with scenarios {
+  // The building needs 45 °F, the exchanger takes 5 °F, and the towers may go down to 40 °F.
+  plant_json = example_plant
+    .replace(`"supply_c": 14`, `"supply_c": 7.22`)
+    .replace(`"approach_c": 1.5`, `"approach_c": 2.78`)
+    .replace(`"cells": 5`, `"cells": 5, "min_water_c": 4.44`)
+  with_example(() => {
+    lines = body(run_on(plant_json, "Frost,-15,70\n"))
+    expect lines[0].starts_with("Frost -15.0 70 -15.72 4.44 ") and lines[0].ends_with(" yes")
+    expect lines[2].starts_with("The towers can cool the building alone")
+  })
+}
+
+test "the load is met if the only setpoints for that are between two tenths" with scenarios {
+  // The chillers take water up to 91 °F, and in this air the towers can't get it down to 32.7 °C.
+  plant_json = example_plant.replace(`"condenser_water_c": 35`, `"condenser_water_c": 32.78`)
+  with_example(() => {
+    ran = run_on(plant_json, "Monsoon,30.46,100\n")
+    expect ran.exit_code == 0
+    expect body(ran)[0].starts_with("Monsoon 30.5 100 30.46 32.7")
+  })
+}
+
 test "bad input is refused, with the name of its file" with scenarios {
   with_example(() => {
     expect run_command("plant").exit_code == 2
