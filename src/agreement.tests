@@ -85,6 +85,10 @@ fn expect_true_row(plain: Model, weather: Weather, row: Row) {
   least_kw = plain.least_power(wet_bulb, less_air)
   if row.word(:setpoint) == "NONE" {
     expect least_kw == F64.infinity()
+    for chillers in 0..=plain.chillers.count {
+      expect not plain.can_meet_load_with(chillers, wet_bulb, less_air)
+    }
+
     return
   }
 

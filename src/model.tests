@@ -42,7 +42,7 @@ pub fn Model.works(self, choice: Choice, wet_bulb: F64, air_factor: F64) -> Bool
   merkel(hot, cold, wet_bulb, ratio, @pressure) <= @fill_merkel(ratio)
 }
 
-// The least power in kW, which is infinite if the load can't be met.
+// The least power in kW at a setpoint in tenths, which is infinite if none meets the load.
 pub fn Model.least_power(self, wet_bulb: F64, air_factor: F64) -> F64 {
   var least = F64.infinity()
   for chillers in 0..=@chillers.count {
@@ -53,7 +53,19 @@ pub fn Model.least_power(self, wet_bulb: F64, air_factor: F64) -> F64 {
 }
 
 pub fn Model.can_cool_alone(self, wet_bulb: F64, air_factor: F64) -> Bool {
-  @least_power_with(0, wet_bulb, air_factor) < F64.infinity()
+  @can_meet_load_with(0, wet_bulb, air_factor)
+}
+
+// Whether any setpoint will do, to a hundredth of a degree, with the fans at full speed.
+pub fn Model.can_meet_load_with(self, chillers: Int, wet_bulb: F64, air_factor: F64) -> Bool {
+  for cells in 1..=@towers.cells {
+    for hundredths in reverse 1..7001 {
+      choice = Choice { setpoint: F64(hundredths) / 100.0, cells, fan_speed: 1.0, chillers }
+      if @works(choice, wet_bulb, air_factor) { return true }
+    }
+  }
+
+  false
 }
 
 pub fn Model.fan_kw(self, choice: Choice) -> F64 {

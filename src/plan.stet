@@ -4,12 +4,11 @@ import ./bisect
 import ./chiller { Stage }
 import ./plant { Plant }
 import ./tower { Duty, Setting }
-import ./units { Celsius, Kilowatts }
+import ./units { Celsius, Kilowatts, WaterTemperature }
 
-// The temperature of the water that leaves the towers, to a tenth of a degree.
-pub type Setpoint = Tenths where 0 < it <= highest_setpoint
-pub type Tenths = Decimal(1)
-const highest_setpoint: Tenths = 70
+// The temperature of the water that leaves the towers. It's as fine as the plant's own limits.
+pub type Setpoint = WaterTemperature
+const highest_setpoint: Celsius = 70
 
 pub type Mode = towers_alone | with_chillers
 
@@ -43,13 +42,15 @@ pub spec fn Plan.mode(self) -> Mode {
   if @chillers is none { :towers_alone } else { :with_chillers }
 }
 
+// Whether the setpoint is a whole number of tenths of a degree.
+pub spec fn Plan.is_round(self) -> Bool { @setpoint.units % 10 == 0 }
+
 // What the towers have to do for a plan to hold: get rid of the building's heat and of every watt
 // that the chillers draw, with the water leaving at the setpoint. It calls none of the planner's
 // helpers, so that a slip in one of those can't change this too.
 pub spec fn Plan.required_duty(self, plant: Plant) -> Duty {
-  cold_water = Celsius.units(10 * @setpoint.units)
-  stage = @chillers else return Duty { heat_kw: plant.load_kw, cold_water }
-  Duty { heat_kw: plant.load_kw + F64(stage.power.units) / 1000.0, cold_water }
+  stage = @chillers else return Duty { heat_kw: plant.load_kw, cold_water: @setpoint }
+  Duty { heat_kw: plant.load_kw + F64(stage.power.units) / 1000.0, cold_water: @setpoint }
 }
 
 // Whether the plant can hold the plan's setpoint, and so meet the entire load.
@@ -65,7 +66,7 @@ pub spec fn Plan.works(self, plant: Plant, wet_bulb: Celsius) -> Bool {
     }
 }
 
-// The plans that the best one is proved to match or beat. Any other stage of chillers draws more
+// The plans that the search is proved not to overlook. Any other stage of chillers draws more
 // power, and so leaves the towers more heat too, but that it's no better is only tested.
 pub spec fn Plan.is_rival(self, plant: Plant, wet_bulb: Celsius) -> Bool {
   duty = @required_duty(plant)
@@ -102,10 +103,15 @@ pub spec fn towers_suffice(plant: Plant, wet_bulb: Celsius) -> Bool {
 pub fn advise(plant: Plant, wet_bulb: Celsius) -> Advice? {
   claim if result is some(advice) { advice.best.works(plant, wet_bulb) }
   claim every rival: Plan {
+    if rival.is_rival(plant, wet_bulb) and rival.is_round() {
+      result is some(advice) and advice.best.matches_or_beats(rival, plant)
+    }
+  }
+
+  // Neither the plant nor its towers alone are said to fall short if any setpoint at all would do.
+  claim every rival: Plan {
     if rival.is_rival(plant, wet_bulb) {
-      result is some(advice)
-        and advice.best.matches_or_beats(rival, plant)
-        and (advice.can_cool_alone or rival.chillers is not none)
+      result is some(advice) and (advice.can_cool_alone or rival.chillers is not none)
     }
   }
 
@@ -115,12 +121,12 @@ pub fn advise(plant: Plant, wet_bulb: Celsius) -> Advice? {
   }
 
   // Water never leaves at or below the wet bulb.
-  claim if result is some(advice) { advice.best.setpoint.units * 10 > wet_bulb.units }
+  claim if result is some(advice) { advice.best.setpoint > wet_bulb }
 
   // With the chillers off, the water is cold enough for the building at both ends of the exchanger,
   // and the towers get rid of all of its heat.
   claim if result is some(advice) and advice.best.chillers is none {
-    cold_water = Celsius.units(10 * advice.best.setpoint.units)
+    cold_water = advice.best.setpoint
     advice.can_cool_alone
       and plant.is_cooled_by(cold_water)
       and plant.bank.meets(
@@ -170,21 +176,22 @@ fn best_plan(plant: Plant, wet_bulb: Celsius, mode: Mode) -> Plan? {
   claim if result is some(best) { best.works(plant, wet_bulb) and best.mode() == mode }
   claim every rival: Plan {
     if rival.mode() == mode and rival.is_rival(plant, wet_bulb) {
-      result is some(best) and best.matches_or_beats(rival, plant)
+      result is some(best) and (best.matches_or_beats(rival, plant) or not rival.is_round())
     }
   }
 
   var best: Plan? = none
-  for tenths in 1..highest_setpoint.units + 1 {
+  for tenths in 1..highest_setpoint.units / 10 + 1 {
     invariant every rival: Plan {
-      if rival.setpoint.units < tenths
+      if rival.setpoint.units < 10 * tenths
+          and rival.is_round()
           and rival.mode() == mode
           and rival.is_rival(plant, wet_bulb) {
         best is some(plan) and plan.matches_or_beats(rival, plant)
       }
     }
 
-    plan = plan_at(plant, wet_bulb, mode, Tenths.units(tenths)) else continue
+    plan = plan_at(plant, wet_bulb, mode, Celsius.units(10 * tenths)) else continue
     best = plan.unless_beaten_by(best, plant)
   }
 
@@ -199,10 +206,9 @@ fn plan_at(plant: Plant, wet_bulb: Celsius, mode: Mode, setpoint: Setpoint) -> P
     }
   }
 
-  water = celsius(setpoint)
   chillers: Stage? = match mode {
-    :towers_alone => if plant.exchanger_takes_load(water) { none } else { return none }
-    :with_chillers => try plant.chillers.best_stage(plant.load_kw, water)
+    :towers_alone => if plant.exchanger_takes_load(setpoint) { none } else { return none }
+    :with_chillers => try plant.chillers.best_stage(plant.load_kw, setpoint)
   }
 
   duty = tower_duty(plant, setpoint, chillers)
@@ -228,7 +234,5 @@ fn Plan.unless_beaten_by(self, other: Plan?, plant: Plant) -> Plan {
 fn tower_duty(plant: Plant, setpoint: Setpoint, chillers: Stage?) -> Duty {
   var heat_kw: F64 = plant.load_kw
   if chillers is some(stage) { heat_kw += units.kilowatts(stage.power) }
-  Duty { heat_kw, cold_water: celsius(setpoint) }
+  Duty { heat_kw, cold_water: setpoint }
 }
-
-fn celsius(setpoint: Setpoint) -> Celsius { Celsius.units(setpoint.units * 10) }

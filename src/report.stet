@@ -109,7 +109,7 @@ fn Answer.cells(self, plant: Plant) -> List<Text> {
   best = @advice.best
   mark = if has_slowest_fans(plant, @advice) { "*" } else { "" }
   [
-    "{best.setpoint}",
+    setpoint_cell(best.setpoint),
     "{best.towers.cells}",
     "{mark}{best.towers.fan_speed}",
     if best.chillers is some(stage) { "{stage.running}" } else { "off" },
@@ -131,5 +131,8 @@ fn towers_alone(advice: Advice) -> TowersAlone {
 fn has_slowest_fans(plant: Plant, advice: Advice) -> Bool {
   advice.best.towers.fan_speed == plant.bank.towers.min_fan_percent
 }
+
+// The hundredths are only shown if there are any.
+fn setpoint_cell(setpoint: Celsius) -> Text { setpoint.text().trim_suffix("0") }
 
 fn power_cell(power: Kilowatts) -> Text { units.kilowatts(power).to_fixed(1) }
