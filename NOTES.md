@@ -16,8 +16,9 @@
 3. The chillers are switched off only when the towers meet the entire load.
 4. A setpoint is one that the plant can hold: no chiller is overloaded, and the towers get rid of
    the building's heat and the chillers' own.
-5. No other setpoint, or number of cells or chillers, would use less power.
-6. Weather in which the plant can't meet the load is reported as that, and no other weather is.
+5. No other setpoint in tenths of a degree, or number of cells or chillers, would use less power.
+6. Weather in which the plant can't meet the load is reported as that, and no other weather is. The
+   same goes for the towers alone. Both hold for setpoints to a hundredth of a degree.
 
 ## Other rules
 - The water flow is constant, so pump power is the same in every plan, and is left out.

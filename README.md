@@ -67,7 +67,8 @@ most two decimal places.
 The wet bulb comes from ASHRAE's moist-air formulas. Every setpoint is tried, in steps of 0.1 °C,
 with the chillers on and off. At each, the chillers' power is read from their curves and added to
 the building's heat. Merkel's integral then gives the slowest fans, in steps of 0.1%, that get rid
-of that heat, for each number of cells that may run.
+of that heat, for each number of cells that may run. If no setpoint works with the chillers on, or
+none with them off, that search is repeated in steps of 0.01 °C. So a setpoint may be 4.44.
 
 Evaporation follows Merkel's theory too, and errs low. For the example plant, it's 3 to 6% below
 what Poppe's fuller method gives in air from 2 to 40 °C. In frost, where fog forms in the towers,
@@ -89,10 +90,10 @@ the row holds. These are proved of every row, for every plant:
 These are proved too, but only against *rivals*. A rival is a plan that works, that still works at
 every higher fan speed, and whose chillers are off or are a number that draws least at its setpoint.
 
-- No rival uses less power than the chosen plan. In a tie, the towers alone win, then the warmer
-  setpoint, then fewer cells and chillers.
-- If there's a rival, a plan is found. If its chillers are off, the towers are said to be able to
-  work alone.
+- No rival whose setpoint is in tenths of a degree uses less power than the chosen plan. In a tie,
+  the towers alone win, then the warmer setpoint, then fewer cells and chillers.
+- If there's a rival at any hundredth of a degree, a plan is found. If its chillers are off, the
+  towers are said to be able to work alone.
 - The towers can work alone at the wet bulb that's given as their limit, and no rival does at
   0.01 °C above it, unless the limit is 60 °C. If there's no limit, none does even at -71 °C.
 

@@ -170,8 +170,8 @@ pub fn towers_alone_limit(plant: Plant) -> Celsius? {
   air.highest_wet_bulb - Celsius.units(fall)
 }
 
-// Total power jumps wherever a cell or a chiller starts, so it can have several dips, and every
-// setpoint is tried. Of two that tie, the warmer wins.
+// Setpoints go in tenths of a degree. But the plant's limits can leave only a few hundredths that
+// work, so those are tried before giving up.
 fn best_plan(plant: Plant, wet_bulb: Celsius, mode: Mode) -> Plan? {
   claim if result is some(best) { best.works(plant, wet_bulb) and best.mode() == mode }
   claim every rival: Plan {
@@ -180,18 +180,40 @@ fn best_plan(plant: Plant, wet_bulb: Celsius, mode: Mode) -> Plan? {
     }
   }
 
+  best_in_steps(plant, wet_bulb, mode, :tenth) else best_in_steps(plant, wet_bulb, mode, :hundredth)
+}
+
+type Step = tenth | hundredth
+
+fn Step.lands_on(self, setpoint: Setpoint) -> Bool {
+  self == :hundredth or setpoint.units % 10 == 0
+}
+
+// Total power jumps wherever a cell or a chiller starts, so it can have several dips, and every
+// step is tried. Of two that tie, the warmer wins.
+fn best_in_steps(plant: Plant, wet_bulb: Celsius, mode: Mode, step: Step) -> Plan? {
+  claim if result is some(best) { best.works(plant, wet_bulb) and best.mode() == mode }
+  claim every rival: Plan {
+    if step.lands_on(rival.setpoint) and rival.mode() == mode and rival.is_rival(plant, wet_bulb) {
+      result is some(best) and best.matches_or_beats(rival, plant)
+    }
+  }
+
   var best: Plan? = none
-  for tenths in 1..highest_setpoint.units / 10 + 1 {
+  for hundredths in 1..highest_setpoint.units + 1 {
     invariant every rival: Plan {
-      if rival.setpoint.units < 10 * tenths
-          and rival.is_round()
+      if rival.setpoint.units < hundredths
+          and step.lands_on(rival.setpoint)
           and rival.mode() == mode
           and rival.is_rival(plant, wet_bulb) {
         best is some(plan) and plan.matches_or_beats(rival, plant)
       }
     }
 
-    plan = plan_at(plant, wet_bulb, mode, Celsius.units(10 * tenths)) else continue
+    setpoint: Setpoint = Celsius.units(hundredths)
+    if not step.lands_on(setpoint) { continue }
+
+    plan = plan_at(plant, wet_bulb, mode, setpoint) else continue
     best = plan.unless_beaten_by(best, plant)
   }
 
