@@ -117,6 +117,18 @@ test "the load is met if the only setpoints for that are between two tenths" wit
   })
 }
 
+test "the towers work alone if the exchanger is sized for exactly their flow" with scenarios {
+  // The load warms 220 L/s by 5.6 °C, just as much as the building's water cools.
+  plant_json = example_plant
+    .replace("4000", "5157.152")
+    .replace(`"water_l_s": 200`, `"water_l_s": 220`)
+    .replace(`14, "return_c": 20, "approach_c": 1.5`, `6.1, "return_c": 11.7, "approach_c": 1.1`)
+  with_example(() => {
+    row = body(run_on(plant_json, "Frost,-30,70\n"))[0]
+    expect row.starts_with("Frost -30.0 70 -30.22 5.0 ") and row.ends_with(" yes")
+  })
+}
+
 test "bad input is refused, with the name of its file" with scenarios {
   with_example(() => {
     expect run_command("plant").exit_code == 2

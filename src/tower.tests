@@ -16,6 +16,13 @@ test "a cell does its rated duty at full speed, and no more" {
   expect bank.fan_power(full) == 22
 }
 
+test "three cells do exactly three times the rated duty" {
+  cell_rating = Rating { ..samples.cell_rating, water_l_s: 94.6, air_m3_s: 70.95 }
+  bank = at_sea_level(Towers { cells: 4, spare_cells: 1, water_l_s: 283.8, cell_rating })
+  expect bank.best_setting(Duty { heat_kw: 6533.9274, cold_water: 29.5 }, 25.5)
+    == Setting { cells: 3, fan_speed: 100 }
+}
+
 test "fan power follows the fan laws" {
   half_speed = Setting { cells: 4, fan_speed: 50 }
   expect at_sea_level(samples.towers).fan_power(half_speed) == 11
