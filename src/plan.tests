@@ -1,5 +1,7 @@
+import random
 import ./chiller { Chillers, Curve }
 import ./model { Model }
+import ./plant { Exchanger }
 import ./samples { plant_with }
 import ./tower { Bank, Rating, Towers }
 
@@ -63,6 +65,51 @@ test "a small flow has to start colder, so as to take all the heat before it's t
   // This would have to start at 4.8 °C, which is colder than the towers allow.
   slower = plant_with(installed: Towers { ..samples.towers, water_l_s: 70.0 })
   expect towers_alone_limit(slower) is none
+}
+
+// The limits that a load is compared with in floats. The chillers' capacity has its own test.
+type Limit = rated_duty | hottest_water | exchanger_warm_end
+
+test "towers may be loaded exactly to any of their limits, and not a watt beyond" (seed: Int) {
+  limit = each(Limit.all)
+  var rng = random.new(seed)
+  (cells, tenths_l_s) = (rng.between(1, 7), rng.between(200, 3000))
+  (cold, range) = (Celsius.units(rng.between(1000, 3200)), Celsius.units(rng.between(300, 800)))
+  hot = cold + range
+
+  // Each figure is worked out exactly, and is then read as the nearest float, as it is from a file.
+  load_kw = F64(cells * tenths_l_s * 4186 * range.units) / 1e6
+  cell_l_s = F64(tenths_l_s) / 10.0
+  cell_rating = Rating {
+    water_l_s: cell_l_s,
+    air_m3_s: 2.0 * cell_l_s,
+    fan_kw: 22.0,
+    hot_water_c: hot,
+    cold_water_c: cold,
+    wet_bulb_c: cold - 5,
+  }
+
+  towers = Towers {
+    cells,
+    spare_cells: 0,
+    water_l_s: F64(cells * tenths_l_s) / 10.0,
+    cell_rating,
+    min_flow_percent: 100.0,
+    max_flow_percent: 100.0,
+    min_water_c: cold,
+    max_water_c: if limit == :hottest_water { hot } else { hot + 1 },
+  }
+
+  exchanger = Exchanger {
+    supply_c: cold + 1.1,
+    return_c: if limit == :exchanger_warm_end { hot + 1.1 } else { hot + 2 },
+    approach_c: 1.1,
+  }
+
+  wet_bulb = if limit == :rated_duty { cold - 5 } else { cold - 10 }
+  plant = Plant { ..plant_with(load_kw, towers), exchanger }
+  expect advise(plant, wet_bulb)?.can_cool_alone == true
+  expect advise(Plant { ..plant, load_kw: load_kw + 0.001 }, wet_bulb)?.can_cool_alone != true
 }
 
 test "the chillers stay on if the fans alone would use more" {
