@@ -30,8 +30,8 @@
   to 0.01 °C.
 - Chiller curves are joined by straight lines. Below its lowest listed load, a chiller draws as much
   as it does at that load. All of its power ends up in the tower water.
-- Chillers may carry a load that's exactly their capacity. A part in a trillion is allowed for
-  rounding.
+- A load may be exactly at any of the plant's limits. For rounding, the chillers' capacity is allowed
+  a part in a trillion, Merkel's test a part in a billion, and the hot water a billionth of a degree.
 - Power is compared in whole watts. In a tie, the towers alone win, then the warmer setpoint, then
   fewer machines.
 - Towers that could never run are refused as bad input. Too few chillers give `NONE` instead, since

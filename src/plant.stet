@@ -45,7 +45,7 @@ pub spec fn Plant.is_cooled_by(self, cold_water: Celsius) -> Bool {
   warming = @load_kw / (@bank.towers.water_l_s * 4.186)
   warmest_allowed = F64(exchanger.return_c.units - exchanger.approach_c.units) / 100.0
   cold_water.units + exchanger.approach_c.units <= exchanger.supply_c.units
-    and F64(cold_water.units) / 100.0 + warming <= warmest_allowed
+    and (F64(cold_water.units) / 100.0 + warming).round_to(9) <= warmest_allowed
 }
 
 pub fn Plant.exchanger_takes_load(self, cold_water: WaterTemperature) -> Bool {

@@ -143,9 +143,11 @@ pub fn Bank.fan_power(self, setting: Setting) -> Kilowatts {
   Kilowatts.units(Int(i128(@full_fan_power.units * setting.cells) * billionths / 1_000_000_000))
 }
 
-// The temperature at which water comes back to the towers.
+// The temperature at which water comes back to the towers. Without the rounding, water that's
+// exactly at a limit could fall on either side of it.
 pub fn Bank.hot_water(self, duty: Duty) -> F64 {
-  degrees(duty.cold_water) + duty.heat_kw / (@towers.water_l_s * water_specific_heat)
+  warming = duty.heat_kw / (@towers.water_l_s * water_specific_heat)
+  (degrees(duty.cold_water) + warming).round_to(9)
 }
 
 pub fn Bank.water_use(self, duty: Duty, inlet: air.Air, setting: Setting) -> WaterUse {
@@ -230,10 +232,12 @@ proof fn faster_fans_use_more(bank: Bank, slow: Setting, fast: Setting) {
 }
 
 // Compares the Merkel number that the cooling takes with the one that the fill has at these flows.
+// A part in a billion is allowed for rounding, so that cells can do exactly their rated duty.
 fn Bank.has_enough_fill(self, cooling: Cooling, wet_bulb: Celsius, setting: Setting) -> Bool {
   water_to_air = @water_to_air(setting)
   needed = cooling.merkel_number(@inlet_enthalpy(wet_bulb), water_to_air) else return false
-  needed <= @rated_merkel_number * (@rated_water_to_air / water_to_air).pow(@towers.fill_exponent)
+  share_of_rated = (@rated_water_to_air / water_to_air).pow(@towers.fill_exponent)
+  needed <= @rated_merkel_number * share_of_rated * (1.0 + 1e-9)
 }
 
 fn Bank.cooling(self, duty: Duty) -> Cooling {
