@@ -8,6 +8,11 @@ test "columns are found by name, and others are ignored" {
     == [Weather { name: "Fog", dry_bulb_c: -2.5, humidity_percent: 80.0 }]
 }
 
+test "a station's file may repeat the name of a column that isn't used" {
+  expect from_csv("dry_bulb_c,flag,humidity_percent,flag\n20,A,50,E\n")
+    == [Weather { name: none, dry_bulb_c: 20.0, humidity_percent: 50.0 }]
+}
+
 test "the weather needn't be named" {
   expect from_csv("dry_bulb_c, humidity_percent\n20, 50\n")
     == [Weather { name: none, dry_bulb_c: 20.0, humidity_percent: 50.0 }]
