@@ -13,6 +13,32 @@ test "a station's file may repeat the name of a column that isn't used" {
     == [Weather { name: none, dry_bulb_c: 20.0, humidity_percent: 50.0 }]
 }
 
+type Position = Int where 0 <= it <= 10
+type OtherName = Int where 0 <= it < 6
+
+test "other columns make no difference, whatever their names and wherever they are" (
+  others: List<(OtherName, Position)>,
+) {
+  other_names = ["flag", " flag", `"flag"`, "", " ", "dry_bulb_f"]
+  var header: List<Text> = ["name", "dry_bulb_c", "humidity_percent"]
+  var row: List<Text> = ["Fog", "3", "99"]
+  for (name, position) in others {
+    at = position % (header.size + 1)
+    header.insert(at, other_names[name])
+    row.insert(at, "7")
+  }
+
+  expect from_csv("{header.join(",")}\n{row.join(",")}\n")
+    == [Weather { name: "Fog", dry_bulb_c: 3.0, humidity_percent: 99.0 }]
+}
+
+test "a column that's used can't be given twice" {
+  (column, padding) = (each("name", "dry_bulb_c", "humidity_percent"), each("", " ", "\t"))
+  start = each("", "\u{feff}")
+  source = "{start}{column}{padding},name,dry_bulb_c,humidity_percent\n7,Fog,3,99\n"
+  expect complaint(source) != "accepted"
+}
+
 test "the weather needn't be named" {
   expect from_csv("dry_bulb_c, humidity_percent\n20, 50\n")
     == [Weather { name: none, dry_bulb_c: 20.0, humidity_percent: 50.0 }]
