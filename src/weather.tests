@@ -36,7 +36,7 @@ test "a column that's used can't be given twice" {
   (column, padding) = (each("name", "dry_bulb_c", "humidity_percent"), each("", " ", "\t"))
   start = each("", "\u{feff}")
   source = "{start}{column}{padding},name,dry_bulb_c,humidity_percent\n7,Fog,3,99\n"
-  expect complaint(source) != "accepted"
+  expect complaint(source) == "two columns have the same name, on line 1"
 }
 
 test "the weather needn't be named" {
