@@ -50,6 +50,14 @@ test "weather that the plant can't cope with is marked, and the rest is still pl
   })
 }
 
+test "weather with no name counts toward the exit code too" with scenarios {
+  with_example(() => {
+    ran = run_on(example_plant, ",35,99.6\n")
+    expect ran.exit_code == 1
+    expect body(ran)[0] == "35.0 100 34.94 NONE"
+  })
+}
+
 test "fans that can go no slower are marked" with scenarios {
   with_example(() => {
     lines = body(run_on(example_plant.replace("4000", "500"), "Frost,-15,70\n"))

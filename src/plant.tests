@@ -11,8 +11,9 @@ fn complaint(before: Str, after: Str) -> Text {
 expect Plant.from_json(example) == samples.plant_with()
 
 test "the site's elevation sets the air pressure" {
-  plant = Plant.from_json(example.replace(`"elevation_m": 0`, `"elevation_m": 1500`))
-  expect (plant.bank.pressure - 84.556).abs() < 0.001
+  (elevation, pressure) = each((1500, 84.556), (-500, 107.478))
+  plant = Plant.from_json(example.replace(`"elevation_m": 0`, "\"elevation_m\": {elevation}"))
+  expect (plant.bank.pressure - pressure).abs() < 0.001
 }
 
 test "what's left out has the default that README.md gives" {
@@ -48,6 +49,8 @@ test "figures that make no sense are refused" {
     ("25.5", "29.5", `"towers.cell_rating": must have wet_bulb_c < cold_water_c < hot_water_c`),
     ("[52, ", "[", `"chillers": must have a power_kw for each load_percent in every curve`),
     ("75, 100", "100, 75", `"chillers.load_percent": must rise, and end at 100`),
+    ("75, 100", "75, 90", `"chillers.load_percent": must rise, and end at 100`),
+    (`"cells"`, `"min_water_c": 55, "cells"`, `"towers": must have min_water_c below max_water_c`),
     (": 24,", ": 18,", `"chillers.curves": must be two or more, from cold to warm`),
     (": 14,", ": 20,", `"heat_exchanger": must have supply_c below return_c`),
     (": 1.5", ": -1.5", `"heat_exchanger.approach_c": must be from 0 to 70`),
