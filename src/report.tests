@@ -49,3 +49,11 @@ test "air that's just below freezing isn't shown as minus zero" {
   weather = Weather { name: none, dry_bulb_c: -0.01, humidity_percent: 100.0 }
   expect Row(plant, weather).cells(plant)[1] == "0.0"
 }
+
+test "next to no water use isn't shown as minus zero" {
+  cell_rating = Rating { ..samples.cell_rating, water_l_s: 1e9, air_m3_s: 1e9 }
+  towers = Towers { ..samples.towers, water_l_s: 1e9, cell_rating, drift_percent: 0.0 }
+  plant = samples.plant_with(0.001, towers)
+  weather = Weather { name: none, dry_bulb_c: F64(each(-70..10)), humidity_percent: 100.0 }
+  expect Row(plant, weather).cells(plant)[11..13] == ["0.00", "0.00"]
+}
