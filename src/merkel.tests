@@ -51,4 +51,20 @@ test "evaporation carries about half the heat in the cold, and more than all of 
   expect share is some(found) and least < found * 2501.0 / (4.186 * 5.0) < most
 }
 
+test "evaporation is never negative, however little the water cools" (
+  dry_bulb: air.DryBulb,
+  humidity: air.RelativeHumidity,
+) {
+  (range, water_to_air) = (each(0.0, 1e-9, 0.01, 5.0), each(1e-12, 1e-6, 0.5))
+  inlet = air.Air(dry_bulb, humidity, pressure)
+  wet_bulb = F64(inlet.wet_bulb.units) / 100.0
+  cold = max(wet_bulb + 5.0, 12.5)
+  share = Cooling(cold, cold + range, pressure).evaporated_share(
+    air.saturated_enthalpy(wet_bulb, pressure),
+    inlet.humidity_ratio,
+    water_to_air,
+  )
+  expect share is some(found) and found >= 0.0
+}
+
 expect logarithmic_mean(2.0, 2.0) == 2.0
