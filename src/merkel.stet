@@ -46,15 +46,16 @@ pub fn Cooling.evaporated_share(
   inlet_humidity_ratio: F64,
   water_to_air: F64,
 ) -> F64? {
-  var humidity_ratio = inlet_humidity_ratio
+  // The gain is kept apart from the inlet's humidity, since a tiny one would be lost in it.
+  var gain = 0.0
   for slice in 0..slices {
     transfer_units = water_to_air * try @slice_number(slice, inlet_enthalpy, water_to_air)
     water = @cold + (F64(slice) + 0.5) * @slice_degrees
-    saturated = air.saturated_humidity_ratio(water, @pressure)
-    humidity_ratio = saturated - (saturated - humidity_ratio) * (-transfer_units).exp()
+    room = air.saturated_humidity_ratio(water, @pressure) - inlet_humidity_ratio - gain
+    gain += room * (1.0 - (-transfer_units).exp())
   }
 
-  (humidity_ratio - inlet_humidity_ratio) / water_to_air
+  gain / water_to_air
 }
 
 // The integral over one slice, across which the driving force is taken to change linearly. Unlike
