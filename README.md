@@ -36,6 +36,9 @@ A CSV file with the columns `dry_bulb_c` (-70 to 60), `humidity_percent` (relati
 if you like, `name`. Other columns are ignored. On four cores, a year of hourly weather takes 3
 seconds for the example plant, and half a minute for one with 50 cells.
 
+A humidity above 0 and below 1 is refused, since some files give 60% as the fraction 0.6. Exactly 0
+and 1 are read as percents.
+
 ## The plant
 
 A JSON file: start from [example/plant.json](example/plant.json). Temperatures are in °C, with at

@@ -148,6 +148,14 @@ test "bad input is refused, with the name of its file" with scenarios {
   })
 }
 
+test "one humidity that's a fraction is enough to print no table" with scenarios {
+  complaint = "looks like a fraction, but must be a percent, such as 60 for 0.6"
+  with_example(() => {
+    expect run_on(example_plant, "Summer,27,50\nMild,15,0.6\n")
+      == refusal("weather: humidity_percent: {complaint}, on line 3")
+  })
+}
+
 test "a damaged plant file is refused or planned for, with no panic" (
   position: u16,
   new_byte: u8?,

@@ -2,7 +2,11 @@
 import csv
 import ./air { DryBulb, RelativeHumidity }
 
-pub data Weather { name: Text?, dry_bulb_c: DryBulb, humidity_percent: RelativeHumidity }
+pub data Weather { name: Text?, dry_bulb_c: DryBulb, humidity_percent: HumidityPercent }
+
+// Some files give 60% as 0.6. Read as a percent, that would overstate what the towers can do.
+pub type HumidityPercent = RelativeHumidity
+  where it == 0.0 or it >= 1.0, "looks like a fraction, but must be a percent, such as 60 for 0.6"
 
 Weather is csv.Csv
 

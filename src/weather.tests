@@ -53,3 +53,14 @@ test "a bad value is refused, with its line and column" {
   )
   expect complaint("dry_bulb_c,humidity_percent\n20,50\n{row}\n") == message
 }
+
+test "a humidity between 0 and 1 is refused as a fraction" {
+  humidity = each("0.6", " 0.60 ", "6e-1", "1e-300", "0.9999999999999999")
+  expect complaint("dry_bulb_c,humidity_percent\n20,50\n\n15,{humidity}\n")
+    == "humidity_percent: looks like a fraction, but must be a percent, such as 60 for 0.6, on line 4"
+}
+
+test "exactly 0 and 1 are still percents" {
+  (cell, percent) = each(("0", 0.0), ("0.00", 0.0), ("1", 1.0), ("1.0", 1.0), ("1.01", 1.01))
+  expect from_csv("dry_bulb_c,humidity_percent\n40,{cell}\n")[0].humidity_percent == percent
+}
