@@ -99,12 +99,15 @@ fn expect_true_row(plain: Model, weather: Weather, row: Row) {
   // Power is printed to 0.1 kW. Before that, each cell's full power and the chillers' power are
   // rounded to the nearest watt, and the fans' total is rounded down to one.
   power_rounding = 0.05 + 0.0005 * F64(choice.cells + 1) + 0.001
-  fan_kw = plain.fan_kw(choice)
+  fan_kw = plain.fan_kw(choice, wet_bulb)
   chiller_kw = plain.chiller_kw(choice) else panic("a choice that works is on the curves")
   expect fan_kw + chiller_kw <= least_kw + 0.002
-  expect (row.number(:fan_kw) - fan_kw).abs() <= power_rounding
+
+  // The two formulas for vapor give densities that are up to 15 parts in a million apart.
+  density_error = 15e-6 * fan_kw
+  expect (row.number(:fan_kw) - fan_kw).abs() <= power_rounding + density_error
   expect (row.number(:chiller_kw) - chiller_kw).abs() <= power_rounding
-  expect (row.number(:total_kw) - fan_kw - chiller_kw).abs() <= power_rounding
+  expect (row.number(:total_kw) - fan_kw - chiller_kw).abs() <= power_rounding + density_error
 
   expect_true_water_use(plain, weather, row)
 
@@ -226,7 +229,7 @@ test "the model agrees with the report on any generated plant" (seed: Int) {
 
 test "generated plants reach every kind of answer" {
   set_time_limit(120s)
-  verdicts = List.filled_by(100, seed => expect_true_generated_report(seed)).join(" ")
+  verdicts = List.filled_by(200, seed => expect_true_generated_report(seed)).join(" ")
   for verdict in ["yes", "could", "no", "NONE"] { expect verdicts.count(verdict) >= 5 }
 }
 

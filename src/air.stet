@@ -58,6 +58,11 @@ pub fn saturated_volume(temperature: F64, pressure: F64) -> F64 {
   dry_air_gas_constant * (temperature + freezing_kelvin) / dry_air_pressure
 }
 
+// In kg/m³, with the vapor included.
+pub fn saturated_density(temperature: F64, pressure: F64) -> F64 {
+  (1.0 + saturated_humidity_ratio(temperature, pressure)) / saturated_volume(temperature, pressure)
+}
+
 // The vapor's pressure in saturated air. Hyland and Wexler's formula is for pure vapor, and air
 // holds a little more than that.
 fn saturation_pressure(temperature: F64) -> F64 {

@@ -10,6 +10,9 @@ test "saturated air matches the handbook's table to 0.3%" {
   expect (saturated_humidity_ratio(temperature, pressure) / humidity_ratio - 1.0).abs() < 0.003
   expect (saturated_enthalpy(temperature, pressure) / enthalpy - 1.0).abs() < 0.003
   expect (saturated_volume(temperature, pressure) / volume - 1.0).abs() < 0.003
+
+  density = (1.0 + humidity_ratio) / volume
+  expect (saturated_density(temperature, pressure) / density - 1.0).abs() < 0.003
 }
 
 test "wet bulbs match a psychrometric chart" {

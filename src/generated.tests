@@ -48,7 +48,7 @@ fn any_towers(edit rng: Rng) -> Towers {
   }
 }
 
-fn any_rating(edit rng: Rng) -> Rating {
+pub fn any_rating(edit rng: Rng) -> Rating {
   water_l_s = between(edit rng, 20.0, 300.0)
   wet_bulb_c = temperature(edit rng, 20, 28)
   cold_water_c = wet_bulb_c + temperature(edit rng, 3, 7)

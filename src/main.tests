@@ -42,10 +42,58 @@ test "weather that the plant can't cope with is marked, and the rest is still pl
     expect ran.exit_code == 1
     expect body(ran) == [
       "Steam 35.0 100 35.00 NONE",
-      "Winter 2.0 80 0.76 12.5 4 80.6 off 46.1 0.0 46.1 3.33 4.44 yes",
+      "Winter 2.0 80 0.76 12.5 4 72.0 off 36.2 0.0 36.2 3.33 4.44 yes",
       "",
-      "The towers can cool the building alone at wet bulbs up to 3.55 °C.",
+      "The towers can cool the building alone at wet bulbs up to 4.57 °C.",
       "NONE: No setpoint meets the load within the plant's limits, in 1 kind of weather.",
+    ]
+  })
+}
+
+test "dense air lets the towers work alone on a cool day, and light air fails a steamy one"
+    with scenarios {
+  with_example(() => {
+    ran = run_on(example_plant, "Cool,6,72\nSteamy,36,82\n")
+    expect ran.exit_code == 1
+    expect body(ran)[..2] == [
+      "Cool 6.0 72 3.92 12.5 4 93.6 off 78.5 0.0 78.5 3.67 4.89 yes",
+      "Steamy 36.0 82 33.11 NONE",
+    ]
+  })
+}
+
+test "the air's density goes with both the site's height and the weather" with scenarios {
+  plant_json = example_plant.replace(`"elevation_m": 0`, `"elevation_m": 1600`)
+  with_example(() => {
+    expect body(run_on(plant_json, "Winter,2,80\nDry heat,40,15\n")) == [
+      "Winter 2.0 80 0.62 12.5 4 75.1 off 33.8 0.0 33.8 3.60 4.80 yes",
+      "Dry heat 40.0 15 19.17 24.5 4 85.2 3 45.9 443.8 489.7 8.28 11.04 no",
+      "",
+      "The towers can cool the building alone at wet bulbs up to 4.15 °C.",
+    ]
+  })
+}
+
+test "even the driest air has the density of saturated air at its wet bulb" with scenarios {
+  with_example(() => {
+    expect body(run_on(example_plant, "Bone dry,40,0\nDesert,40,1\n"))[..2] == [
+      "Bone dry 40.0 0 14.55 21.6 4 79.0 3 45.3 381.5 426.8 8.93 11.91 no",
+      "Desert 40.0 1 14.97 21.9 4 79.0 3 45.2 387.7 432.9 8.88 11.84 no",
+    ]
+  })
+}
+
+test "three cells at their rating are shown at full speed and their rated power" with scenarios {
+  plant_json = example_plant
+    .replace("4000", "4144.14")
+    .replace(`"cells": 5`, `"cells": 4`)
+    .replace(`"water_l_s": 200`, `"water_l_s": 180`)
+    .replace(`14, "return_c": 20`, `31, "return_c": 37`)
+  with_example(() => {
+    expect body(run_on(plant_json, "Rated,25.5,100\n")) == [
+      "Rated 25.5 100 25.50 29.5 3 100.0 off 66.0 0.0 66.0 4.63 6.18 yes",
+      "",
+      "The towers can cool the building alone at wet bulbs up to 25.50 °C.",
     ]
   })
 }
@@ -61,7 +109,7 @@ test "weather with no name counts toward the exit code too" with scenarios {
 test "fans that can go no slower are marked" with scenarios {
   with_example(() => {
     lines = body(run_on(example_plant.replace("4000", "500"), "Frost,-15,70\n"))
-    expect lines[0].starts_with("Frost -15.0 70 -15.72 12.5 3 *20.0 off 0.5 0.0 0.5 ")
+    expect lines[0].starts_with("Frost -15.0 70 -15.72 12.5 3 *20.0 off 0.6 0.0 0.6 ")
     expect lines[3].starts_with("* The fans are at their slowest.")
   })
 }
@@ -119,9 +167,9 @@ test "the load is met if the only setpoints for that are between two tenths" wit
   // The chillers take water up to 91 °F, and in this air the towers can't get it down to 32.7 °C.
   plant_json = example_plant.replace(`"condenser_water_c": 35`, `"condenser_water_c": 32.78`)
   with_example(() => {
-    ran = run_on(plant_json, "Monsoon,30.46,100\n")
+    ran = run_on(plant_json, "Monsoon,30.36,100\n")
     expect ran.exit_code == 0
-    expect body(ran)[0].starts_with("Monsoon 30.5 100 30.46 32.7")
+    expect body(ran)[0].starts_with("Monsoon 30.4 100 30.36 32.7")
   })
 }
 

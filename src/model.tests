@@ -38,7 +38,7 @@ pub fn Model.works(self, choice: Choice, wet_bulb: F64, air_factor: F64) -> Bool
     if hot > float(exchanger.return_c - exchanger.approach_c) { return false }
   }
 
-  ratio = @towers.water_l_s / (air_factor * @air_kg_s(choice))
+  ratio = @towers.water_l_s / (air_factor * @air_kg_s(choice, wet_bulb))
   merkel(hot, cold, wet_bulb, ratio, @pressure) <= @fill_merkel(ratio)
 }
 
@@ -68,8 +68,10 @@ pub fn Model.can_meet_load_with(self, chillers: Int, wet_bulb: F64, air_factor: 
   false
 }
 
-pub fn Model.fan_kw(self, choice: Choice) -> F64 {
-  F64(choice.cells) * @towers.cell_rating.fan_kw * @pressure / 101.325 * choice.fan_speed.powi(3)
+pub fn Model.fan_kw(self, choice: Choice, wet_bulb: F64) -> F64 {
+  rating = @towers.cell_rating
+  heaviness = moist_kg_m3(wet_bulb, @pressure) / moist_kg_m3(float(rating.wet_bulb_c), 101.325)
+  F64(choice.cells) * rating.fan_kw * heaviness * choice.fan_speed.powi(3)
 }
 
 // Returns none if the chillers would be overloaded, or their water is off the curves.
@@ -107,7 +109,7 @@ pub fn Model.evaporation(
   wet_bulb: F64,
   air_factor: F64,
 ) -> F64 {
-  air_kg_s = air_factor * @air_kg_s(choice)
+  air_kg_s = air_factor * @air_kg_s(choice, wet_bulb)
   hot = @hot_water(choice) else panic("the choice has to work")
   water_per_kj = air_kg_s / (4.186 * @towers.water_l_s)
   inlet_moisture = @moisture(weather)
@@ -130,7 +132,7 @@ pub fn Model.evaporation(
 // enthalpy, counts the heat of the water that's lost, and lets heat and vapor cross at different
 // rates. Vapor beyond saturation turns to fog at once, which makes room for more.
 pub fn Model.evaporation_by_poppe(self, choice: Choice, weather: Weather) -> F64 {
-  air_kg_s = @air_kg_s(choice)
+  air_kg_s = @air_kg_s(choice, @wet_bulb(weather))
   hot = @hot_water(choice) else panic("the choice has to work")
   strips = 500
   step = (hot - choice.setpoint) / F64(strips)
@@ -176,7 +178,7 @@ fn Model.least_power_with(self, chillers: Int, wet_bulb: F64, air_factor: F64) -
         if not @works(choice, wet_bulb, air_factor) { break }
 
         chiller_kw = @chiller_kw(choice) else panic("a choice that works is on the curves")
-        least = min(least, chiller_kw + @fan_kw(choice))
+        least = min(least, chiller_kw + @fan_kw(choice, wet_bulb))
         slowest = speed
       }
     }
@@ -203,13 +205,23 @@ fn Model.fill_merkel(self, ratio: F64) -> F64 {
   rated * (ratio / rated_ratio).pow(-@towers.fill_exponent)
 }
 
-fn Model.air_kg_s(self, choice: Choice) -> F64 {
-  F64(choice.cells) * @rated_air_kg_s() * choice.fan_speed * @pressure / 101.325
+fn Model.air_kg_s(self, choice: Choice, wet_bulb: F64) -> F64 {
+  air_m3_s = F64(choice.cells) * @towers.cell_rating.air_m3_s * choice.fan_speed
+  air_m3_s * dry_kg_m3(wet_bulb, @pressure)
 }
 
 fn Model.rated_air_kg_s(self) -> F64 {
-  wet_bulb = float(@towers.cell_rating.wet_bulb_c)
-  @towers.cell_rating.air_m3_s * (101.325 - vapor_kpa(wet_bulb)) / (0.287 * (wet_bulb + 273.15))
+  @towers.cell_rating.air_m3_s * dry_kg_m3(float(@towers.cell_rating.wet_bulb_c), 101.325)
+}
+
+// The dry air in a cubic meter of saturated air.
+fn dry_kg_m3(temperature: F64, pressure: F64) -> F64 {
+  (pressure - vapor_kpa(temperature)) / (0.287 * (temperature + 273.15))
+}
+
+// The same with its vapor, which is an ideal gas too.
+fn moist_kg_m3(temperature: F64, pressure: F64) -> F64 {
+  dry_kg_m3(temperature, pressure) + vapor_kpa(temperature) / (0.4615 * (temperature + 273.15))
 }
 
 // Moisture is in kg of water for each kg of dry air.

@@ -30,12 +30,12 @@ pub fn Plan.duty(self, plant: Plant) -> Duty {
 
 pub fn Plan.chiller_power(self) -> Kilowatts { @chillers?.power else 0 }
 
-pub fn Plan.total_power(self, plant: Plant) -> Kilowatts {
+pub fn Plan.total_power(self, plant: Plant, wet_bulb: Celsius) -> Kilowatts {
   // Plans are ranked by this in the claims too, so it mustn't leave anything out.
-  claim result - plant.bank.fan_power(@towers)
+  claim result - plant.bank.fan_power(@towers, wet_bulb)
     == if @chillers is some(stage) { stage.power } else { 0 }
 
-  @chiller_power() + plant.bank.fan_power(@towers)
+  @chiller_power() + plant.bank.fan_power(@towers, wet_bulb)
 }
 
 pub spec fn Plan.mode(self) -> Mode {
@@ -81,9 +81,9 @@ pub spec fn Plan.is_rival(self, plant: Plant, wet_bulb: Celsius) -> Bool {
 
 // The order of plans. Less power wins. In a tie the towers alone win, then the warmer setpoint, and
 // then fewer machines.
-pub spec fn Plan.matches_or_beats(self, other: Plan, plant: Plant) -> Bool {
-  if @total_power(plant) != other.total_power(plant) {
-    @total_power(plant) < other.total_power(plant)
+pub spec fn Plan.matches_or_beats(self, other: Plan, plant: Plant, wet_bulb: Celsius) -> Bool {
+  if @total_power(plant, wet_bulb) != other.total_power(plant, wet_bulb) {
+    @total_power(plant, wet_bulb) < other.total_power(plant, wet_bulb)
   } else if @mode() != other.mode() {
     @chillers is none
   } else if @setpoint != other.setpoint {
@@ -104,7 +104,7 @@ pub fn advise(plant: Plant, wet_bulb: Celsius) -> Advice? {
   claim if result is some(advice) { advice.best.works(plant, wet_bulb) }
   claim every rival: Plan {
     if rival.is_rival(plant, wet_bulb) and rival.is_round() {
-      result is some(advice) and advice.best.matches_or_beats(rival, plant)
+      result is some(advice) and advice.best.matches_or_beats(rival, plant, wet_bulb)
     }
   }
 
@@ -142,7 +142,7 @@ pub fn advise(plant: Plant, wet_bulb: Celsius) -> Advice? {
   chilled = best_plan(plant, wet_bulb, :with_chillers)
   alone = best_plan(plant, wet_bulb, :towers_alone)
     else return Advice { best: try chilled, can_cool_alone: false }
-  Advice { best: alone.unless_beaten_by(chilled, plant), can_cool_alone: true }
+  Advice { best: alone.unless_beaten_by(chilled, plant, wet_bulb), can_cool_alone: true }
 }
 
 // The highest wet bulb at which the towers can cool the building alone, or none if they never can.
@@ -176,7 +176,8 @@ fn best_plan(plant: Plant, wet_bulb: Celsius, mode: Mode) -> Plan? {
   claim if result is some(best) { best.works(plant, wet_bulb) and best.mode() == mode }
   claim every rival: Plan {
     if rival.mode() == mode and rival.is_rival(plant, wet_bulb) {
-      result is some(best) and (best.matches_or_beats(rival, plant) or not rival.is_round())
+      result is some(best)
+        and (best.matches_or_beats(rival, plant, wet_bulb) or not rival.is_round())
     }
   }
 
@@ -195,7 +196,7 @@ fn best_in_steps(plant: Plant, wet_bulb: Celsius, mode: Mode, step: Step) -> Pla
   claim if result is some(best) { best.works(plant, wet_bulb) and best.mode() == mode }
   claim every rival: Plan {
     if step.lands_on(rival.setpoint) and rival.mode() == mode and rival.is_rival(plant, wet_bulb) {
-      result is some(best) and best.matches_or_beats(rival, plant)
+      result is some(best) and best.matches_or_beats(rival, plant, wet_bulb)
     }
   }
 
@@ -206,7 +207,7 @@ fn best_in_steps(plant: Plant, wet_bulb: Celsius, mode: Mode, step: Step) -> Pla
           and step.lands_on(rival.setpoint)
           and rival.mode() == mode
           and rival.is_rival(plant, wet_bulb) {
-        best is some(plan) and plan.matches_or_beats(rival, plant)
+        best is some(plan) and plan.matches_or_beats(rival, plant, wet_bulb)
       }
     }
 
@@ -214,7 +215,7 @@ fn best_in_steps(plant: Plant, wet_bulb: Celsius, mode: Mode, step: Step) -> Pla
     if not step.lands_on(setpoint) { continue }
 
     plan = plan_at(plant, wet_bulb, mode, setpoint) else continue
-    best = plan.unless_beaten_by(best, plant)
+    best = plan.unless_beaten_by(best, plant, wet_bulb)
   }
 
   best
@@ -224,7 +225,7 @@ fn plan_at(plant: Plant, wet_bulb: Celsius, mode: Mode, setpoint: Setpoint) -> P
   claim if result is some(plan) { plan.works(plant, wet_bulb) and plan.mode() == mode }
   claim every rival: Plan {
     if rival.setpoint == setpoint and rival.mode() == mode and rival.is_rival(plant, wet_bulb) {
-      result is some(plan) and plan.matches_or_beats(rival, plant)
+      result is some(plan) and plan.matches_or_beats(rival, plant, wet_bulb)
     }
   }
 
@@ -248,8 +249,9 @@ fn plan_at(plant: Plant, wet_bulb: Celsius, mode: Mode, setpoint: Setpoint) -> P
   Plan { setpoint, chillers, towers }
 }
 
-fn Plan.unless_beaten_by(self, other: Plan?, plant: Plant) -> Plan {
-  if other is some(plan) and plan.total_power(plant) < @total_power(plant) { plan } else { self }
+fn Plan.unless_beaten_by(self, other: Plan?, plant: Plant, wet_bulb: Celsius) -> Plan {
+  plan = other else return self
+  if plan.total_power(plant, wet_bulb) < @total_power(plant, wet_bulb) { plan } else { self }
 }
 
 // The chillers' power ends up in the water, along with the building's heat.

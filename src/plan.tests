@@ -17,7 +17,8 @@ test "the best setpoint trades fan power against chiller power" {
   warmer = plan_at(plant, 18, :with_chillers, plan.setpoint + 1) else panic("it's on the curves")
   expect colder.chiller_power() < plan.chiller_power() < warmer.chiller_power()
   expect colder.towers.fan_speed > plan.towers.fan_speed > warmer.towers.fan_speed
-  expect plan.total_power(plant) < min(colder.total_power(plant), warmer.total_power(plant))
+  expect plan.total_power(plant, 18)
+    < min(colder.total_power(plant, 18), warmer.total_power(plant, 18))
 }
 
 test "the towers are given the chillers' heat as well as the building's" {
@@ -128,8 +129,8 @@ test "in a tie, the warmest setpoint wins, with the fewest cells and chillers" {
   plant = Plant { ..plant_with(3000.0, towers), chillers, exchanger: none }
 
   plan = best(plant, 0)
-  expect plan.total_power(plant) == 300
-  expect plan_at(plant, 0, :with_chillers, 30)?.total_power(plant) == 300
+  expect plan.total_power(plant, 0) == 300
+  expect plan_at(plant, 0, :with_chillers, 30)?.total_power(plant, 0) == 300
   expect plan.setpoint == 35 and plan.towers.cells == 3 and plan.chillers?.running == 2
 }
 
@@ -150,8 +151,9 @@ test "the least power is what a plain model finds, to within 0.3% of the air flo
   plant = Plant { load_kw, bank: Bank(towers, pressure), chillers, exchanger }
   plain = Model { load_kw, pressure, towers, chillers, exchanger }
 
-  power = advise(plant, Celsius.units(100 * wet_bulb))
-      .map(advice => units.kilowatts(advice.best.total_power(plant)))
+  wet_bulb_c = Celsius.units(100 * wet_bulb)
+  power = advise(plant, wet_bulb_c)
+      .map(advice => units.kilowatts(advice.best.total_power(plant, wet_bulb_c)))
     else F64.infinity()
   rounding = 0.002  // The planner counts whole watts.
   expect power >= plain.least_power(F64(wet_bulb), air_factor: 1.003) - rounding

@@ -102,10 +102,10 @@ fn Row.cells(self, plant: Plant) -> List<Text> {
     "{@wet_bulb}",
   ]
   answer = @answer else return given + ["NONE"]
-  given + answer.cells(plant)
+  given + answer.cells(plant, @wet_bulb)
 }
 
-fn Answer.cells(self, plant: Plant) -> List<Text> {
+fn Answer.cells(self, plant: Plant, wet_bulb: Celsius) -> List<Text> {
   best = @advice.best
   mark = if has_slowest_fans(plant, @advice) { "*" } else { "" }
   [
@@ -113,9 +113,9 @@ fn Answer.cells(self, plant: Plant) -> List<Text> {
     "{best.towers.cells}",
     "{mark}{best.towers.fan_speed}",
     if best.chillers is some(stage) { "{stage.running}" } else { "off" },
-    power_cell(plant.bank.fan_power(best.towers)),
+    power_cell(plant.bank.fan_power(best.towers, wet_bulb)),
     power_cell(best.chiller_power()),
-    power_cell(best.total_power(plant)),
+    power_cell(best.total_power(plant, wet_bulb)),
     @water.evaporation.to_fixed(2),
     @water.makeup.to_fixed(2),
     towers_alone(@advice).name,

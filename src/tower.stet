@@ -56,8 +56,9 @@ pub Flaw is Shown {
   fn text(self) -> LogLine { @message }
 }
 
-// An Amount, with room for air that's denser than at sea level.
-type FanPower = Kilowatts where 0 <= it <= 2_000_000_000
+// An Amount, with room for the coldest air, which is just over twice as dense as the hottest
+// rating's.
+type FanPower = Kilowatts where 0 <= it <= 3_000_000_000
 
 // Towers at their site.
 pub type Bank {
@@ -65,7 +66,8 @@ pub type Bank {
   pub readonly pressure: F64,
   rated_water_to_air: F64,
   rated_merkel_number: F64,
-  full_fan_power: FanPower,  // of one cell, in the site's air
+  rated_air_volume: F64,  // in m³ for each kg of dry air
+  rated_air_density: F64,
 }
 
 pub fn Bank.new(towers: Towers, pressure: F64) -> Bank {
@@ -73,7 +75,9 @@ pub fn Bank.new(towers: Towers, pressure: F64) -> Bank {
 
   rating = towers.cell_rating
   wet_bulb = degrees(rating.wet_bulb_c)
-  air_kg_s = rating.air_m3_s / air.saturated_volume(wet_bulb, air.sea_level_pressure)
+  rated_air_volume = air.saturated_volume(wet_bulb, air.sea_level_pressure)
+  rated_air_density = air.saturated_density(wet_bulb, air.sea_level_pressure)
+  air_kg_s = rating.air_m3_s / rated_air_volume
   inlet_enthalpy = air.saturated_enthalpy(wet_bulb, air.sea_level_pressure)
   cooling =
     Cooling(degrees(rating.cold_water_c), degrees(rating.hot_water_c), air.sea_level_pressure)
@@ -82,8 +86,14 @@ pub fn Bank.new(towers: Towers, pressure: F64) -> Bank {
     cooling.merkel_number(inlet_enthalpy, rated_water_to_air) else fail Flaw.too_little_air
   if towers.cell_counts().is_empty() { fail Flaw.flow_does_not_fit }
 
-  full_fan_power = units.to_nearest_watt(rating.fan_kw * relative_density(pressure))
-  Bank { towers, pressure, rated_water_to_air, rated_merkel_number, full_fan_power }
+  Bank {
+    towers,
+    pressure,
+    rated_water_to_air,
+    rated_merkel_number,
+    rated_air_volume,
+    rated_air_density,
+  }
 }
 
 // Whether the towers do the duty at this setting, within all of their limits.
@@ -114,7 +124,8 @@ pub fn Bank.best_setting(self, duty: Duty, wet_bulb: Celsius) -> Setting? {
   claim if result is some(best) { @meets(duty, wet_bulb, best) }
   claim every other: Setting {
     if @surely_meets(duty, wet_bulb, other) {
-      result is some(best) and (@fan_power(best), best.cells) <= (@fan_power(other), other.cells)
+      result is some(best)
+        and (@fan_power(best, wet_bulb), best.cells) <= (@fan_power(other, wet_bulb), other.cells)
     }
   }
 
@@ -129,18 +140,19 @@ pub fn Bank.best_setting(self, duty: Duty, wet_bulb: Celsius) -> Setting? {
       @towers.cell_counts().has(other.cells)
         and @slowest_setting(duty, wet_bulb, other.cells) is some(slowest)
         and settings.has(slowest)
-        and @fan_power(slowest) <= @fan_power(other)
+        and @fan_power(slowest, wet_bulb) <= @fan_power(other, wet_bulb)
     }
   }
 
-  settings.min_by(setting => (@fan_power(setting), setting.cells))
+  settings.min_by(setting => (@fan_power(setting, wet_bulb), setting.cells))
 }
 
 // By the fan laws, power goes as the cube of the speed.
-pub fn Bank.fan_power(self, setting: Setting) -> Kilowatts {
+pub fn Bank.fan_power(self, setting: Setting, wet_bulb: Celsius) -> Kilowatts {
   thousandths = setting.fan_speed.units
   billionths = thousandths * thousandths * thousandths
-  Kilowatts.units(Int(i128(@full_fan_power.units * setting.cells) * billionths / 1_000_000_000))
+  full_watts = @full_fan_power(wet_bulb).units * setting.cells
+  Kilowatts.units(Int(i128(full_watts) * billionths / 1_000_000_000))
 }
 
 // The temperature at which water comes back to the towers. Without the rounding, water that's
@@ -156,7 +168,7 @@ pub fn Bank.water_use(self, duty: Duty, inlet: air.Air, setting: Setting) -> Wat
   share = @cooling(duty).evaporated_share(
     @inlet_enthalpy(inlet.wet_bulb),
     inlet.humidity_ratio,
-    @water_to_air(setting),
+    @water_to_air(setting, inlet.wet_bulb),
   ) else panic("a duty that's met has a Merkel number")
   flow = @towers.water_l_s * 3600.0 / 1000.0
   evaporation = share * flow
@@ -199,7 +211,7 @@ fn Bank.slowest_setting(self, duty: Duty, wet_bulb: Celsius, cells: Count) -> Se
 
   claim every other: Setting {
     if other.cells == cells and @surely_meets(duty, wet_bulb, other) {
-      result is some(slowest) and @fan_power(slowest) <= @fan_power(other)
+      result is some(slowest) and @fan_power(slowest, wet_bulb) <= @fan_power(other, wet_bulb)
     }
   }
 
@@ -212,18 +224,18 @@ fn Bank.slowest_setting(self, duty: Duty, wet_bulb: Celsius, cells: Count) -> Se
   setting = Setting { cells, fan_speed: Percent.units(tenths) }
   prove every other: Setting {
     if other.cells == cells and other.fan_speed >= setting.fan_speed {
-      @fan_power(setting) <= @fan_power(other)
+      @fan_power(setting, wet_bulb) <= @fan_power(other, wet_bulb)
     }
   } by {
-    faster_fans_use_more(self, setting, other)
+    faster_fans_use_more(self, wet_bulb, setting, other)
   }
 
   setting
 }
 
-proof fn faster_fans_use_more(bank: Bank, slow: Setting, fast: Setting) {
+proof fn faster_fans_use_more(bank: Bank, wet_bulb: Celsius, slow: Setting, fast: Setting) {
   claim if slow.cells == fast.cells and slow.fan_speed <= fast.fan_speed {
-    bank.fan_power(slow) <= bank.fan_power(fast)
+    bank.fan_power(slow, wet_bulb) <= bank.fan_power(fast, wet_bulb)
   }
 
   // The proof is much quicker with the cubes compared first.
@@ -234,7 +246,7 @@ proof fn faster_fans_use_more(bank: Bank, slow: Setting, fast: Setting) {
 // Compares the Merkel number that the cooling takes with the one that the fill has at these flows.
 // A part in a billion is allowed for rounding, so that cells can do exactly their rated duty.
 fn Bank.has_enough_fill(self, cooling: Cooling, wet_bulb: Celsius, setting: Setting) -> Bool {
-  water_to_air = @water_to_air(setting)
+  water_to_air = @water_to_air(setting, wet_bulb)
   needed = cooling.merkel_number(@inlet_enthalpy(wet_bulb), water_to_air) else return false
   share_of_rated = (@rated_water_to_air / water_to_air).pow(@towers.fill_exponent)
   needed <= @rated_merkel_number * share_of_rated * (1.0 + 1e-9)
@@ -249,11 +261,18 @@ fn Bank.inlet_enthalpy(self, wet_bulb: Celsius) -> F64 {
   air.saturated_enthalpy(degrees(wet_bulb), @pressure)
 }
 
-fn Bank.water_to_air(self, setting: Setting) -> F64 {
+// A fan moves the same volume in every weather. Here and below, that air is taken to be saturated
+// at its wet bulb, as the rating's is.
+fn Bank.water_to_air(self, setting: Setting, wet_bulb: Celsius) -> F64 {
   relative_water = @towers.water_l_s / (F64(setting.cells) * @towers.cell_rating.water_l_s)
-  @rated_water_to_air * relative_water / (setting.relative_speed() * relative_density(@pressure))
+  relative_dry_air = @rated_air_volume / air.saturated_volume(degrees(wet_bulb), @pressure)
+  @rated_water_to_air * relative_water / (setting.relative_speed() * relative_dry_air)
 }
 
-fn relative_density(pressure: F64) -> F64 { pressure / air.sea_level_pressure }
+// What one cell's fan draws at full speed.
+fn Bank.full_fan_power(self, wet_bulb: Celsius) -> FanPower {
+  relative_density = air.saturated_density(degrees(wet_bulb), @pressure) / @rated_air_density
+  units.to_nearest_watt(@towers.cell_rating.fan_kw * relative_density)
+}
 
 fn Setting.relative_speed(self) -> F64 { F64(@fan_speed.units) / 1000.0 }

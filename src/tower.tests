@@ -13,7 +13,7 @@ test "a cell does its rated duty at full speed, and no more" {
   full = Setting { cells: 1, fan_speed: 100 }
   expect bank.best_setting(Duty { heat_kw: rated_heat_kw - 0.01, cold_water: 29.5 }, 25.5) == full
   expect bank.best_setting(Duty { heat_kw: rated_heat_kw + 0.01, cold_water: 29.5 }, 25.5) is none
-  expect bank.fan_power(full) == 22
+  expect bank.fan_power(full, 25.5) == 22
 }
 
 test "three cells do exactly three times the rated duty" {
@@ -25,8 +25,52 @@ test "three cells do exactly three times the rated duty" {
 
 test "fan power follows the fan laws" {
   half_speed = Setting { cells: 4, fan_speed: 50 }
-  expect at_sea_level(samples.towers).fan_power(half_speed) == 11
-  expect Bank(samples.towers, 0.8 * air.sea_level_pressure).fan_power(half_speed) == 8.8
+  expect at_sea_level(samples.towers).fan_power(half_speed, 25.5) == 11
+
+  // Thin air holds as much vapor, which is light, so it's a little under 0.8 times as dense.
+  expect Bank(samples.towers, 0.8 * air.sea_level_pressure).fan_power(half_speed, 25.5) == 8.772
+}
+
+test "cold air is denser, so a fan moves more of it and draws more than its rating" {
+  cell_rating = Rating { ..samples.cell_rating, wet_bulb_c: 20 }
+  bank = at_sea_level(Towers { ..one_cell, cell_rating })
+  full = Setting { cells: 1, fan_speed: 100 }
+
+  // These are the handbook's volumes and humidity ratios of saturated air, at 0 and 20 °C.
+  dry_air_kg_s = 42.0 / 0.7781
+  fan_kw = 22.0 * (1.003789 / 0.7781) / (1.014758 / 0.8498)
+  expect (60.0 / bank.water_to_air(full, 0) / dry_air_kg_s - 1.0).abs() < 0.001
+  expect (units.kilowatts(bank.fan_power(full, 0)) / fan_kw - 1.0).abs() < 0.001
+}
+
+test "the largest fans aren't capped, even in air that's twice as dense as their rating's" {
+  cell_rating = Rating {
+    ..samples.cell_rating,
+    fan_kw: 1e9,
+    hot_water_c: 70,
+    cold_water_c: 69.99,
+    wet_bulb_c: 69.98,
+  }
+
+  bank = Bank(Towers { ..samples.towers, cell_rating }, air.pressure_at(-500.0))
+  power = bank.fan_power(Setting { cells: 1000, fan_speed: 100 }, air.lowest_wet_bulb)
+  expect 2.03e12 < units.kilowatts(power) < 2.05e12
+}
+
+test "in their rated weather, any cells do their rated duty for exactly their rated power" (
+  seed: Int,
+) {
+  var rng = random.new(seed)
+  (cells, watts) = (rng.between(1, 20), rng.between(1, 1_000_000))
+  cell_rating = Rating { ..generated.any_rating(edit rng), fan_kw: F64(watts) / 1000.0 }
+  water_l_s = F64(cells) * cell_rating.water_l_s
+  bank = at_sea_level(Towers { cells, spare_cells: 0, water_l_s, cell_rating })
+
+  (cold_water, wet_bulb) = (cell_rating.cold_water_c, cell_rating.wet_bulb_c)
+  heat_kw = water_l_s * 4.186 * degrees(cell_rating.hot_water_c - cold_water)
+  full = Setting { cells, fan_speed: 100 }
+  expect bank.best_setting(Duty { heat_kw, cold_water }, wet_bulb) == full
+  expect bank.fan_power(full, wet_bulb) == Kilowatts.units(cells * watts)
 }
 
 test "the work is spread over every cell but the spares" {

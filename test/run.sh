@@ -26,7 +26,7 @@ awk 'BEGIN {
 awk '$1 == "hour" {
   rows++
   wet_bulb = $4; setpoint = $5; cells = $6; chillers = $8
-  if (cells !~ /^[1-4]$/ || setpoint <= wet_bulb || (chillers == "off") != (wet_bulb <= 3.55)) {
+  if (cells !~ /^[1-4]$/ || setpoint <= wet_bulb || (chillers == "off") != (wet_bulb <= 4.57)) {
     print "breaks a rule: " $0
     broken++
   }
