@@ -8,21 +8,22 @@ can cool the building alone.
     tmp/tower-setpoint example/plant.json example/weather.csv
 
 ```
-              Air  RH  Wet bulb  Setpoint  Cells  Fans  Chillers  Fans  Chillers  Total  Evap.  Makeup  Towers
-Weather        °C   %        °C        °C     on     %        on    kW        kW     kW   m³/h    m³/h   alone
-Hard frost  -15.0  70    -15.72      12.5      4  34.9       off   4.4       0.0    4.4   2.64    3.51     yes
-Winter        2.0  80      0.76      12.5      4  72.0       off  36.2       0.0   36.2   3.33    4.44     yes
-Dry spring    9.0  30      2.80      12.5      4  84.5       off  58.0       0.0   58.0   4.41    5.88     yes
-Mild         15.0  60     10.82      18.8      4  80.9         3  49.4     324.6  374.0   4.83    6.45      no
-Summer       27.0  50     19.53      25.1      4  80.6         3  47.2     459.1  506.3   6.08    8.10      no
-Dry heat     40.0  15     20.33      25.8      4  79.1         3  44.5     477.0  521.5   8.30   11.06      no
-Muggy        34.0  70     29.15      32.6      4  78.8         3  42.4     664.9  707.3   6.26    8.35      no
+              Air  RH  Wet bulb  Setpoint  Cells  Fans  Run  Chillers  Fans  Chillers  Total  Evap.  Makeup  Towers
+Weather        °C   %        °C        °C     on     %    %        on    kW        kW     kW   m³/h    m³/h   alone
+Hard frost  -15.0  70    -15.72      12.5      4  34.9  100       off   4.4       0.0    4.4   2.64    3.51     yes
+Winter        2.0  80      0.76      12.5      4  72.0  100       off  36.2       0.0   36.2   3.33    4.44     yes
+Dry spring    9.0  30      2.80      12.5      4  84.5  100       off  58.0       0.0   58.0   4.41    5.88     yes
+Mild         15.0  60     10.82      18.8      4  80.9  100         3  49.4     324.6  374.0   4.83    6.45      no
+Summer       27.0  50     19.53      25.1      4  80.6  100         3  47.2     459.1  506.3   6.08    8.10      no
+Dry heat     40.0  15     20.33      25.8      4  79.1  100         3  44.5     477.0  521.5   8.30   11.06      no
+Muggy        34.0  70     29.15      32.6      4  78.8  100         3  42.4     664.9  707.3   6.26    8.35      no
 
 The towers can cool the building alone at wet bulbs up to 4.57 °C.
 ```
 
-The setpoint is the temperature of the water that leaves the towers. Makeup is all the water used,
-by evaporation, blowdown and drift. Three more marks can appear:
+The setpoint is the average temperature of the water that leaves the towers. Run is the share of the
+time that the fans run, and is 100 if they never rest. Makeup is all the water used, by evaporation,
+blowdown and drift. Three more marks can appear:
 
 - `NONE`: the plant can't meet the load in that weather, within its limits.
 - `could`: the towers could do it alone, but running chillers takes less power.
@@ -53,9 +54,9 @@ most two decimal places.
 | `water_l_s` | The total water flow, which the running cells share | |
 | `cell_rating` | One cell at sea level and full speed: `water_l_s`, `air_m3_s`, `fan_kw`, `hot_water_c`, `cold_water_c` and `wet_bulb_c` | |
 | `fill_exponent` | The n in KaV/L = C (L/G)⁻ⁿ. C comes from the rating | 0.6 |
-| `min_fan_percent` | The slowest that a fan may run | 20 |
+| `min_fan_percent` | The slowest that a fan may run, and the only speed at which it may cycle | 20 |
 | `min_flow_percent`, `max_flow_percent` | A cell's limits, as a share of its rated water flow | 50, 120 |
-| `min_water_c`, `max_water_c` | The coldest setpoint, and the hottest water that may come back | 5, 55 |
+| `min_water_c`, `max_water_c` | The coldest water that may leave, even for part of a cycle, and the hottest that may come back | 5, 55 |
 | `cycles_of_concentration` | How far minerals may build up in the water | 4 |
 | `drift_percent` | The share of the flow that's lost as spray | 0.005 |
 | **`chillers`** | | |
@@ -78,6 +79,15 @@ At a given speed, a fan moves the same volume in every weather. That air is take
 row's wet bulb and the site's pressure, as the rating's air is at the rated wet bulb and sea level.
 Cold air is denser, so it carries more heat and takes more power to move. In the cold, a fan's power
 may exceed `fan_kw`, and isn't capped.
+
+Fans at `min_fan_percent` may cycle together, and run for the least whole percent of the time that
+works. While they rest, nothing cools or evaporates. So while they run, they have to cool the water
+to hot − (hot − setpoint) × 100 / share. That has to pass Merkel's test, and be above the wet bulb
+and no colder than `min_water_c`. Fan power and evaporation are those while running, times the share.
+The chillers and the exchanger are taken to get water at the setpoint, as from a basin that mixes it.
+
+Where `min_water_c` decides the share, the fans could cool the water further than they're allowed
+to. There the fan power errs high, and the plant needs a bypass to keep that limit.
 
 Evaporation follows Merkel's theory too, and errs low. For the example plant, it's 3 to 6% below
 what Poppe's fuller method gives in air from 2 to 40 °C. In frost, where fog forms in the towers,

@@ -42,6 +42,7 @@ type Column =
   | setpoint
   | cells
   | fans
+  | run
   | chillers
   | fan_kw
   | chiller_kw
@@ -69,6 +70,7 @@ fn Row.choice(self) -> Choice {
     setpoint: @number(:setpoint),
     cells: @count(:cells),
     fan_speed: (10.0 * @number(:fans)).round() / 1000.0,
+    run_percent: @count(:run),
     chillers: if @word(:chillers) == "off" { 0 } else { @count(:chillers) },
   }
 }
@@ -187,10 +189,13 @@ test "the model agrees with the report, from frost to steam" {
     cell_rating: Rating { ..samples.cell_rating, fan_kw: 500.0 },
   }
 
+  single_speed = Towers { ..samples.towers, min_fan_percent: 100 }
   (plain, verdicts) = each(
     (example, "yes yes no no no NONE"),
     (Model { ..example, pressure: 65.0 }, "yes yes no no no NONE"),
     (Model { ..example, load_kw: 500.0 }, "yes yes yes no no NONE"),
+    (Model { ..example, load_kw: 500.0, towers: single_speed }, "yes yes yes no no NONE"),
+    (Model { ..example, towers: single_speed }, "yes yes no no no NONE"),
     (Model { ..example, towers: hungry_fans }, "yes could no no no NONE"),
     (Model { ..example, chillers: fixed_speed_chillers }, "yes yes no no no no"),
     (

@@ -42,7 +42,7 @@ test "weather that the plant can't cope with is marked, and the rest is still pl
     expect ran.exit_code == 1
     expect body(ran) == [
       "Steam 35.0 100 35.00 NONE",
-      "Winter 2.0 80 0.76 12.5 4 72.0 off 36.2 0.0 36.2 3.33 4.44 yes",
+      "Winter 2.0 80 0.76 12.5 4 72.0 100 off 36.2 0.0 36.2 3.33 4.44 yes",
       "",
       "The towers can cool the building alone at wet bulbs up to 4.57 °C.",
       "NONE: No setpoint meets the load within the plant's limits, in 1 kind of weather.",
@@ -56,7 +56,7 @@ test "dense air lets the towers work alone on a cool day, and light air fails a 
     ran = run_on(example_plant, "Cool,6,72\nSteamy,36,82\n")
     expect ran.exit_code == 1
     expect body(ran)[..2] == [
-      "Cool 6.0 72 3.92 12.5 4 93.6 off 78.5 0.0 78.5 3.67 4.89 yes",
+      "Cool 6.0 72 3.92 12.5 4 93.6 100 off 78.5 0.0 78.5 3.67 4.89 yes",
       "Steamy 36.0 82 33.11 NONE",
     ]
   })
@@ -66,8 +66,8 @@ test "the air's density goes with both the site's height and the weather" with s
   plant_json = example_plant.replace(`"elevation_m": 0`, `"elevation_m": 1600`)
   with_example(() => {
     expect body(run_on(plant_json, "Winter,2,80\nDry heat,40,15\n")) == [
-      "Winter 2.0 80 0.62 12.5 4 75.1 off 33.8 0.0 33.8 3.60 4.80 yes",
-      "Dry heat 40.0 15 19.17 24.5 4 85.2 3 45.9 443.8 489.7 8.28 11.04 no",
+      "Winter 2.0 80 0.62 12.5 4 75.1 100 off 33.8 0.0 33.8 3.60 4.80 yes",
+      "Dry heat 40.0 15 19.17 24.5 4 85.2 100 3 45.9 443.8 489.7 8.28 11.04 no",
       "",
       "The towers can cool the building alone at wet bulbs up to 4.15 °C.",
     ]
@@ -77,8 +77,8 @@ test "the air's density goes with both the site's height and the weather" with s
 test "even the driest air has the density of saturated air at its wet bulb" with scenarios {
   with_example(() => {
     expect body(run_on(example_plant, "Bone dry,40,0\nDesert,40,1\n"))[..2] == [
-      "Bone dry 40.0 0 14.55 21.6 4 79.0 3 45.3 381.5 426.8 8.93 11.91 no",
-      "Desert 40.0 1 14.97 21.9 4 79.0 3 45.2 387.7 432.9 8.88 11.84 no",
+      "Bone dry 40.0 0 14.55 21.6 4 79.0 100 3 45.3 381.5 426.8 8.93 11.91 no",
+      "Desert 40.0 1 14.97 21.9 4 79.0 100 3 45.2 387.7 432.9 8.88 11.84 no",
     ]
   })
 }
@@ -91,7 +91,7 @@ test "three cells at their rating are shown at full speed and their rated power"
     .replace(`14, "return_c": 20`, `31, "return_c": 37`)
   with_example(() => {
     expect body(run_on(plant_json, "Rated,25.5,100\n")) == [
-      "Rated 25.5 100 25.50 29.5 3 100.0 off 66.0 0.0 66.0 4.63 6.18 yes",
+      "Rated 25.5 100 25.50 29.5 3 100.0 100 off 66.0 0.0 66.0 4.63 6.18 yes",
       "",
       "The towers can cool the building alone at wet bulbs up to 25.50 °C.",
     ]
@@ -109,8 +109,47 @@ test "weather with no name counts toward the exit code too" with scenarios {
 test "fans that can go no slower are marked" with scenarios {
   with_example(() => {
     lines = body(run_on(example_plant.replace("4000", "500"), "Frost,-15,70\n"))
-    expect lines[0].starts_with("Frost -15.0 70 -15.72 12.5 3 *20.0 off 0.6 0.0 0.6 ")
+    expect lines[0].starts_with("Frost -15.0 70 -15.72 12.5 3 *20.0 32 off 0.2 0.0 0.2 ")
     expect lines[3].starts_with("* The fans are at their slowest.")
+  })
+}
+
+fn example_with(load_kw: Int, tower_fields: Str) -> Text {
+  example_plant.replace("4000", "{load_kw}").replace(`"cells"`, "{tower_fields}, \"cells\"")
+}
+
+test "single-speed fans cycle, and draw power only while they run" with scenarios {
+  plant_json = example_with(500, `"min_fan_percent": 100`)
+  with_example(() => {
+    expect body(run_on(plant_json, "Hard frost,-15,70\nMild,15,60\nSummer,27,50\n")) == [
+      "Hard frost -15.0 70 -15.72 12.5 3 *100.0 9 off 7.0 0.0 7.0 0.30 0.40 yes",
+      "Mild 15.0 60 10.82 12.5 3 *100.0 83 off 58.0 0.0 58.0 1.03 1.38 yes",
+      "Summer 27.0 50 19.53 24.3 3 *100.0 29 1 19.6 73.3 92.9 0.96 1.28 no",
+      "",
+      "The towers can cool the building alone at wet bulbs up to 11.57 °C.",
+      "* The fans are at their slowest. Cycle them, or bypass, to hold the setpoint.",
+    ]
+  })
+}
+
+test "fans cycle only at their slowest speed" with scenarios {
+  plant_json = example_with(1500, `"min_fan_percent": 40`)
+  with_example(() => {
+    expect body(run_on(plant_json, "Hard frost,-15,70\nWinter,2,80\nSummer,27,50\n"))[..3] == [
+      "Hard frost -15.0 70 -15.72 12.5 3 *40.0 49 off 2.4 0.0 2.4 0.94 1.25 yes",
+      "Winter 2.0 80 0.76 12.5 3 *40.0 94 off 4.4 0.0 4.4 1.23 1.64 yes",
+      "Summer 27.0 50 19.53 23.7 4 47.7 100 1 9.8 159.6 169.4 2.59 3.46 no",
+    ]
+  })
+}
+
+test "fans run for longer if a shorter run would take the water below its limit" with scenarios {
+  plant_json = example_with(1500, `"min_fan_percent": 100, "min_water_c": 11`)
+  with_example(() => {
+    expect body(run_on(plant_json, "Hard frost,-15,70\nCool,6,72\n"))[..2] == [
+      "Hard frost -15.0 70 -15.72 12.5 3 *100.0 55 off 42.6 0.0 42.6 0.92 1.23 yes",
+      "Cool 6.0 72 3.92 12.5 3 *100.0 59 off 42.4 0.0 42.4 1.39 1.85 yes",
+    ]
   })
 }
 

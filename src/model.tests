@@ -16,13 +16,16 @@ pub data Model {
 }
 
 // A way to run the plant. The fan speed is a share of full speed, and 0 chillers means they're off.
-pub data Choice { setpoint: F64, cells: Int, fan_speed: F64, chillers: Int }
+pub data Choice { setpoint: F64, cells: Int, fan_speed: F64, run_percent: Int = 100, chillers: Int }
 
 // Whether the plant meets its entire load this way, within all of its limits. Here and below, the
 // fans move `air_factor` times the air that they should, so that two runs can bracket the truth.
 pub fn Model.works(self, choice: Choice, wet_bulb: F64, air_factor: F64) -> Bool {
   if not (1 <= choice.cells <= @towers.cells - @towers.spare_cells) { return false }
-  if not (F64(@towers.min_fan_percent.units) / 1000.0 <= choice.fan_speed <= 1.0) { return false }
+
+  slowest = F64(@towers.min_fan_percent.units) / 1000.0
+  if not (slowest <= choice.fan_speed <= 1.0 and 1 <= choice.run_percent <= 100) { return false }
+  if choice.run_percent < 100 and choice.fan_speed != slowest { return false }
 
   flow_percent = 100.0 * @towers.water_l_s / F64(choice.cells) / @towers.cell_rating.water_l_s
   if not (@towers.min_flow_percent <= flow_percent <= @towers.max_flow_percent) { return false }
@@ -38,8 +41,11 @@ pub fn Model.works(self, choice: Choice, wet_bulb: F64, air_factor: F64) -> Bool
     if hot > float(exchanger.return_c - exchanger.approach_c) { return false }
   }
 
+  colder = choice.water_while_running(hot)
+  if colder <= wet_bulb or colder < float(@towers.min_water_c) { return false }
+
   ratio = @towers.water_l_s / (air_factor * @air_kg_s(choice, wet_bulb))
-  merkel(hot, cold, wet_bulb, ratio, @pressure) <= @fill_merkel(ratio)
+  merkel(hot, colder, wet_bulb, ratio, @pressure) <= @fill_merkel(ratio)
 }
 
 // The least power in kW at a setpoint in tenths, which is infinite if none meets the load.
@@ -71,7 +77,8 @@ pub fn Model.can_meet_load_with(self, chillers: Int, wet_bulb: F64, air_factor: 
 pub fn Model.fan_kw(self, choice: Choice, wet_bulb: F64) -> F64 {
   rating = @towers.cell_rating
   heaviness = moist_kg_m3(wet_bulb, @pressure) / moist_kg_m3(float(rating.wet_bulb_c), 101.325)
-  F64(choice.cells) * rating.fan_kw * heaviness * choice.fan_speed.powi(3)
+  running_kw = F64(choice.cells) * rating.fan_kw * heaviness * choice.fan_speed.powi(3)
+  running_kw * F64(choice.run_percent) / 100.0
 }
 
 // Returns none if the chillers would be overloaded, or their water is off the curves.
@@ -111,27 +118,30 @@ pub fn Model.evaporation(
 ) -> F64 {
   air_kg_s = air_factor * @air_kg_s(choice, wet_bulb)
   hot = @hot_water(choice) else panic("the choice has to work")
+  colder = choice.water_while_running(hot)
   water_per_kj = air_kg_s / (4.186 * @towers.water_l_s)
   inlet_moisture = @moisture(weather)
 
-  var water = choice.setpoint, heat = saturated_enthalpy(wet_bulb, @pressure)
+  var water = colder, heat = saturated_enthalpy(wet_bulb, @pressure)
   var air = (heat - 2501.0 * inlet_moisture) / (1.006 + 1.86 * inlet_moisture)
   while water < hot {
     force = saturated_enthalpy(water, @pressure) - heat
-    contact = min(0.001, (hot - choice.setpoint) / 5000.0 / (water_per_kj * force))
+    contact = min(0.001, (hot - colder) / 5000.0 / (water_per_kj * force))
     sensible = (1.006 + 1.86 * saturated_moisture(water, @pressure)) * (water - air)
     air += contact * sensible / (1.006 + 1.86 * moisture_of(air, heat))
     heat += contact * force
     water += contact * force * water_per_kj
   }
 
-  3.6 * air_kg_s * (moisture_of(air, heat) - inlet_moisture)
+  3.6 * air_kg_s * (moisture_of(air, heat) - inlet_moisture) * F64(choice.run_percent) / 100.0
 }
 
 // The same by Poppe's method, which has none of Merkel's shortcuts. It starts from the air's true
 // enthalpy, counts the heat of the water that's lost, and lets heat and vapor cross at different
 // rates. Vapor beyond saturation turns to fog at once, which makes room for more.
 pub fn Model.evaporation_by_poppe(self, choice: Choice, weather: Weather) -> F64 {
+  require choice.run_percent == 100
+
   air_kg_s = @air_kg_s(choice, @wet_bulb(weather))
   hot = @hot_water(choice) else panic("the choice has to work")
   strips = 500
@@ -163,8 +173,9 @@ fn Model.least_power_with(self, chillers: Int, wet_bulb: F64, air_factor: F64) -
   var least = F64.infinity()
   for cells in 1..=@towers.cells {
     // Warmer water only needs more air if the chillers draw more, and then it's no better. So the
-    // fans slow down from where they were.
+    // fans slow down from where they were, and then rest for longer than they did.
     var slowest = 1000  // in thousandths
+    var shortest = 99   // in percent
     for tenths in 1..=700 {
       from = slowest
       for speed in reverse 1..from + 1 {
@@ -180,6 +191,15 @@ fn Model.least_power_with(self, chillers: Int, wet_bulb: F64, air_factor: F64) -
         chiller_kw = @chiller_kw(choice) else panic("a choice that works is on the curves")
         least = min(least, chiller_kw + @fan_kw(choice, wet_bulb))
         slowest = speed
+
+        longest = shortest
+        for run_percent in reverse 1..longest + 1 {
+          cycling = Choice { ..choice, run_percent }
+          if not @works(cycling, wet_bulb, air_factor) { break }
+
+          least = min(least, chiller_kw + @fan_kw(cycling, wet_bulb))
+          shortest = run_percent
+        }
       }
     }
   }
@@ -189,6 +209,11 @@ fn Model.least_power_with(self, chillers: Int, wet_bulb: F64, air_factor: F64) -
 
 fn Model.hot_water(self, choice: Choice) -> F64? {
   choice.setpoint + (@load_kw + try @chiller_kw(choice)) / (4.186 * @towers.water_l_s)
+}
+
+// Hot water leaves while the fans rest, and the two have to mix to the setpoint.
+fn Choice.water_while_running(self, hot: F64) -> F64 {
+  ((100.0 * @setpoint - F64(100 - @run_percent) * hot) / F64(@run_percent)).round_to(9)
 }
 
 // The Merkel number that the fill has at this ratio of water to air.

@@ -6,7 +6,8 @@ import ./plant { Plant }
 import ./tower { Duty, Setting }
 import ./units { Celsius, Kilowatts, WaterTemperature }
 
-// The temperature of the water that leaves the towers. It's as fine as the plant's own limits.
+// The average temperature of the water that leaves the towers. It's as fine as the plant's own
+// limits.
 pub type Setpoint = WaterTemperature
 const highest_setpoint: Celsius = 70
 

@@ -48,6 +48,7 @@ const headings: List<(Text, Text)> = [
   ("Setpoint", "°C"),
   ("Cells", "on"),
   ("Fans", "%"),
+  ("Run", "%"),
   ("Chillers", "on"),
   ("Fans", "kW"),
   ("Chillers", "kW"),
@@ -112,6 +113,7 @@ fn Answer.cells(self, plant: Plant, wet_bulb: Celsius) -> List<Text> {
     setpoint_cell(best.setpoint),
     "{best.towers.cells}",
     "{mark}{best.towers.fan_speed}",
+    "{best.towers.run_percent}",
     if best.chillers is some(stage) { "{stage.running}" } else { "off" },
     power_cell(plant.bank.fan_power(best.towers, wet_bulb)),
     power_cell(best.chiller_power()),

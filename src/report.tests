@@ -12,12 +12,12 @@ fn expect_sound_row(plant: Plant, weather: Weather) {
   if cells[4] == "NONE" { return }
 
   numbers = cells.map(cell => cell.to_float() else F64.nan())
-  (wet_bulb, setpoint, evaporation, makeup) = (numbers[3], numbers[4], numbers[11], numbers[12])
+  (wet_bulb, setpoint, evaporation, makeup) = (numbers[3], numbers[4], numbers[12], numbers[13])
   towers = plant.bank.towers
   expect cells[5].to_int() is some(running) and 1 <= running <= towers.cells - towers.spare_cells
   expect setpoint > wet_bulb
-  expect (cells[7] == "off") == (setpoint <= 12.5)
-  expect (cells[7] == "off") == (cells[13] == "yes")
+  expect (cells[8] == "off") == (setpoint <= 12.5)
+  expect (cells[8] == "off") == (cells[14] == "yes")
   expect 0.0 <= evaporation <= makeup < F64.infinity()
 }
 
@@ -55,5 +55,5 @@ test "next to no water use isn't shown as minus zero" {
   towers = Towers { ..samples.towers, water_l_s: 1e9, cell_rating, drift_percent: 0.0 }
   plant = samples.plant_with(0.001, towers)
   weather = Weather { name: none, dry_bulb_c: F64(each(-70..10)), humidity_percent: 100.0 }
-  expect Row(plant, weather).cells(plant)[11..13] == ["0.00", "0.00"]
+  expect Row(plant, weather).cells(plant)[12..14] == ["0.00", "0.00"]
 }

@@ -1,4 +1,4 @@
-// A bank of like tower cells: how many to run, and how fast, to get rid of some heat.
+// A bank of like tower cells: how many to run, how fast and for how long, to get rid of some heat.
 import ./air { water_specific_heat }
 import ./bisect
 import ./merkel { Cooling }
@@ -34,14 +34,17 @@ pub data Towers {
 
 pub type Percent = Decimal(1)
 pub type FanSpeed = Percent where 0 < it <= 100, "must be above 0 and at most 100"
+pub type RunPercent = Int where 1 <= it <= 100
 pub type FillExponent = F64 where 0.0 <= it <= 2.0, "must be from 0 to 2"
 pub type Cycles = F64 where 1.0 < it <= 100.0, "must be above 1 and at most 100"
 pub type Drift = F64 where 0.0 <= it <= 100.0, "must be from 0 to 100"
 
-// Heat to get rid of, and the temperature at which the water has to leave.
+// Heat to get rid of, and the temperature at which the water has to leave, on average.
 pub data Duty { heat_kw: F64, cold_water: Celsius }
 
-pub data Setting { cells: Count, fan_speed: FanSpeed }
+// The fans run together for `run_percent` of the time. While they rest, nothing cools or
+// evaporates.
+pub data Setting { cells: Count, fan_speed: FanSpeed, run_percent: RunPercent = 100 }
 
 // Both are in m³/h. Makeup replaces all that's lost, by evaporation, blowdown and drift.
 pub data WaterUse { evaporation: F64, makeup: F64 }
@@ -104,18 +107,25 @@ pub spec fn Bank.meets(self, duty: Duty, wet_bulb: Celsius, setting: Setting) ->
     and duty.cold_water > wet_bulb
     and duty.cold_water >= @towers.min_water_c
     and @hot_water(duty) <= degrees(@towers.max_water_c)
-    and @has_enough_fill(@cooling(duty), wet_bulb, setting)
+    and (setting.run_percent == 100 or setting.fan_speed == @towers.min_fan_percent)
+    and @cools_in_time(duty, wet_bulb, setting)
 }
 
-// The same, and at every higher fan speed too. More air never cools less, but the proofs can't
-// follow the integral's logarithms to see that.
+// The same, and with the fans running for longer too, or all the time at any higher speed. More air
+// never cools less, but the proofs can't follow the integral's logarithms to see that.
 pub spec fn Bank.surely_meets(self, duty: Duty, wet_bulb: Celsius, setting: Setting) -> Bool {
   opaque
-  @meets(duty, wet_bulb, setting) and every fan_speed: FanSpeed {
-    if fan_speed >= setting.fan_speed {
-      @has_enough_fill(@cooling(duty), wet_bulb, Setting { cells: setting.cells, fan_speed })
+  @meets(duty, wet_bulb, setting)
+    and every fan_speed: FanSpeed {
+      if fan_speed >= setting.fan_speed {
+        @has_enough_fill(@cooling(duty), wet_bulb, Setting { cells: setting.cells, fan_speed })
+      }
     }
-  }
+    and every run_percent: RunPercent {
+      if run_percent >= setting.run_percent {
+        @cools_in_time(duty, wet_bulb, Setting { ..setting, run_percent })
+      }
+    }
 }
 
 // The setting that does the duty with the least fan power, or none if no setting does it. Of two
@@ -134,25 +144,25 @@ pub fn Bank.best_setting(self, duty: Duty, wet_bulb: Celsius) -> Setting? {
     and @hot_water(duty) <= degrees(@towers.max_water_c)
   if not is_in_reach { return none }
 
-  settings = @towers.cell_counts().filter_map(cells => @slowest_setting(duty, wet_bulb, cells))
+  settings = @towers.cell_counts().filter_map(cells => @least_setting(duty, wet_bulb, cells))
   prove every other: Setting {
     if @surely_meets(duty, wet_bulb, other) {
       @towers.cell_counts().has(other.cells)
-        and @slowest_setting(duty, wet_bulb, other.cells) is some(slowest)
-        and settings.has(slowest)
-        and @fan_power(slowest, wet_bulb) <= @fan_power(other, wet_bulb)
+        and @least_setting(duty, wet_bulb, other.cells) is some(least)
+        and settings.has(least)
+        and @fan_power(least, wet_bulb) <= @fan_power(other, wet_bulb)
     }
   }
 
   settings.min_by(setting => (@fan_power(setting, wet_bulb), setting.cells))
 }
 
-// By the fan laws, power goes as the cube of the speed.
+// By the fan laws, power goes as the cube of the speed. This is its average over a cycle.
 pub fn Bank.fan_power(self, setting: Setting, wet_bulb: Celsius) -> Kilowatts {
   thousandths = setting.fan_speed.units
   billionths = thousandths * thousandths * thousandths
   full_watts = @full_fan_power(wet_bulb).units * setting.cells
-  Kilowatts.units(Int(i128(full_watts) * billionths / 1_000_000_000))
+  Kilowatts.units(Int(i128(full_watts) * (billionths * setting.run_percent) / 100_000_000_000))
 }
 
 // The temperature at which water comes back to the towers. Without the rounding, water that's
@@ -162,16 +172,24 @@ pub fn Bank.hot_water(self, duty: Duty) -> F64 {
   (degrees(duty.cold_water) + warming).round_to(9)
 }
 
+// The temperature at which water has to leave while the fans run, for its average to be the duty's.
+pub fn Bank.coldest_water(self, duty: Duty, run_percent: RunPercent) -> F64 {
+  if run_percent == 100 { return degrees(duty.cold_water) }
+
+  hot = @hot_water(duty)
+  (hot - (hot - degrees(duty.cold_water)) * 100.0 / F64(run_percent)).round_to(9)
+}
+
 pub fn Bank.water_use(self, duty: Duty, inlet: air.Air, setting: Setting) -> WaterUse {
   proved require @meets(duty, inlet.wet_bulb, setting)
 
-  share = @cooling(duty).evaporated_share(
+  share = @cooling(duty, setting.run_percent).evaporated_share(
     @inlet_enthalpy(inlet.wet_bulb),
     inlet.humidity_ratio,
     @water_to_air(setting, inlet.wet_bulb),
   ) else panic("a duty that's met has a Merkel number")
   flow = @towers.water_l_s * 3600.0 / 1000.0
-  evaporation = share * flow
+  evaporation = share * flow * setting.share_of_time()
 
   // Enough has to leave as liquid to carry off the minerals. Drift counts toward that, and blowdown
   // is the rest.
@@ -202,6 +220,19 @@ fn Towers.flow_suits(self, cells: Count) -> Bool {
   @min_flow_percent <= percent.round_to(6) <= @max_flow_percent
 }
 
+// The least that the fans of so many cells can do. Only those that can go no slower may cycle.
+fn Bank.least_setting(self, duty: Duty, wet_bulb: Celsius, cells: Count) -> Setting? {
+  steady = try @slowest_setting(duty, wet_bulb, cells)
+  if steady.fan_speed > @towers.min_fan_percent { return steady }
+
+  run_percent = try bisect.lowest_passing(1, 100, trial => {
+    @cools_in_time(duty, wet_bulb, Setting { ..steady, run_percent: trial })
+  })
+
+  Setting { ..steady, run_percent }
+}
+
+// The slowest fans that do the duty if they never rest.
 fn Bank.slowest_setting(self, duty: Duty, wet_bulb: Celsius, cells: Count) -> Setting? {
   claim if result is some(slowest) {
     slowest.cells == cells
@@ -243,6 +274,14 @@ proof fn faster_fans_use_more(bank: Bank, wet_bulb: Celsius, slow: Setting, fast
   prove if low <= high { low * low * low <= high * high * high }
 }
 
+// Whether the fans get rid of all of the heat while they run, without making the water too cold.
+fn Bank.cools_in_time(self, duty: Duty, wet_bulb: Celsius, setting: Setting) -> Bool {
+  coldest = @coldest_water(duty, setting.run_percent)
+  coldest > degrees(wet_bulb)
+    and coldest >= degrees(@towers.min_water_c)
+    and @has_enough_fill(@cooling(duty, setting.run_percent), wet_bulb, setting)
+}
+
 // Compares the Merkel number that the cooling takes with the one that the fill has at these flows.
 // A part in a billion is allowed for rounding, so that cells can do exactly their rated duty.
 fn Bank.has_enough_fill(self, cooling: Cooling, wet_bulb: Celsius, setting: Setting) -> Bool {
@@ -252,8 +291,8 @@ fn Bank.has_enough_fill(self, cooling: Cooling, wet_bulb: Celsius, setting: Sett
   needed <= @rated_merkel_number * share_of_rated * (1.0 + 1e-9)
 }
 
-fn Bank.cooling(self, duty: Duty) -> Cooling {
-  Cooling(degrees(duty.cold_water), @hot_water(duty), @pressure)
+fn Bank.cooling(self, duty: Duty, run_percent: RunPercent = 100) -> Cooling {
+  Cooling(@coldest_water(duty, run_percent), @hot_water(duty), @pressure)
 }
 
 // In Merkel's theory, air has the enthalpy of saturated air at its wet bulb.
@@ -276,3 +315,5 @@ fn Bank.full_fan_power(self, wet_bulb: Celsius) -> FanPower {
 }
 
 fn Setting.relative_speed(self) -> F64 { F64(@fan_speed.units) / 1000.0 }
+
+fn Setting.share_of_time(self) -> F64 { F64(@run_percent) / 100.0 }

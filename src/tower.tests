@@ -5,6 +5,7 @@ import ./samples
 fn at_sea_level(towers: Towers) -> Bank { Bank(towers, air.sea_level_pressure) }
 
 const one_cell = Towers { ..samples.towers, cells: 1, spare_cells: 0, water_l_s: 60.0 }
+const single_speed = Towers { ..samples.towers, min_fan_percent: 100 }
 const rated_heat_kw = 60.0 * 4.186 * 5.5
 const ordinary = Duty { heat_kw: 4000.0, cold_water: 25 }
 
@@ -87,7 +88,7 @@ test "the spare stays idle even if the duty can't be done without it" {
 
 test "with the fans at their slowest, only as many cells run as the water needs" {
   setting = at_sea_level(samples.towers).best_setting(Duty { heat_kw: 500.0, cold_water: 25 }, 0)
-  expect setting == Setting { cells: 3, fan_speed: 20 }
+  expect setting == Setting { cells: 3, fan_speed: 20, run_percent: 25 }
 }
 
 test "a cell may run right at either of its flow limits" {
@@ -119,6 +120,27 @@ test "water stays within its temperature limits" {
   expect bank.best_setting(Duty { ..ordinary, cold_water: 4.9 }, -30) is none
   expect bank.best_setting(Duty { ..ordinary, cold_water: 50.2 }, 20) is not none
   expect bank.best_setting(Duty { ..ordinary, cold_water: 50.3 }, 20) is none
+}
+
+test "cycling fans may take the water exactly to its lower limit, and not a watt beyond" {
+  // Running for n% of the time, they cool it from n tenths above the setpoint to 10 °C below that.
+  run_percent = each(1..100)
+  min_water_c = Celsius.units(each(2011, 2444, 3000))
+  cold_water = min_water_c + Celsius.units(10 * (100 - run_percent))
+  heat_kw = F64(200 * 4186 * run_percent) / 1e4
+
+  bank = at_sea_level(Towers { ..single_speed, min_water_c })
+  expect bank.best_setting(Duty { heat_kw, cold_water }, -30)?.run_percent == run_percent
+  expect bank.best_setting(Duty { heat_kw: heat_kw + 0.001, cold_water }, -30)?.run_percent
+    == run_percent + 1
+}
+
+test "however large the towers, cycling fans don't take the water to the wet bulb" {
+  cell_rating = Rating { ..samples.cell_rating, air_m3_s: 1000.0, wet_bulb_c: 29.49 }
+  bank = at_sea_level(Towers { ..single_speed, cell_rating })
+
+  // The water comes back at 22 °C, so running half of the time would take it to 20.
+  expect bank.best_setting(Duty { heat_kw: 837.2, cold_water: 21 }, 20)?.run_percent == 51
 }
 
 test "bisection finds the same fan speed as trying every one" {
@@ -196,5 +218,13 @@ test "as many minerals leave as come in" {
 
 test "heavy drift is replaced in full, though no blowdown is needed" {
   water = water_on_a_warm_day(Towers { ..samples.towers, drift_percent: 1.0 })
+  expect (water.makeup - water.evaporation - 7.2).abs() < 1e-9
+}
+
+test "drift goes on while the fans rest" {
+  towers = Towers { ..single_speed, drift_percent: 1.0 }
+  expect at_sea_level(towers).best_setting(ordinary, 18) is some(best) and best.run_percent < 100
+
+  water = water_on_a_warm_day(towers)
   expect (water.makeup - water.evaporation - 7.2).abs() < 1e-9
 }

@@ -25,7 +25,7 @@ awk 'BEGIN {
 # Checks the spec's three rules on what was printed.
 awk '$1 == "hour" {
   rows++
-  wet_bulb = $4; setpoint = $5; cells = $6; chillers = $8
+  wet_bulb = $4; setpoint = $5; cells = $6; chillers = $9
   if (cells !~ /^[1-4]$/ || setpoint <= wet_bulb || (chillers == "off") != (wet_bulb <= 4.57)) {
     print "breaks a rule: " $0
     broken++
