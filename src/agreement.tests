@@ -6,7 +6,7 @@ import ./model { Choice, Model }
 import ./plant { Exchanger, Plant }
 import ./report { Report }
 import ./samples
-import ./tower { Bank, Rating, Towers }
+import ./tower { Bank, Percent, Rating, Towers }
 import ./weather { Weather }
 
 // The model has other formulas, so the two only agree to within 0.3% of the air flow.
@@ -230,6 +230,17 @@ fn expect_true_generated_report(seed: Int) -> Text {
 test "the model agrees with the report on any generated plant" (seed: Int) {
   set_time_limit(120s)
   _ = expect_true_generated_report(seed)
+}
+
+test "the model agrees on generated plants with a light load and fans that can't go slowly" (
+  seed: Int,
+) {
+  set_time_limit(120s)
+  var rng = random.new(seed)
+  plain = generated.any_plant(edit rng)
+  towers = Towers { ..plain.towers, min_fan_percent: Percent.units(rng.between(500, 1000)) }
+  cycling = Model { ..plain, load_kw: plain.load_kw / F64(rng.between(1, 10)), towers }
+  _ = expect_true_report(cycling, List.filled_by(3, _ => generated.any_weather(edit rng)))
 }
 
 test "generated plants reach every kind of answer" {

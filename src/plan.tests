@@ -140,6 +140,7 @@ test "the least power is what a plain model finds, to within 0.3% of the air flo
   wet_bulb = each(-10, 3, 8, 18, 27, 31)
   (towers, pressure) = each(
     (samples.towers, 101.325),
+    (Towers { ..samples.towers, min_fan_percent: 100, min_water_c: 11 }, 101.325),
     (Towers { ..samples.towers, cells: 9, spare_cells: 2, min_fan_percent: 45 }, 80.0),
     (Towers { ..samples.towers, water_l_s: 100.0, fill_exponent: 0.8, max_water_c: 40 }, 101.325),
     (
@@ -155,7 +156,11 @@ test "the least power is what a plain model finds, to within 0.3% of the air flo
   power = advise(plant, wet_bulb_c)
       .map(advice => units.kilowatts(advice.best.total_power(plant, wet_bulb_c)))
     else F64.infinity()
-  rounding = 0.002  // The planner counts whole watts.
+
+  // The planner counts whole watts. A little more air seldom changes the plan for single-speed
+  // fans, so all of that shows: half a watt for each cell and for the chillers, and one for the
+  // fans' total.
+  rounding = if towers.min_fan_percent == 100 { 0.0035 } else { 0.002 }
   expect power >= plain.least_power(F64(wet_bulb), air_factor: 1.003) - rounding
   expect power <= plain.least_power(F64(wet_bulb), air_factor: 0.997) + rounding
 }

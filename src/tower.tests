@@ -190,6 +190,28 @@ test "towers that just do a duty still do it with faster fans, less heat or cold
   }
 }
 
+// The proofs stop short of this too. It's why bisection can find the share.
+test "fans that cycle still do their duty with a longer run or less heat" (seed: Int) {
+  var rng = random.new(seed)
+  plant = generated.any_plant(edit rng)
+  fan_speed = Percent.units(rng.between(300, 1000))
+  bank = Bank(Towers { ..plant.towers, min_fan_percent: fan_speed }, plant.pressure)
+  duty = Duty { heat_kw: plant.load_kw, cold_water: Celsius.units(rng.between(1500, 3000)) }
+  wet_bulb = duty.cold_water - Celsius.units(rng.between(1, 3000))
+  cells = bank.towers.cell_counts()[0]
+
+  working = List
+    .filled_by(100, step => Setting { cells, fan_speed, run_percent: step + 1 })
+    .filter(setting => bank.cools_in_time(duty, wet_bulb, setting))
+  shortest = working.first() else return
+  expect working.size == 101 - shortest.run_percent
+  expect bank.least_setting(duty, wet_bulb, cells) == shortest
+
+  for share in [0.999999, 0.999, 0.99, 0.9, 0.5, 0.01] {
+    expect bank.cools_in_time(Duty { ..duty, heat_kw: share * duty.heat_kw }, wet_bulb, shortest)
+  }
+}
+
 test "towers that could never run are refused" {
   cell_rating = Rating { ..samples.cell_rating, air_m3_s: 10.0 }
   expect at_sea_level(Towers { ..samples.towers, cell_rating }) fails :too_little_air
