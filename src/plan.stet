@@ -215,24 +215,37 @@ fn best_in_steps(plant: Plant, wet_bulb: Celsius, mode: Mode, step: Step) -> Pla
     setpoint: Setpoint = Celsius.units(hundredths)
     if not step.lands_on(setpoint) { continue }
 
-    plan = plan_at(plant, wet_bulb, mode, setpoint) else continue
+    plan = plan_at(plant, wet_bulb, mode, setpoint, to_beat: best) else continue
     best = plan.unless_beaten_by(best, plant, wet_bulb)
   }
 
   best
 }
 
-fn plan_at(plant: Plant, wet_bulb: Celsius, mode: Mode, setpoint: Setpoint) -> Plan? {
+// The fans take longest to work out, so this gives up if the chillers alone lose to `to_beat`.
+fn plan_at(
+  plant: Plant,
+  wet_bulb: Celsius,
+  mode: Mode,
+  setpoint: Setpoint,
+  to_beat: Plan? = none,
+) -> Plan? {
   claim if result is some(plan) { plan.works(plant, wet_bulb) and plan.mode() == mode }
   claim every rival: Plan {
     if rival.setpoint == setpoint and rival.mode() == mode and rival.is_rival(plant, wet_bulb) {
-      result is some(plan) and plan.matches_or_beats(rival, plant, wet_bulb)
+      (result else to_beat) is some(plan) and plan.matches_or_beats(rival, plant, wet_bulb)
     }
   }
 
   chillers: Stage? = match mode {
     :towers_alone => if plant.exchanger_takes_load(setpoint) { none } else { return none }
     :with_chillers => try plant.chillers.best_stage(plant.load_kw, setpoint)
+  }
+
+  if chillers is some(stage)
+      and to_beat is some(other)
+      and stage.power > other.total_power(plant, wet_bulb) {
+    return none
   }
 
   duty = tower_duty(plant, setpoint, chillers)

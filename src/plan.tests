@@ -134,6 +134,15 @@ test "in a tie, the warmest setpoint wins, with the fewest cells and chillers" {
   expect plan.setpoint == 35 and plan.towers.cells == 3 and plan.chillers?.running == 2
 }
 
+test "a setpoint is passed over only if its chillers alone draw more than the plan to beat" {
+  plant = plant_with()
+  to_beat = best(plant, 18)
+  setpoint = Celsius.units(100 * each(24..=35))
+  plan = plan_at(plant, 18, :with_chillers, setpoint) else panic("the towers can hold it")
+  loses = plan.chiller_power() > to_beat.total_power(plant, 18)
+  expect plan_at(plant, 18, :with_chillers, setpoint, to_beat) == if loses { none } else { plan }
+}
+
 test "the least power is what a plain model finds, to within 0.3% of the air flow" {
   set_time_limit(120s)
   load_kw = each(600.0, 2500.0, 4000.0, 5800.0)
