@@ -124,6 +124,16 @@ pub fn advise(plant: Plant, wet_bulb: Celsius) -> Advice? {
   // Water never leaves at or below the wet bulb.
   claim if result is some(advice) { advice.best.setpoint > wet_bulb }
 
+  // Nor does it for part of a cycle, and it's never colder than the towers allow.
+  claim if result is some(advice) {
+    (best, least_allowed) = (advice.best, plant.bank.towers.min_water_c)
+    coldest = plant.bank.coldest_water(best.required_duty(plant), best.towers.run_percent)
+    best.setpoint >= least_allowed
+      and if best.towers.run_percent < 100 {
+        coldest > F64(wet_bulb.units) / 100.0 and coldest >= F64(least_allowed.units) / 100.0
+      }
+  }
+
   // With the chillers off, the water is cold enough for the building at both ends of the exchanger,
   // and the towers get rid of all of its heat.
   claim if result is some(advice) and advice.best.chillers is none {

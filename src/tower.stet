@@ -107,8 +107,20 @@ pub spec fn Bank.meets(self, duty: Duty, wet_bulb: Celsius, setting: Setting) ->
     and duty.cold_water > wet_bulb
     and duty.cold_water >= @towers.min_water_c
     and @hot_water(duty) <= degrees(@towers.max_water_c)
-    and (setting.run_percent == 100 or setting.fan_speed == @towers.min_fan_percent)
-    and @cools_in_time(duty, wet_bulb, setting)
+    and @fans_suffice(duty, wet_bulb, setting)
+}
+
+// Fans that cycle have to be at their slowest, and do all of the cooling while they run. This works
+// out the colder water for itself, so that a slip in the planner's formula can't change it too.
+pub spec fn Bank.fans_suffice(self, duty: Duty, wet_bulb: Celsius, setting: Setting) -> Bool {
+  if setting.run_percent == 100 { return @has_enough_fill(@cooling(duty), wet_bulb, setting) }
+
+  hot = @hot_water(duty)
+  colder = (hot - (hot - degrees(duty.cold_water)) * 100.0 / F64(setting.run_percent)).round_to(9)
+  setting.fan_speed == @towers.min_fan_percent
+    and colder > degrees(wet_bulb)
+    and colder >= degrees(@towers.min_water_c)
+    and @has_enough_fill(Cooling(colder, hot, @pressure), wet_bulb, setting)
 }
 
 // The same, and with the fans running for longer too, or all the time at any higher speed. More air
@@ -123,7 +135,7 @@ pub spec fn Bank.surely_meets(self, duty: Duty, wet_bulb: Celsius, setting: Sett
     }
     and every run_percent: RunPercent {
       if run_percent >= setting.run_percent {
-        @cools_in_time(duty, wet_bulb, Setting { ..setting, run_percent })
+        @fans_suffice(duty, wet_bulb, Setting { ..setting, run_percent })
       }
     }
 }
@@ -139,6 +151,13 @@ pub fn Bank.best_setting(self, duty: Duty, wet_bulb: Celsius) -> Setting? {
     }
   }
 
+  // Shares can tie in whole watts, and the least is still taken.
+  claim every other: Setting {
+    if result is some(best) and other.cells == best.cells and @surely_meets(duty, wet_bulb, other) {
+      best.run_percent <= other.run_percent
+    }
+  }
+
   is_in_reach = duty.cold_water > wet_bulb
     and duty.cold_water >= @towers.min_water_c
     and @hot_water(duty) <= degrees(@towers.max_water_c)
@@ -151,6 +170,10 @@ pub fn Bank.best_setting(self, duty: Duty, wet_bulb: Celsius) -> Setting? {
         and @least_setting(duty, wet_bulb, other.cells) is some(least)
         and settings.has(least)
         and @fan_power(least, wet_bulb) <= @fan_power(other, wet_bulb)
+    }
+  } by {
+    if @least_setting(duty, wet_bulb, other.cells) is some(least) {
+      busier_fans_use_more(self, wet_bulb, least, other)
     }
   }
 
@@ -174,6 +197,13 @@ pub fn Bank.hot_water(self, duty: Duty) -> F64 {
 
 // The temperature at which water has to leave while the fans run, for its average to be the duty's.
 pub fn Bank.coldest_water(self, duty: Duty, run_percent: RunPercent) -> F64 {
+  // Over a cycle, the water loses all that it gained, to within a billionth of a degree.
+  claim if 0 <= duty.cold_water <= 70 and 0.0 <= @hot_water(duty) <= 70.0 {
+    gained = @hot_water(duty) - F64(duty.cold_water.units) / 100.0
+    lost = (@hot_water(duty) - result) * F64(run_percent) / 100.0
+    (lost - gained).abs() <= 1e-9
+  }
+
   if run_percent == 100 { return degrees(duty.cold_water) }
 
   hot = @hot_water(duty)
@@ -222,12 +252,26 @@ fn Towers.flow_suits(self, cells: Count) -> Bool {
 
 // The least that the fans of so many cells can do. Only those that can go no slower may cycle.
 fn Bank.least_setting(self, duty: Duty, wet_bulb: Celsius, cells: Count) -> Setting? {
+  claim if result is some(least) {
+    least.cells == cells
+      and least.fan_speed >= @towers.min_fan_percent
+      and @fans_suffice(duty, wet_bulb, least)
+  }
+
+  claim every other: Setting {
+    if other.cells == cells and @surely_meets(duty, wet_bulb, other) {
+      result is some(least)
+        and least.fan_speed <= other.fan_speed
+        and least.run_percent <= other.run_percent
+    }
+  }
+
   steady = try @slowest_setting(duty, wet_bulb, cells)
   if steady.fan_speed > @towers.min_fan_percent { return steady }
 
-  run_percent = try bisect.lowest_passing(1, 100, trial => {
+  run_percent = bisect.lowest_passing(1, 99, trial => {
     @cools_in_time(duty, wet_bulb, Setting { ..steady, run_percent: trial })
-  })
+  }) else return steady
 
   Setting { ..steady, run_percent }
 }
@@ -236,13 +280,14 @@ fn Bank.least_setting(self, duty: Duty, wet_bulb: Celsius, cells: Count) -> Sett
 fn Bank.slowest_setting(self, duty: Duty, wet_bulb: Celsius, cells: Count) -> Setting? {
   claim if result is some(slowest) {
     slowest.cells == cells
+      and slowest.run_percent == 100
       and slowest.fan_speed >= @towers.min_fan_percent
       and @has_enough_fill(@cooling(duty), wet_bulb, slowest)
   }
 
   claim every other: Setting {
     if other.cells == cells and @surely_meets(duty, wet_bulb, other) {
-      result is some(slowest) and @fan_power(slowest, wet_bulb) <= @fan_power(other, wet_bulb)
+      result is some(slowest) and slowest.fan_speed <= other.fan_speed
     }
   }
 
@@ -252,26 +297,22 @@ fn Bank.slowest_setting(self, duty: Duty, wet_bulb: Celsius, cells: Count) -> Se
     @has_enough_fill(cooling, wet_bulb, Setting { cells, fan_speed: Percent.units(trial) })
   })
 
-  setting = Setting { cells, fan_speed: Percent.units(tenths) }
-  prove every other: Setting {
-    if other.cells == cells and other.fan_speed >= setting.fan_speed {
-      @fan_power(setting, wet_bulb) <= @fan_power(other, wet_bulb)
-    }
-  } by {
-    faster_fans_use_more(self, wet_bulb, setting, other)
-  }
-
-  setting
+  Setting { cells, fan_speed: Percent.units(tenths) }
 }
 
-proof fn faster_fans_use_more(bank: Bank, wet_bulb: Celsius, slow: Setting, fast: Setting) {
-  claim if slow.cells == fast.cells and slow.fan_speed <= fast.fan_speed {
-    bank.fan_power(slow, wet_bulb) <= bank.fan_power(fast, wet_bulb)
+proof fn busier_fans_use_more(bank: Bank, wet_bulb: Celsius, light: Setting, busy: Setting) {
+  claim if light.cells == busy.cells
+      and light.fan_speed <= busy.fan_speed
+      and light.run_percent <= busy.run_percent {
+    bank.fan_power(light, wet_bulb) <= bank.fan_power(busy, wet_bulb)
   }
 
   // The proof is much quicker with the cubes compared first.
-  (low, high) = (slow.fan_speed.units, fast.fan_speed.units)
+  (low, high) = (light.fan_speed.units, busy.fan_speed.units)
   prove if low <= high { low * low * low <= high * high * high }
+  prove if low <= high and light.run_percent <= busy.run_percent {
+    low * low * low * light.run_percent <= high * high * high * busy.run_percent
+  }
 }
 
 // Whether the fans get rid of all of the heat while they run, without making the water too cold.
