@@ -309,7 +309,6 @@ proof fn busier_fans_use_more(bank: Bank, wet_bulb: Celsius, light: Setting, bus
 
   // The proof is much quicker with the cubes compared first.
   (low, high) = (light.fan_speed.units, busy.fan_speed.units)
-  prove if low <= high { low * low * low <= high * high * high }
   prove if low <= high and light.run_percent <= busy.run_percent {
     low * low * low * light.run_percent <= high * high * high * busy.run_percent
   }
