@@ -135,10 +135,13 @@ test "single-speed fans cycle, and draw power only while they run" with scenario
 test "fans cycle only at their slowest speed" with scenarios {
   plant_json = example_with(1500, `"min_fan_percent": 40`)
   with_example(() => {
-    expect body(run_on(plant_json, "Hard frost,-15,70\nWinter,2,80\nSummer,27,50\n"))[..3] == [
+    expect body(run_on(plant_json, "Hard frost,-15,70\nWinter,2,80\nSummer,27,50\n")) == [
       "Hard frost -15.0 70 -15.72 12.5 3 *40.0 49 off 2.4 0.0 2.4 0.94 1.25 yes",
       "Winter 2.0 80 0.76 12.5 3 *40.0 94 off 4.4 0.0 4.4 1.23 1.64 yes",
       "Summer 27.0 50 19.53 23.7 4 47.7 100 1 9.8 159.6 169.4 2.59 3.46 no",
+      "",
+      "The towers can cool the building alone at wet bulbs up to 9.65 °C.",
+      "* The fans are at their slowest. Cycle them, or bypass, to hold the setpoint.",
     ]
   })
 }
@@ -146,9 +149,12 @@ test "fans cycle only at their slowest speed" with scenarios {
 test "fans run for longer if a shorter run would take the water below its limit" with scenarios {
   plant_json = example_with(1500, `"min_fan_percent": 100, "min_water_c": 11`)
   with_example(() => {
-    expect body(run_on(plant_json, "Hard frost,-15,70\nCool,6,72\n"))[..2] == [
+    expect body(run_on(plant_json, "Hard frost,-15,70\nCool,6,72\n")) == [
       "Hard frost -15.0 70 -15.72 12.5 3 *100.0 55 off 42.6 0.0 42.6 0.92 1.23 yes",
       "Cool 6.0 72 3.92 12.5 3 *100.0 59 off 42.4 0.0 42.4 1.39 1.85 yes",
+      "",
+      "The towers can cool the building alone at wet bulbs up to 9.65 °C.",
+      "* The fans are at their slowest. Cycle them, or bypass, to hold the setpoint.",
     ]
   })
 }
