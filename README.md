@@ -34,8 +34,8 @@ The exit code is 1 if any row is `NONE`, 2 for bad input, and 3 if the output co
 ## The weather
 
 A CSV file with the columns `dry_bulb_c` (-70 to 60), `humidity_percent` (relative, 0 to 100) and,
-if you like, `name`. Other columns are ignored. On four cores, a year of hourly weather takes 3
-seconds for the example plant, and half a minute for one with 50 cells.
+if you like, `name`. Other columns are ignored. On four cores, a year of hourly weather takes a
+second for the example plant, and ten seconds for one with 50 cells.
 
 A humidity above 0 and below 1 is refused, since some files give 60% as the fraction 0.6. Exactly 0
 and 1 are read as percents.
@@ -99,34 +99,44 @@ The report is proved to have a row for each kind of weather, in order, planned f
 the row holds. These are proved of every row, for every plant:
 
 - A whole number of cells runs, and the spare cells are left idle.
-- The setpoint is above the wet bulb.
+- The setpoint is above the wet bulb, and no colder than `min_water_c`. So is the water that leaves
+  while cycling fans run.
+- Fans cycle only at `min_fan_percent`. They then pass Merkel's test for a cooling that, times their
+  share of the time, undoes all of the water's warming.
 - The chillers are off only if there's a heat exchanger, the water is cold enough at both of its
   ends, and the towers pass Merkel's test for the entire load.
 - Otherwise the running chillers have the capacity for the load, to a part in a trillion, and the
   towers pass Merkel's test for the building's heat plus all of the chillers' power.
 - The towers are said to be able to work alone only if some plan works with the chillers off.
 
-These are proved too, but only against *rivals*. A rival is a plan that works, that still works at
-every higher fan speed, and whose chillers are off or are a number that draws least at its setpoint.
+These are proved too, but only against *rivals*. A rival is a plan that works, that still works with
+every longer run and with fans that never rest at every higher speed, and whose chillers are off or
+are a number that draws least at its setpoint. It may cycle or not.
 
 - No rival whose setpoint is in tenths of a degree uses less power than the chosen plan. In a tie,
   the towers alone win, then the warmer setpoint, then fewer cells and chillers.
+- No rival that has the same setpoint, cells and chillers runs its fans for less of the time.
 - If there's a rival at any hundredth of a degree, a plan is found. If its chillers are off, the
   towers are said to be able to work alone.
 - The towers can work alone at the wet bulb that's given as their limit, and no rival does at
   0.01 °C above it, unless the limit is 60 °C. If there's no limit, none does even at -71 °C.
 
-Merkel's test allows a part in a billion for rounding, and the hot water a billionth of a degree.
+Merkel's test is allowed a part in a billion for rounding, and the hot water a billionth of a degree,
+as is the water that cycling fans make.
 
 The proofs stop there, and the rest is only tested:
 
-- **The physics,** which the claims share with the code: the wet bulb, Merkel's test and the
-  temperatures that go into it, a cell's flow limits, fan power, and the chillers' capacity and
-  power. These are compared with handbook values, cases worked by hand and the plain model below.
-- **That more air, less heat or colder air never hurts.** This is why a plan that isn't a rival does
-  no better, and why the towers can work alone at every wet bulb up to the limit, and at none above.
+- **The physics,** which the claims share with the code: the wet bulb, the air's density, Merkel's
+  test and the hot water that goes into it, a cell's flow limits, fan power, cycling or not, and the
+  chillers' capacity and power. These are compared with handbook values, cases worked by hand and the
+  plain model below.
+- **That cells do exactly their rated duty for their rated fan power,** to the watt, in their rated
+  weather at sea level.
+- **That more air, a longer run, less heat or colder air never hurts.** This is why a plan that isn't
+  a rival does no better, and why the towers can work alone at every wet bulb up to the limit, and at
+  none above.
 - **Water use.** It's within 0.5% of the plain model's, and it's compared with Poppe's method.
-- **Reading the files, printing the table and the exit codes.**
+- **Reading the files, refusing fractions, printing the table and the exit codes.**
 
 The plain model shares no code with the program. On chosen and generated plants, from frost to
 desert heat and up to 5,000 m, it's asked whether each printed plan works and uses the least power,
