@@ -114,8 +114,7 @@ every longer run and with fans that never rest at every higher speed, and whose 
 are a number that draws least at its setpoint. It may cycle or not.
 
 - No rival whose setpoint is in tenths of a degree uses less power than the chosen plan. In a tie,
-  the towers alone win, then the warmer setpoint, then fewer cells and chillers.
-- No rival that has the same setpoint, cells and chillers runs its fans for less of the time.
+  the towers alone win, then the warmer setpoint, then fewer cells and chillers, then a shorter run.
 - If there's a rival at any hundredth of a degree, a plan is found. If its chillers are off, the
   towers are said to be able to work alone.
 - The towers can work alone at the wet bulb that's given as their limit, and no rival does at

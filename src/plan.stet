@@ -80,8 +80,8 @@ pub spec fn Plan.is_rival(self, plant: Plant, wet_bulb: Celsius) -> Bool {
     }
 }
 
-// The order of plans. Less power wins. In a tie the towers alone win, then the warmer setpoint, and
-// then fewer machines.
+// The order of plans. Less power wins. In a tie the towers alone win, then the warmer setpoint,
+// then fewer machines, and then the shorter run.
 pub spec fn Plan.matches_or_beats(self, other: Plan, plant: Plant, wet_bulb: Celsius) -> Bool {
   if @total_power(plant, wet_bulb) != other.total_power(plant, wet_bulb) {
     @total_power(plant, wet_bulb) < other.total_power(plant, wet_bulb)
@@ -92,6 +92,7 @@ pub spec fn Plan.matches_or_beats(self, other: Plan, plant: Plant, wet_bulb: Cel
   } else {
     @towers.cells <= other.towers.cells
       and (@chillers?.running else 0) <= (other.chillers?.running else 0)
+      and (@towers.cells < other.towers.cells or @towers.run_percent <= other.towers.run_percent)
   }
 }
 
