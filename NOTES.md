@@ -11,11 +11,15 @@ None.
 4. A setpoint is one that the plant can hold: no chiller is overloaded, and the towers get rid of
    the building's heat and the chillers' own. Cycling fans do so in the time that they run.
 5. No plan that works with a setpoint in tenths of a degree, cycling or not, uses less power than the
-   one printed.
+   best plan.
 6. Weather in which the plant can't meet the load is reported as that, and no other weather is. The
    same goes for the towers alone. Both hold for setpoints to a hundredth of a degree.
 7. In their rated weather at sea level, cells do exactly their rated duty for exactly their rated
    fan power.
+8. Every rule about a plan holds at its row's own load. A fixed plan keeps them all too, except for
+   using the least power.
+9. The saving in total energy is never negative, and compares the same hours on both sides.
+10. Every hour is counted exactly once, as met or as not met.
 
 ## Other rules
 - Cells are all alike, and so are chillers. Those that run share the work equally.
@@ -41,6 +45,13 @@ None.
 - Power is compared in whole watts. In a tie, the towers alone win, then the warmer setpoint, then
   fewer machines.
 - A weather file that names a used column twice is refused. Other columns may share a name.
+- A blank `heat_load_kw` or `hours` is refused, but a row whose cells are all blank is skipped.
+- `hours` and `--fixed` are judged by their value, so 1.500 hours and `--fixed 27.00` are accepted.
+- The header decides whether `Load` and `Time` are shown, even if there are no rows.
+- The lightest and heaviest loads are taken from all rows, even those that are `NONE` or have no
+  hours. They're compared before rounding, so two that print alike still get a note each.
+- A `could` row's fixed plan runs chillers, even if the towers alone would use less than that plan.
+- Each total is rounded by itself, with halves away from zero, and a zero has no minus sign.
 - Towers that could never run are refused as bad input. Too few chillers give `NONE` instead, since
   the towers may still manage alone in the cold.
 - Each number is checked against a wide range as it's read, such as 1 to 1,000 cells or chillers and
