@@ -7,7 +7,7 @@ import ./plant { Exchanger, Plant }
 import ./report { Report }
 import ./samples
 import ./tower { Bank, Percent, Rating, Towers }
-import ./weather { Weather }
+import ./weather { Weather, WeatherFile }
 
 // The model has other formulas, so the two only agree to within 0.3% of the air flow.
 const more_air = 1.003
@@ -31,7 +31,7 @@ fn printed_lines(plain: Model, weathers: [Weather]) -> List<Text> {
     exchanger: plain.exchanger,
   }
 
-  Report(plant, weathers).text().lines()[2..].map(line => "{line}")
+  Report(plant, WeatherFile { rows: weathers }).text().lines()[2..].map(line => "{line}")
 }
 
 // The words of a row that has no name.

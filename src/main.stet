@@ -9,8 +9,9 @@ import ./weather
 // Finds the cooling water temperature at which tower fans and chillers together use the least
 // power, for each kind of weather.
 data Options {
-  plant: cli.File,    // JSON with the heat load, tower ratings and chiller curves
-  weather: cli.File,  // CSV with the columns dry_bulb_c, humidity_percent and, if you like, name
+  plant: cli.File,  // JSON with the heat load, tower ratings and chiller curves
+  // CSV with the columns dry_bulb_c, humidity_percent and, if you like, name and heat_load_kw
+  weather: cli.File,
 }
 
 Options is cli.Cli { plant as "PLANT", weather as "WEATHER" }

@@ -260,3 +260,62 @@ test "a damaged plant file is refused or planned for, with no panic" (
   weathers = weather.from_csv("dry_bulb_c,humidity_percent\n20,50\n")
   expect Report(damaged, weathers).text().contains("The towers can")
 }
+
+// `columns` are those that follow the humidity.
+fn run_with(
+  options: Str,
+  columns: Str,
+  rows: Str,
+  plant_json: Str = example_plant,
+) -> CommandResult {
+  write_file("plant", plant_json)
+  write_file("weather", "name,dry_bulb_c,humidity_percent{columns}\n{rows}")
+  run_command("{options} plant weather")
+}
+
+fn printed(lines: Str, exit_code: u8 = 0) -> CommandResult {
+  CommandResult { exit_code, stdout: "{lines}\n" }
+}
+
+const no_exchanger: Text =
+  example_plant.replace(`{ "supply_c": 14, "return_c": 20, "approach_c": 1.5 }`, "null")
+
+test "each row is planned at its own load" with scenarios {
+  expected = """
+              Air  RH  Wet bulb    Load  Setpoint  Cells  Fans  Run  Chillers  Fans  Chillers  Total  Evap.  Makeup  Towers
+    Weather    °C   %        °C      kW        °C     on     %    %        on    kW        kW     kW   m³/h    m³/h   alone
+    Night     9.0  70      6.49  2000.0      12.5      4  66.9  100       off  28.4       0.0   28.4   2.03    2.71     yes
+    Day       9.0  70      6.49  4000.0      18.0      4  62.5  100         3  23.1     308.5  331.6   4.23    5.65      no
+    Weekend  27.0  50     19.53  1500.0      23.7      4  47.7  100         1   9.8     159.6  169.4   2.59    3.46      no
+
+    At 1500.0 kW, the towers can cool the building alone at wet bulbs up to 9.65 °C.
+    At 4000.0 kW, the towers can cool the building alone at wet bulbs up to 4.57 °C.
+    """
+  rows = "Night,9,70,2000\nDay,9,70,4000\nWeekend,27,50,1500\n"
+  with_example(() => {
+    expect run_with("", ",heat_load_kw", rows) == printed(expected)
+  })
+}
+
+test "equal loads get one note on the towers alone, and a load that isn't met gets one too"
+    with scenarios {
+  light = "At 1500.0 kW, the towers can cool the building alone at wet bulbs up to 9.65 °C."
+  with_example(() => {
+    expect body(run_with("", ",heat_load_kw", "A,27,50,1500\nB,27,50,1500.0\n"))[3..] == [light]
+
+    lines = body(run_with("", ",heat_load_kw", "A,27,50,20000\nB,27,50,1500\n"))
+    expect lines[0] == "A 27.0 50 19.53 20000.0 NONE"
+    expect lines[3..5]
+      == [light, "At 20000.0 kW, the towers can't cool the building alone in any weather."]
+  })
+}
+
+test "with no rows or no exchanger, the note names no load" with scenarios {
+  with_example(() => {
+    empty = run_with("", ",heat_load_kw", "")
+    expect empty.stdout.contains("Wet bulb  Load  Setpoint")
+    expect body(empty) == ["", "The towers can cool the building alone at wet bulbs up to 4.57 °C."]
+    expect body(run_with("", ",heat_load_kw", "A,27,50,1500\nB,27,50,3000\n", no_exchanger))[3..]
+      == ["The towers can't cool the building alone, since the plant has no heat exchanger."]
+  })
+}

@@ -37,6 +37,11 @@ pub fn Plant.from_json(source: [u8]) -> Plant {
   }
 }
 
+// The same plant with another load, if one is given.
+pub fn Plant.at_load(self, load_kw: Amount?) -> Plant {
+  Plant { ..self, load_kw: load_kw else @load_kw }
+}
+
 // Whether tower water at this temperature takes the entire load from the building. It has to be
 // colder than the building's water at both ends of the exchanger, and it warms on its way through.
 // This states the rule for the claims, so it shares no helper or constant with the code below.

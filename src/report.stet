@@ -5,12 +5,14 @@ import ./air { Air }
 import ./plan { Advice }
 import ./plant { Plant }
 import ./tower { WaterUse }
-import ./units { Celsius, Kilowatts }
-import ./weather { Weather }
+import ./units { Amount, Celsius, Kilowatts }
+import ./weather { Weather, WeatherFile }
 
-pub type Report { plant: Plant, rows: List<Row> }
-  // So all that's proved of `advise` holds for each row, at the wet bulb that the row shows.
-  claim every row in @rows { row.answer?.advice == plan.advise(@plant, row.wet_bulb) }
+pub type Report { plant: Plant, rows: List<Row>, has_loads: Bool }
+  // So all that's proved of `advise` holds for each row, at the wet bulb and load that it shows.
+  claim every row in @rows {
+    row.answer?.advice == plan.advise(row.loaded(@plant), row.wet_bulb)
+  }
 
 data Row {
   weather: Weather,
@@ -20,31 +22,37 @@ data Row {
 
 data Answer { advice: Advice, water: WaterUse }
 
-pub fn Report.new(plant: Plant, weathers: [Weather]) -> Report {
-  claim identical(result.plant, plant) and result.rows.size == weathers.size
-  claim every at, weather in weathers {
+pub fn Report.new(plant: Plant, file: WeatherFile) -> Report {
+  claim identical(result.plant, plant) and result.rows.size == file.rows.size
+  claim every at, weather in file.rows {
     inlet = Air(weather.dry_bulb_c, weather.humidity_percent, plant.bank.pressure)
     identical(result.rows[at].weather, weather) and result.rows[at].wet_bulb == inlet.wet_bulb
   }
 
-  Report { plant, rows: parallel.map(weathers, weather => Row(plant, weather)) }
+  rows = parallel.map(file.rows, weather => Row(plant, weather))
+  Report { plant, rows, has_loads: file.has_loads }
 }
 
 pub fn Report.shortfalls(self) -> Size { @rows.count(row => row.answer is none) }
 
 pub fn Report.text(self) -> Text {
+  headings = @headings()
   lines = [headings.map(heading => heading.0), headings.map(heading => heading.1)]
-    + @rows.map(row => row.cells(@plant))
+    + @rows.map(row => @cells(row))
   alignments = [unicode.Align.left] + List.filled(headings.size - 1, unicode.Align.right)
   "{unicode.format_table(lines, alignments)}\n{@notes().join("\n")}\n"
 }
 
 // Each heading takes two lines.
-const headings: List<(Text, Text)> = [
-  ("", "Weather"),
-  ("Air", "°C"),
-  ("RH", "%"),
-  ("Wet bulb", "°C"),
+type Heading = (Text, Text)
+
+fn Report.headings(self) -> List<Heading> {
+  var headings: List<Heading> = [("", "Weather"), ("Air", "°C"), ("RH", "%"), ("Wet bulb", "°C")]
+  if @has_loads { headings.push(("Load", "kW")) }
+  headings + answer_headings
+}
+
+const answer_headings: List<Heading> = [
   ("Setpoint", "°C"),
   ("Cells", "on"),
   ("Fans", "%"),
@@ -59,7 +67,7 @@ const headings: List<(Text, Text)> = [
 ]
 
 fn Report.notes(self) -> List<Text> {
-  var notes: List<Text> = [towers_alone_note(@plant)]
+  var notes = @towers_alone_notes()
   advice = @rows.filter_map(row => row.answer?.advice)
   if advice.any(item => towers_alone(item) == :could) {
     notes.push("could: The towers could do it alone, but running chillers takes less power.")
@@ -77,17 +85,28 @@ fn Report.notes(self) -> List<Text> {
   notes
 }
 
-fn towers_alone_note(plant: Plant) -> Text {
-  if plant.exchanger is none {
-    "The towers can't cool the building alone, since the plant has no heat exchanger."
-  } else if plan.towers_alone_limit(plant) is some(limit) {
-    "The towers can cool the building alone at wet bulbs up to {limit} °C."
+fn Report.towers_alone_notes(self) -> List<Text> {
+  if @plant.exchanger is none {
+    return ["The towers can't cool the building alone, since the plant has no heat exchanger."]
+  }
+
+  loads = @rows.filter_map(row => row.weather.heat_load_kw)
+  (some(lightest), some(heaviest)) =
+    (loads.min(), loads.max()) else return ["The {towers_alone_clause(@plant)}."]
+  extremes: List<Amount> = if lightest == heaviest { [lightest] } else { [lightest, heaviest] }
+  extremes.map(load => "At {load.to_fixed(1)} kW, the {towers_alone_clause(@plant.at_load(load))}.")
+}
+
+fn towers_alone_clause(plant: Plant) -> Text {
+  if plan.towers_alone_limit(plant) is some(limit) {
+    "towers can cool the building alone at wet bulbs up to {limit} °C"
   } else {
-    "The towers can't cool the building alone in any weather."
+    "towers can't cool the building alone in any weather"
   }
 }
 
-fn Row.new(plant: Plant, weather: Weather) -> Row {
+fn Row.new(design: Plant, weather: Weather) -> Row {
+  plant = design.at_load(weather.heat_load_kw)
   inlet = Air(weather.dry_bulb_c, weather.humidity_percent, plant.bank.pressure)
   advice = plan.advise(plant, inlet.wet_bulb)
     else return Row { weather, wet_bulb: inlet.wet_bulb, answer: none }
@@ -95,15 +114,23 @@ fn Row.new(plant: Plant, weather: Weather) -> Row {
   Row { weather, wet_bulb: inlet.wet_bulb, answer: Answer { advice, water } }
 }
 
-fn Row.cells(self, plant: Plant) -> List<Text> {
-  given: List<Text> = [
-    @weather.name else "",
-    @weather.dry_bulb_c.round_to(1).to_fixed(1),
-    @weather.humidity_percent.to_fixed(0),
-    "{@wet_bulb}",
+// The plant at this row's load. It's for the claims, so it doesn't call `at_load`.
+spec fn Row.loaded(self, design: Plant) -> Plant {
+  if @weather.heat_load_kw is some(load_kw) { Plant { ..design, load_kw } } else { design }
+}
+
+fn Report.cells(self, row: Row) -> List<Text> {
+  var given: List<Text> = [
+    row.weather.name else "",
+    row.weather.dry_bulb_c.round_to(1).to_fixed(1),
+    row.weather.humidity_percent.to_fixed(0),
+    "{row.wet_bulb}",
   ]
-  answer = @answer else return given + ["NONE"]
-  given + answer.cells(plant, @wet_bulb)
+  plant = @plant.at_load(row.weather.heat_load_kw)
+  if @has_loads { given.push(plant.load_kw.to_fixed(1)) }
+
+  answer = row.answer else return given + ["NONE"]
+  given + answer.cells(plant, row.wet_bulb)
 }
 
 fn Answer.cells(self, plant: Plant, wet_bulb: Celsius) -> List<Text> {

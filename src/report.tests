@@ -6,9 +6,14 @@ import ./units { Amount }
 type Load = Int where 1 <= it <= 7000
 type Spares = Int where 0 <= it <= 3
 
+fn cells_for(plant: Plant, weather: Weather) -> List<Text> {
+  report = Report(plant, WeatherFile { rows: [weather] })
+  report.cells(report.rows[0])
+}
+
 // Checks the spec's rules on the text of a row.
 fn expect_sound_row(plant: Plant, weather: Weather) {
-  cells = Row(plant, weather).cells(plant)
+  cells = cells_for(plant, weather)
   if cells[4] == "NONE" { return }
 
   numbers = cells.map(cell => cell.to_float() else F64.nan())
@@ -47,7 +52,7 @@ test "what's printed keeps the rules, however odd the towers" (
 test "air that's just below freezing isn't shown as minus zero" {
   plant = samples.plant_with()
   weather = Weather { name: none, dry_bulb_c: -0.01, humidity_percent: 100.0 }
-  expect Row(plant, weather).cells(plant)[1] == "0.0"
+  expect cells_for(plant, weather)[1] == "0.0"
 }
 
 test "next to no water use isn't shown as minus zero" {
@@ -55,5 +60,5 @@ test "next to no water use isn't shown as minus zero" {
   towers = Towers { ..samples.towers, water_l_s: 1e9, cell_rating, drift_percent: 0.0 }
   plant = samples.plant_with(0.001, towers)
   weather = Weather { name: none, dry_bulb_c: F64(each(-70..10)), humidity_percent: 100.0 }
-  expect Row(plant, weather).cells(plant)[12..14] == ["0.00", "0.00"]
+  expect cells_for(plant, weather)[12..14] == ["0.00", "0.00"]
 }

@@ -1,8 +1,17 @@
 // The list of weather to plan for.
 import csv
 import ./air { DryBulb, RelativeHumidity }
+import ./units { Amount }
 
-pub data Weather { name: Text?, dry_bulb_c: DryBulb, humidity_percent: HumidityPercent }
+// A file can have a column even if it has no rows.
+pub data WeatherFile { rows: List<Weather>, has_loads: Bool = false }
+
+pub data Weather {
+  name: Text?,
+  dry_bulb_c: DryBulb,
+  humidity_percent: HumidityPercent,
+  heat_load_kw: Amount? = none,  // in place of the plant's
+}
 
 // Some files give 60% as 0.6. Read as a percent, that would overstate what the towers can do.
 pub type HumidityPercent = RelativeHumidity
@@ -10,20 +19,34 @@ pub type HumidityPercent = RelativeHumidity
 
 Weather is csv.Csv
 
-const used_columns: List<Text> = ["name", "dry_bulb_c", "humidity_percent"]
+// Weather would read a blank load as none, and so as the plant's. This refuses it.
+data RequiredLoad { heat_load_kw: Amount }
+
+RequiredLoad is csv.Csv
+
+const used_columns: List<Text> = ["name", "dry_bulb_c", "humidity_percent", "heat_load_kw"]
 
 // Other columns are ignored, so they may share a name.
-pub fn from_csv(source: Str) -> List<Weather> {
+pub fn from_csv(source: Str) -> WeatherFile {
   var header = csv.reader(source, ',')
   _ = header.next()
-  if used_columns.any(column => header.row.count(cell => cell.trim() == column) > 1) {
+  names = header.row.map(cell => cell.trim())
+  if used_columns.any(column => names.count(name => name == column) > 1) {
     fail csv.ParseError { line: header.line, kind: :duplicate_column }
   }
 
+  has_loads = names.has("heat_load_kw")
+  rows = decode<Weather>(source, allow_missing: ["name", "heat_load_kw"])
+  if has_loads { _ = decode<RequiredLoad>(source) }
+
+  WeatherFile { rows, has_loads }
+}
+
+fn decode<T: csv.Csv + Owned>(source: Str, allow_missing: [Str] = []) -> List<T> {
   header_rules = csv.HeaderRules { duplicate_names: :first }
-  csv.decode_with<Weather>(
+  csv.decode_with<T>(
     source,
     csv.Options { header_rules, max_row_bytes: source.size },
-    records: csv.RecordOptions { allow_missing: ["name"], trim_cells: true },
+    records: csv.RecordOptions { allow_missing, trim_cells: true },
   )
 }

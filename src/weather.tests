@@ -4,12 +4,12 @@ fn complaint(source: Str) -> Text {
 }
 
 test "columns are found by name, and others are ignored" {
-  expect from_csv("humidity_percent,wind,dry_bulb_c,name\r\n80, 3, -2.5, Fog\r\n")
+  expect from_csv("humidity_percent,wind,dry_bulb_c,name\r\n80, 3, -2.5, Fog\r\n").rows
     == [Weather { name: "Fog", dry_bulb_c: -2.5, humidity_percent: 80.0 }]
 }
 
 test "a station's file may repeat the name of a column that isn't used" {
-  expect from_csv("dry_bulb_c,flag,humidity_percent,flag\n20,A,50,E\n")
+  expect from_csv("dry_bulb_c,flag,humidity_percent,flag\n20,A,50,E\n").rows
     == [Weather { name: none, dry_bulb_c: 20.0, humidity_percent: 50.0 }]
 }
 
@@ -28,7 +28,7 @@ test "other columns make no difference, whatever their names and wherever they a
     row.insert(at, "7")
   }
 
-  expect from_csv("{header.join(",")}\n{row.join(",")}\n")
+  expect from_csv("{header.join(",")}\n{row.join(",")}\n").rows
     == [Weather { name: "Fog", dry_bulb_c: 3.0, humidity_percent: 99.0 }]
 }
 
@@ -40,7 +40,7 @@ test "a column that's used can't be given twice" {
 }
 
 test "the weather needn't be named" {
-  expect from_csv("dry_bulb_c, humidity_percent\n20, 50\n")
+  expect from_csv("dry_bulb_c, humidity_percent\n20, 50\n").rows
     == [Weather { name: none, dry_bulb_c: 20.0, humidity_percent: 50.0 }]
 }
 
@@ -62,5 +62,31 @@ test "a humidity between 0 and 1 is refused as a fraction" {
 
 test "exactly 0 and 1 are still percents" {
   (cell, percent) = each(("0", 0.0), ("0.00", 0.0), ("1", 1.0), ("1.0", 1.0), ("1.01", 1.01))
-  expect from_csv("dry_bulb_c,humidity_percent\n40,{cell}\n")[0].humidity_percent == percent
+  expect from_csv("dry_bulb_c,humidity_percent\n40,{cell}\n").rows[0].humidity_percent == percent
+}
+
+test "a load is read from its column, however the name is padded" {
+  name = each("heat_load_kw", " heat_load_kw\t", `"heat_load_kw"`, "\u{feff}heat_load_kw")
+  (cell, load_kw) = each(("0.001", 0.001), (" 1500.25 ", 1500.25), ("1e9", 1e9))
+  file = from_csv("{name},dry_bulb_c,humidity_percent\n{cell},20,50\n,,\n")
+  expect file.has_loads and file.rows.size == 1 and file.rows[0].heat_load_kw == load_kw
+}
+
+test "a blank or bad load is refused, with its line and column" {
+  (cell, problem) = each(
+    ("", "is empty, but must be a number"),
+    (" ", "is empty, but must be a number"),
+    ("lots", "must be a number"),
+    ("0", "must be from 0.001 to 1,000,000,000"),
+    ("NaN", "must be from 0.001 to 1,000,000,000"),
+    ("1000000001", "must be from 0.001 to 1,000,000,000"),
+  )
+  expect complaint("dry_bulb_c,humidity_percent,heat_load_kw\n20,50,900\n20,50,{cell}\n")
+    == "heat_load_kw: {problem}, on line 3"
+}
+
+test "an optional column can't be given twice either" {
+  column = "heat_load_kw"
+  expect complaint("{column},dry_bulb_c,humidity_percent, {column}\n7,3,99,7\n")
+    == "two columns have the same name, on line 1"
 }
