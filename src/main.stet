@@ -10,7 +10,8 @@ import ./weather
 // power, for each kind of weather.
 data Options {
   plant: cli.File,  // JSON with the heat load, tower ratings and chiller curves
-  // CSV with the columns dry_bulb_c, humidity_percent and, if you like, name and heat_load_kw
+  // CSV with the columns dry_bulb_c, humidity_percent and, if you like, name, heat_load_kw and
+  // hours
   weather: cli.File,
 }
 

@@ -319,3 +319,13 @@ test "with no rows or no exchanger, the note names no load" with scenarios {
       == ["The towers can't cool the building alone, since the plant has no heat exchanger."]
   })
 }
+
+test "hours follow the load, in every row and whatever the file's order" with scenarios {
+  with_example(() => {
+    ran = run_with("", ",hours,heat_load_kw", "Full,27,50,10,5800\nOver,27,50,0.5,7000\n")
+    expect ran.stdout.contains("Wet bulb    Load   Time  Setpoint")
+    expect body(ran)[0].starts_with("Full 27.0 50 19.53 5800.0 10.00 25.9 ")
+    expect body(ran)[1] == "Over 27.0 50 19.53 7000.0 0.50 NONE"
+    expect run_with("", ",hours", "").stdout.contains("Wet bulb  Time  Setpoint")
+  })
+}

@@ -8,7 +8,7 @@ import ./tower { WaterUse }
 import ./units { Amount, Celsius, Kilowatts }
 import ./weather { Weather, WeatherFile }
 
-pub type Report { plant: Plant, rows: List<Row>, has_loads: Bool }
+pub type Report { plant: Plant, rows: List<Row>, has_loads: Bool, has_hours: Bool }
   // So all that's proved of `advise` holds for each row, at the wet bulb and load that it shows.
   claim every row in @rows {
     row.answer?.advice == plan.advise(row.loaded(@plant), row.wet_bulb)
@@ -30,7 +30,7 @@ pub fn Report.new(plant: Plant, file: WeatherFile) -> Report {
   }
 
   rows = parallel.map(file.rows, weather => Row(plant, weather))
-  Report { plant, rows, has_loads: file.has_loads }
+  Report { plant, rows, has_loads: file.has_loads, has_hours: file.has_hours }
 }
 
 pub fn Report.shortfalls(self) -> Size { @rows.count(row => row.answer is none) }
@@ -49,6 +49,7 @@ type Heading = (Text, Text)
 fn Report.headings(self) -> List<Heading> {
   var headings: List<Heading> = [("", "Weather"), ("Air", "°C"), ("RH", "%"), ("Wet bulb", "°C")]
   if @has_loads { headings.push(("Load", "kW")) }
+  if @has_hours { headings.push(("Time", "h")) }
   headings + answer_headings
 }
 
@@ -128,6 +129,7 @@ fn Report.cells(self, row: Row) -> List<Text> {
   ]
   plant = @plant.at_load(row.weather.heat_load_kw)
   if @has_loads { given.push(plant.load_kw.to_fixed(1)) }
+  if @has_hours { given.push("{row.weather.hours}") }
 
   answer = row.answer else return given + ["NONE"]
   given + answer.cells(plant, row.wet_bulb)

@@ -7,6 +7,9 @@ pub type Celsius = Decimal(2)
 // Electric power, to the watt. It's exact, so any two totals can be compared.
 pub type Kilowatts = Decimal(3)
 
+// A length of time. It's exact, so none is lost in a sum.
+pub type Hours = Decimal(2)
+
 pub type WaterTemperature = Celsius where 0 < it <= 70, "must be above 0 and at most 70"
 
 // A flow, a power or a heat, and a number of machines. The ranges are far wider than any plant's,

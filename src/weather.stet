@@ -1,17 +1,20 @@
 // The list of weather to plan for.
 import csv
 import ./air { DryBulb, RelativeHumidity }
-import ./units { Amount }
+import ./units { Amount, Hours }
 
 // A file can have a column even if it has no rows.
-pub data WeatherFile { rows: List<Weather>, has_loads: Bool = false }
+pub data WeatherFile { rows: List<Weather>, has_loads: Bool = false, has_hours: Bool = false }
 
 pub data Weather {
   name: Text?,
   dry_bulb_c: DryBulb,
   humidity_percent: HumidityPercent,
   heat_load_kw: Amount? = none,  // in place of the plant's
+  hours: RowHours = 1,
 }
+
+pub type RowHours = Hours where 0 <= it <= 1_000_000, "must be from 0 to 1,000,000"
 
 // Some files give 60% as 0.6. Read as a percent, that would overstate what the towers can do.
 pub type HumidityPercent = RelativeHumidity
@@ -24,7 +27,7 @@ data RequiredLoad { heat_load_kw: Amount }
 
 RequiredLoad is csv.Csv
 
-const used_columns: List<Text> = ["name", "dry_bulb_c", "humidity_percent", "heat_load_kw"]
+const used_columns: List<Text> = ["name", "dry_bulb_c", "humidity_percent", "heat_load_kw", "hours"]
 
 // Other columns are ignored, so they may share a name.
 pub fn from_csv(source: Str) -> WeatherFile {
@@ -36,10 +39,10 @@ pub fn from_csv(source: Str) -> WeatherFile {
   }
 
   has_loads = names.has("heat_load_kw")
-  rows = decode<Weather>(source, allow_missing: ["name", "heat_load_kw"])
+  rows = decode<Weather>(source, allow_missing: ["name", "heat_load_kw", "hours"])
   if has_loads { _ = decode<RequiredLoad>(source) }
 
-  WeatherFile { rows, has_loads }
+  WeatherFile { rows, has_loads, has_hours: names.has("hours") }
 }
 
 fn decode<T: csv.Csv + Owned>(source: Str, allow_missing: [Str] = []) -> List<T> {

@@ -86,7 +86,27 @@ test "a blank or bad load is refused, with its line and column" {
 }
 
 test "an optional column can't be given twice either" {
-  column = "heat_load_kw"
+  column = each("heat_load_kw", "hours")
   expect complaint("{column},dry_bulb_c,humidity_percent, {column}\n7,3,99,7\n")
     == "two columns have the same name, on line 1"
+}
+
+test "a row is one hour, unless it says otherwise" {
+  expect from_csv("dry_bulb_c,humidity_percent\n20,50\n").rows[0].hours == 1
+
+  (cell, hundredths) = each(("0", 0), (" 0.01", 1), ("1.500", 150), ("1000000", 100_000_000))
+  file = from_csv("dry_bulb_c,humidity_percent, hours\n20,50,{cell}\n")
+  expect file.has_hours and file.rows[0].hours.units == hundredths
+}
+
+test "blank or bad hours are refused, with their line and column" {
+  (cell, problem) = each(
+    ("", "is empty, but must be a number with at most 2 decimal places"),
+    ("1:30", "must be a number with at most 2 decimal places"),
+    ("0.125", "must be a number with at most 2 decimal places"),
+    ("-0.01", "must be from 0 to 1,000,000"),
+    ("1000000.01", "must be from 0 to 1,000,000"),
+  )
+  expect complaint("dry_bulb_c,humidity_percent,hours\n20,50,1\n20,50,{cell}\n")
+    == "hours: {problem}, on line 3"
 }
