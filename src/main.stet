@@ -13,6 +13,7 @@ data Options {
   // CSV with the columns dry_bulb_c, humidity_percent and, if you like, name, heat_load_kw and
   // hours
   weather: cli.File,
+  totals: Bool,  // add up the hours, energy and water
 }
 
 Options is cli.Cli { plant as "PLANT", weather as "WEATHER" }
@@ -36,7 +37,10 @@ fn read_input<T: Owned, E: Shown>(file: cli.File, parse: fn(Str) -> T fails E) -
 fn run(options: Options) -> u8 {
   plant = read_input(options.plant, source => Plant.from_json(source))
   report = Report(plant, read_input(options.weather, weather.from_csv))
-  io.with_stdout(print => print(report.text())) catch e {
+  var text = report.text()
+  if options.totals { text += "\n{report.totals_text()}" }
+
+  io.with_stdout(print => print(text)) catch e {
     fail Failure { exit_code: exit_output_lost, message: "the output is incomplete: {e}" }
   }
 

@@ -329,3 +329,52 @@ test "hours follow the load, in every row and whatever the file's order" with sc
     expect run_with("", ",hours", "").stdout.contains("Wet bulb  Time  Setpoint")
   })
 }
+
+// The lines of the totals below their headings, without their padding.
+fn totals_of(ran: CommandResult) -> List<Text> { body(ran).last_items(7) }
+
+test "totals go by each row's hours, and a row that isn't met adds only to those" with scenarios {
+  expected = """
+              Air  RH  Wet bulb     Time  Setpoint  Cells  Fans  Run  Chillers  Fans  Chillers  Total  Evap.  Makeup  Towers
+    Weather    °C   %        °C        h        °C     on     %    %        on    kW        kW     kW   m³/h    m³/h   alone
+    Winter    2.0  80      0.76  3000.00      12.5      4  72.0  100       off  36.2       0.0   36.2   3.33    4.44     yes
+    Mild     15.0  60     10.82  4200.50      18.8      4  80.9  100         3  49.4     324.6  374.0   4.83    6.45      no
+    Summer   27.0  50     19.53  1557.25      25.1      4  80.6  100         3  47.2     459.1  506.3   6.08    8.10      no
+    Muggy    34.0  70     29.15     0.00      32.6      4  78.8  100         3  42.4     664.9  707.3   6.26    8.35      no
+    Steamy   36.0  82     33.11     2.25      NONE
+
+    The towers can cool the building alone at wet bulbs up to 4.57 °C.
+    NONE: No setpoint meets the load within the plant's limits, in 1 kind of weather.
+
+    Totals                 Best
+    Hours met           8757.75
+    Hours not met          2.25
+    Hours towers alone  3000.00
+    Fans kWh             389363
+    Chillers kWh        2078319
+    Total kWh           2467682
+    Makeup m³           53013.9
+    """
+  rows =
+    "Winter,2,80,3000\nMild,15,60,4200.5\nSummer,27,50,1557.25\nMuggy,34,70,0\nSteamy,36,82,2.25\n"
+  with_example(() => {
+    expect run_with("--totals", ",hours", rows) == printed(expected, exit_code: 1)
+  })
+}
+
+test "hours when the towers only could work alone aren't counted as theirs" with scenarios {
+  plant_json = example_plant.replace(`"fan_kw": 22`, `"fan_kw": 500`)
+  with_example(() => {
+    ran = run_with("--totals", "", "Frost,-40,70\nFog,3,100\n", plant_json)
+    expect body(ran)[0].ends_with(" yes") and body(ran)[1].ends_with(" could")
+    expect totals_of(ran)[..3]
+      == ["Hours met 2.00", "Hours not met 0.00", "Hours towers alone 1.00"]
+  })
+}
+
+test "one blank load is enough to print no totals" with scenarios {
+  with_example(() => {
+    expect run_with("--totals", ",heat_load_kw,hours", "Winter,2,80,2800,10\nMild,15,60,,10\n")
+      == refusal("weather: heat_load_kw: is empty, but must be a number, on line 3")
+  })
+}

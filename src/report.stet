@@ -2,8 +2,9 @@
 import parallel
 import unicode
 import ./air { Air }
-import ./plan { Advice }
+import ./plan { Advice, Plan }
 import ./plant { Plant }
+import ./totals { Rates, Totals }
 import ./tower { WaterUse }
 import ./units { Amount, Celsius, Kilowatts }
 import ./weather { Weather, WeatherFile }
@@ -39,8 +40,37 @@ pub fn Report.text(self) -> Text {
   headings = @headings()
   lines = [headings.map(heading => heading.0), headings.map(heading => heading.1)]
     + @rows.map(row => @cells(row))
-  alignments = [unicode.Align.left] + List.filled(headings.size - 1, unicode.Align.right)
-  "{unicode.format_table(lines, alignments)}\n{@notes().join("\n")}\n"
+  "{format_table(lines)}\n{@notes().join("\n")}\n"
+}
+
+pub fn Report.totals_text(self) -> Text { format_table(@totals().lines()) }
+
+fn Report.totals(self) -> Totals {
+  var sums = Totals()
+  for row in @rows {
+    if row.answer is some(answer) {
+      best = @rates(answer.advice.best, answer.water, row.wet_bulb)
+      sums.add_met(row.weather.hours, best, towers_alone(answer.advice) == :yes)
+    } else {
+      sums.add_not_met(row.weather.hours)
+    }
+  }
+
+  sums
+}
+
+fn Report.rates(self, chosen: Plan, water: WaterUse, wet_bulb: Celsius) -> Rates {
+  Rates {
+    fans: @plant.bank.fan_power(chosen.towers, wet_bulb),
+    chillers: chosen.chiller_power(),
+    makeup: water.makeup,
+  }
+}
+
+// The first line has a cell in every column.
+fn format_table(lines: [List<Text>]) -> Text {
+  alignments = [unicode.Align.left] + List.filled(lines[0].size - 1, unicode.Align.right)
+  unicode.format_table(lines, alignments)
 }
 
 // Each heading takes two lines.
