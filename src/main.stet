@@ -2,6 +2,7 @@
 import cli
 import io
 import system
+import ./plan { FixedSetpoint }
 import ./plant { Plant }
 import ./report { Report }
 import ./weather
@@ -13,10 +14,13 @@ data Options {
   // CSV with the columns dry_bulb_c, humidity_percent and, if you like, name, heat_load_kw and
   // hours
   weather: cli.File,
-  totals: Bool,  // add up the hours, energy and water
+  totals: Bool,           // add up the hours, energy and water
+  fixed: FixedSetpoint?,  // compare with one setpoint whenever chillers run (implies --totals)
 }
 
-Options is cli.Cli { plant as "PLANT", weather as "WEATHER" }
+Options is cli.Cli {
+  plant as "PLANT", weather as "WEATHER", fixed as "--fixed CELSIUS"
+}
 
 const exit_load_not_met: u8 = 1
 const exit_bad_input: u8 = 2
@@ -36,9 +40,9 @@ fn read_input<T: Owned, E: Shown>(file: cli.File, parse: fn(Str) -> T fails E) -
 
 fn run(options: Options) -> u8 {
   plant = read_input(options.plant, source => Plant.from_json(source))
-  report = Report(plant, read_input(options.weather, weather.from_csv))
+  report = Report(plant, read_input(options.weather, weather.from_csv), options.fixed)
   var text = report.text()
-  if options.totals { text += "\n{report.totals_text()}" }
+  if options.totals or options.fixed is not none { text += "\n{report.totals_text()}" }
 
   io.with_stdout(print => print(text)) catch e {
     fail Failure { exit_code: exit_output_lost, message: "the output is incomplete: {e}" }

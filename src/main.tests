@@ -378,3 +378,26 @@ test "one blank load is enough to print no totals" with scenarios {
       == refusal("weather: heat_load_kw: is empty, but must be a number, on line 3")
   })
 }
+
+test "the fixed plan ends each row that's met, and gets no mark or note" with scenarios {
+  with_example(() => {
+    // At 35 °C, one chiller draws 278.9 kW, and the fans cycle at their slowest.
+    lines = body(run_with("--fixed 35", ",heat_load_kw", "Light,27,50,1500\nSteam,35,100,1500\n"))
+    expect lines[0].ends_with(" 169.4 2.59 3.46 no 35.0 279.3")
+    expect lines[1] == "Steam 35.0 100 35.00 1500.0 NONE"
+    expect not lines.any(line => line.contains("*"))
+  })
+}
+
+test "a fixed setpoint has to be in tenths, above 0 and at most 70" with scenarios {
+  with_example(() => {
+    for value in ["26.55", "0", "-3", "70.1", "warm", "NaN"] {
+      ran = run_with("--fixed {value}", "", "Mild,15,60\n")
+      expect ran.exit_code == 2 and ran.stdout == "" and ran.stderr.lines()[0].contains("--fixed")
+    }
+
+    for value in ["0.1", "27.00", "70"] {
+      expect run_with("--fixed {value}", "", "Mild,15,60\n").exit_code == 0
+    }
+  })
+}

@@ -11,6 +11,10 @@ import ./units { Celsius, Kilowatts, WaterTemperature }
 pub type Setpoint = WaterTemperature
 const highest_setpoint: Celsius = 70
 
+// The one setpoint at which a plant is usually held whenever its chillers run.
+pub type FixedSetpoint = Tenths where 0 < it <= 70, "must be above 0 and at most 70"
+pub type Tenths = Decimal(1)
+
 pub type Mode = towers_alone | with_chillers
 
 pub data Plan {
@@ -157,6 +161,20 @@ pub fn advise(plant: Plant, wet_bulb: Celsius) -> Advice? {
   Advice { best: alone.unless_beaten_by(chilled, plant, wet_bulb), can_cool_alone: true }
 }
 
+// How a plant that's held at one setpoint would run, in weather whose best plan is given. If it
+// can't hold that setpoint, it drifts to the nearest tenth that it can, and the warmer of two.
+pub fn fixed_plan(plant: Plant, wet_bulb: Celsius, best: Plan, fixed: FixedSetpoint) -> Plan {
+  // A setpoint deserves no credit for the exchanger.
+  if best.chillers is none { return best }
+
+  for drift in 0..highest_setpoint.units / 10 {
+    if chilled_plan_at(plant, wet_bulb, fixed.units + drift) is some(warmer) { return warmer }
+    if chilled_plan_at(plant, wet_bulb, fixed.units - drift) is some(colder) { return colder }
+  }
+
+  best
+}
+
 // The highest wet bulb at which the towers can cool the building alone, or none if they never can.
 pub fn towers_alone_limit(plant: Plant) -> Celsius? {
   // The towers suffice at the limit, and nothing just above it was missed. That they suffice at
@@ -272,6 +290,10 @@ fn plan_at(
   towers = try plant.bank.best_setting(duty, wet_bulb)
 
   Plan { setpoint, chillers, towers }
+}
+
+fn chilled_plan_at(plant: Plant, wet_bulb: Celsius, tenths: Int) -> Plan? {
+  plan_at(plant, wet_bulb, :with_chillers, try Setpoint.of(Celsius.units(10 * tenths)))
 }
 
 fn Plan.unless_beaten_by(self, other: Plan?, plant: Plant, wet_bulb: Celsius) -> Plan {

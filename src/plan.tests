@@ -173,3 +173,44 @@ test "the least power is what a plain model finds, to within 0.3% of the air flo
   expect power >= plain.least_power(F64(wet_bulb), air_factor: 1.003) - rounding
   expect power <= plain.least_power(F64(wet_bulb), air_factor: 0.997) + rounding
 }
+
+fn held_at(plant: Plant, wet_bulb: Celsius, fixed: FixedSetpoint) -> Plan {
+  fixed_plan(plant, wet_bulb, best(plant, wet_bulb), fixed)
+}
+
+test "a fixed setpoint drifts as far as it has to, from either end of its range" {
+  expect held_at(plant_with(), 8, 27).setpoint == 27
+  expect held_at(plant_with(), 8, 0.1).setpoint == 18
+  expect held_at(plant_with(), 8, 70).setpoint == 35
+}
+
+// One chiller, with these capacities at these temperatures, for a load of 1,000 kW.
+fn plant_with_capacities(capacities: [(Setpoint, F64)]) -> Plant {
+  curves = capacities.map(((condenser_water_c, capacity_kw)) => {
+    Curve { condenser_water_c, capacity_kw, power_kw: [100.0] }
+  })
+
+  chillers = Chillers { count: 1, load_percent: [100.0], curves }
+  towers = Towers { ..samples.towers, min_water_c: 0.01 }
+  Plant { ..plant_with(1000.0, towers), chillers, exchanger: none }
+}
+
+test "a fixed setpoint drifts to the nearer side of a gap, and to the warmer from its middle" {
+  plant = plant_with_capacities([(20, 1000.0), (25, 500.0), (30, 1000.0)])
+  expect held_at(plant, 8, 24.9).setpoint == 20
+  expect held_at(plant, 8, 25).setpoint == 30
+  expect held_at(plant, 8, 25.1).setpoint == 30
+}
+
+test "if no tenth works, the fixed plan is the best plan" {
+  plant = plant_with_capacities([(20.01, 1000.0), (20.09, 1000.0)])
+  expect held_at(plant, 8, 20) == best(plant, 8)
+}
+
+test "the towers work alone at a fixed setpoint if that's best, but not if they only could" {
+  expect held_at(plant_with(), 3, 27) == best(plant_with(), 3)
+
+  cell_rating = Rating { ..samples.cell_rating, fan_kw: 500.0 }
+  held = held_at(plant_with(installed: Towers { ..samples.towers, cell_rating }), 3, 12.5)
+  expect held.setpoint == 18 and held.chillers is not none
+}

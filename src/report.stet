@@ -2,14 +2,20 @@
 import parallel
 import unicode
 import ./air { Air }
-import ./plan { Advice, Plan }
+import ./plan { Advice, FixedSetpoint, Plan }
 import ./plant { Plant }
 import ./totals { Rates, Totals }
 import ./tower { WaterUse }
 import ./units { Amount, Celsius, Kilowatts }
 import ./weather { Weather, WeatherFile }
 
-pub type Report { plant: Plant, rows: List<Row>, has_loads: Bool, has_hours: Bool }
+pub type Report {
+  plant: Plant,
+  rows: List<Row>,
+  has_loads: Bool,
+  has_hours: Bool,
+  fixed: FixedSetpoint?,
+}
   // So all that's proved of `advise` holds for each row, at the wet bulb and load that it shows.
   claim every row in @rows {
     row.answer?.advice == plan.advise(row.loaded(@plant), row.wet_bulb)
@@ -21,17 +27,23 @@ data Row {
   answer: Answer?,  // none if the plant can't meet its load
 }
 
-data Answer { advice: Advice, water: WaterUse }
+data Answer {
+  advice: Advice,
+  water: WaterUse,
+  fixed: Outcome?,  // none if there's no fixed setpoint to compare with
+}
 
-pub fn Report.new(plant: Plant, file: WeatherFile) -> Report {
+data Outcome { plan: Plan, water: WaterUse }
+
+pub fn Report.new(plant: Plant, file: WeatherFile, fixed: FixedSetpoint? = none) -> Report {
   claim identical(result.plant, plant) and result.rows.size == file.rows.size
   claim every at, weather in file.rows {
     inlet = Air(weather.dry_bulb_c, weather.humidity_percent, plant.bank.pressure)
     identical(result.rows[at].weather, weather) and result.rows[at].wet_bulb == inlet.wet_bulb
   }
 
-  rows = parallel.map(file.rows, weather => Row(plant, weather))
-  Report { plant, rows, has_loads: file.has_loads, has_hours: file.has_hours }
+  rows = parallel.map(file.rows, weather => Row(plant, weather, fixed))
+  Report { plant, rows, has_loads: file.has_loads, has_hours: file.has_hours, fixed }
 }
 
 pub fn Report.shortfalls(self) -> Size { @rows.count(row => row.answer is none) }
@@ -80,7 +92,10 @@ fn Report.headings(self) -> List<Heading> {
   var headings: List<Heading> = [("", "Weather"), ("Air", "°C"), ("RH", "%"), ("Wet bulb", "°C")]
   if @has_loads { headings.push(("Load", "kW")) }
   if @has_hours { headings.push(("Time", "h")) }
-  headings + answer_headings
+  headings += answer_headings
+  if @fixed is not none { headings += [("Fixed", "°C"), ("Fixed", "kW")] }
+
+  headings
 }
 
 const answer_headings: List<Heading> = [
@@ -136,13 +151,22 @@ fn towers_alone_clause(plant: Plant) -> Text {
   }
 }
 
-fn Row.new(design: Plant, weather: Weather) -> Row {
+fn Row.new(design: Plant, weather: Weather, fixed_setpoint: FixedSetpoint?) -> Row {
   plant = design.at_load(weather.heat_load_kw)
   inlet = Air(weather.dry_bulb_c, weather.humidity_percent, plant.bank.pressure)
   advice = plan.advise(plant, inlet.wet_bulb)
     else return Row { weather, wet_bulb: inlet.wet_bulb, answer: none }
   water = plant.bank.water_use(advice.best.duty(plant), inlet, advice.best.towers)
-  Row { weather, wet_bulb: inlet.wet_bulb, answer: Answer { advice, water } }
+  var fixed: Outcome? = none
+  if fixed_setpoint is some(setpoint) {
+    held = plan.fixed_plan(plant, inlet.wet_bulb, advice.best, setpoint)
+    fixed = Outcome {
+      plan: held,
+      water: plant.bank.water_use(held.duty(plant), inlet, held.towers),
+    }
+  }
+
+  Row { weather, wet_bulb: inlet.wet_bulb, answer: Answer { advice, water, fixed } }
 }
 
 // The plant at this row's load. It's for the claims, so it doesn't call `at_load`.
@@ -168,7 +192,7 @@ fn Report.cells(self, row: Row) -> List<Text> {
 fn Answer.cells(self, plant: Plant, wet_bulb: Celsius) -> List<Text> {
   best = @advice.best
   mark = if has_slowest_fans(plant, @advice) { "*" } else { "" }
-  [
+  cells: List<Text> = [
     setpoint_cell(best.setpoint),
     "{best.towers.cells}",
     "{mark}{best.towers.fan_speed}",
@@ -181,6 +205,8 @@ fn Answer.cells(self, plant: Plant, wet_bulb: Celsius) -> List<Text> {
     @water.makeup.to_fixed(2),
     towers_alone(@advice).name,
   ]
+  fixed = @fixed?.plan else return cells
+  cells + [setpoint_cell(fixed.setpoint), power_cell(fixed.total_power(plant, wet_bulb))]
 }
 
 type TowersAlone = yes | could | no
