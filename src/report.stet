@@ -55,14 +55,22 @@ pub fn Report.text(self) -> Text {
   "{format_table(lines)}\n{@notes().join("\n")}\n"
 }
 
-pub fn Report.totals_text(self) -> Text { format_table(@totals().lines()) }
+pub fn Report.totals_text(self) -> Text {
+  format_table(@totals().lines(shows_fixed: @fixed is not none))
+}
 
+// With no fixed setpoint, the best plan is on both sides.
 fn Report.totals(self) -> Totals {
   var sums = Totals()
   for row in @rows {
     if row.answer is some(answer) {
-      best = @rates(answer.advice.best, answer.water, row.wet_bulb)
-      sums.add_met(row.weather.hours, best, towers_alone(answer.advice) == :yes)
+      best = Outcome { plan: answer.advice.best, water: answer.water }
+      sums.add_met(
+        row.weather.hours,
+        best: best.rates(@plant, row.wet_bulb),
+        fixed: (answer.fixed else best).rates(@plant, row.wet_bulb),
+        is_towers_alone: towers_alone(answer.advice) == :yes,
+      )
     } else {
       sums.add_not_met(row.weather.hours)
     }
@@ -71,11 +79,11 @@ fn Report.totals(self) -> Totals {
   sums
 }
 
-fn Report.rates(self, chosen: Plan, water: WaterUse, wet_bulb: Celsius) -> Rates {
+fn Outcome.rates(self, plant: Plant, wet_bulb: Celsius) -> Rates {
   Rates {
-    fans: @plant.bank.fan_power(chosen.towers, wet_bulb),
-    chillers: chosen.chiller_power(),
-    makeup: water.makeup,
+    fans: plant.bank.fan_power(@plan.towers, wet_bulb),
+    chillers: @plan.chiller_power(),
+    makeup: @water.makeup,
   }
 }
 

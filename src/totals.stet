@@ -7,6 +7,7 @@ pub type Totals {
   pub readonly hours_not_met: Hours = 0,
   pub readonly hours_towers_alone: Hours = 0,
   pub readonly best: Consumption = Consumption {},
+  pub readonly fixed: Consumption = Consumption {},
 }
 
 // How fast a plan uses energy and water. Makeup is in m³/h.
@@ -21,27 +22,52 @@ const energy_per_kwh = 100_000
 
 pub fn Totals.new() -> Totals { Totals {} }
 
-pub fn Totals.add_met(edit self, hours: RowHours, best: Rates, is_towers_alone: Bool) {
+// Both sides are added at once, so that they always cover the same hours.
+pub fn Totals.add_met(
+  edit self,
+  hours: RowHours,
+  best: Rates,
+  fixed: Rates,
+  is_towers_alone: Bool,
+) {
   @hours_met += hours
   if is_towers_alone { @hours_towers_alone += hours }
   @best.add(best, hours)
+  @fixed.add(fixed, hours)
 }
 
 pub fn Totals.add_not_met(edit self, hours: RowHours) { @hours_not_met += hours }
 
+// It may be negative for fans, chillers or water.
+pub fn Totals.saved(self) -> Consumption {
+  Consumption {
+    fans: @fixed.fans - @best.fans,
+    chillers: @fixed.chillers - @best.chillers,
+    makeup: @fixed.makeup - @best.makeup,
+  }
+}
+
 // The cells of a table, with its headings.
-pub fn Totals.lines(self) -> List<List<Text>> {
+pub fn Totals.lines(self, shows_fixed: Bool) -> List<List<Text>> {
+  var columns: List<Column> = [Column { heading: "Best", used: @best }]
+  if shows_fixed {
+    columns.push(Column { heading: "Fixed", used: @fixed })
+    columns.push(Column { heading: "Saved", used: @saved() })
+  }
+
   [
-    ["Totals", "Best"],
+    ["Totals"] + columns.map(column => column.heading),
     ["Hours met", "{@hours_met}"],
     ["Hours not met", "{@hours_not_met}"],
     ["Hours towers alone", "{@hours_towers_alone}"],
-    ["Fans kWh", energy_cell(@best.fans)],
-    ["Chillers kWh", energy_cell(@best.chillers)],
-    ["Total kWh", energy_cell(@best.energy())],
-    ["Makeup m³", water_cell(@best.makeup)],
+    ["Fans kWh"] + columns.map(column => energy_cell(column.used.fans)),
+    ["Chillers kWh"] + columns.map(column => energy_cell(column.used.chillers)),
+    ["Total kWh"] + columns.map(column => energy_cell(column.used.energy())),
+    ["Makeup m³"] + columns.map(column => water_cell(column.used.makeup)),
   ]
 }
+
+data Column { heading: Text, used: Consumption }
 
 pub fn Consumption.energy(self) -> Energy { @fans + @chillers }
 
@@ -56,4 +82,7 @@ fn energy_cell(energy: Energy) -> Text {
   kwh.text()
 }
 
-fn water_cell(volume: F64) -> Text { volume.to_fixed(1) }
+fn water_cell(volume: F64) -> Text {
+  cell = volume.to_fixed(1)
+  if cell == "-0.0" { "0.0" } else { cell }
+}

@@ -1,20 +1,33 @@
-const idle = Rates { fans: 0, chillers: 0, makeup: 0.0 }
-
-// The lines of energy and water.
-fn Totals.figures(self) -> List<Text> { @lines()[4..].map(line => line.join(" ")) }
-
-test "each figure is rounded once, at the end, and a half goes up" {
+// The lines of energy and water, for so many like rows.
+fn figures(rows: Int, hours: RowHours, best: Rates, fixed: Rates? = none) -> List<Text> {
   var totals = Totals()
-  for _ in 0..50 {
-    totals.add_met(0.01, Rates { fans: 1, chillers: 5, makeup: 0.75 }, false)
+  for _ in 0..rows {
+    totals.add_met(hours, best, fixed else best, is_towers_alone: false)
   }
 
-  expect totals.figures() == ["Fans kWh 1", "Chillers kWh 3", "Total kWh 3", "Makeup m³ 0.4"]
+  totals.lines(shows_fixed: fixed is not none)[4..].map(line => line.join(" "))
+}
+
+test "each figure is rounded once, at the end, and a half goes up" {
+  expect figures(50, 0.01, Rates { fans: 1, chillers: 5, makeup: 0.75 })
+    == ["Fans kWh 1", "Chillers kWh 3", "Total kWh 3", "Makeup m³ 0.4"]
 }
 
 test "every watt counts, even in the largest plant's longest rows" {
-  var totals = Totals()
-  largest = Rates { ..idle, fans: 3_000_000_000_000, chillers: 1_999_999_999_999.999 }
-  for _ in 0..1000 { totals.add_met(1_000_000, largest, false) }
-  expect totals.figures()[2] == "Total kWh 4999999999999999000000"
+  largest = Rates { fans: 3_000_000_000_000, chillers: 1_999_999_999_999.999, makeup: 0.0 }
+  expect figures(1000, 1_000_000, largest)[2] == "Total kWh 4999999999999999000000"
+}
+
+test "a saving is taken before rounding, and its halves go away from zero" {
+  best = Rates { fans: 3.4, chillers: 0.5, makeup: 1.25 }
+  fixed = Rates { fans: 0.9, chillers: 3.4, makeup: 1.0 }
+  expect figures(1, 1, best, fixed)
+    == ["Fans kWh 3 1 -3", "Chillers kWh 1 3 3", "Total kWh 4 4 0", "Makeup m³ 1.3 1.0 -0.3"]
+}
+
+test "a tiny loss isn't shown as minus zero" {
+  best = Rates { fans: 1.499, chillers: 1, makeup: 1.049 }
+  fixed = Rates { fans: 1, chillers: 2, makeup: 1.0 }
+  expect figures(1, 1, best, fixed)
+    == ["Fans kWh 1 1 0", "Chillers kWh 1 2 1", "Total kWh 2 3 1", "Makeup m³ 1.0 1.0 0.0"]
 }
