@@ -3,10 +3,12 @@ import random
 import ./chiller { Chillers, Curve }
 import ./generated
 import ./model { Choice, Model }
+import ./plan { Tenths }
 import ./plant { Exchanger, Plant }
 import ./report { Report }
 import ./samples
 import ./tower { Bank, Percent, Rating, Towers }
+import ./units { Hours }
 import ./weather { Weather, WeatherFile }
 
 // The model has other formulas, so the two only agree to within 0.3% of the air flow.
@@ -21,17 +23,14 @@ const example = Model {
   exchanger: samples.exchanger,
 }
 
+fn plant_of(plain: Model) -> Plant {
+  bank = Bank(plain.towers, plain.pressure)
+  Plant { load_kw: plain.load_kw, bank, chillers: plain.chillers, exchanger: plain.exchanger }
+}
+
 // The lines below the headings.
 fn printed_lines(plain: Model, weathers: [Weather]) -> List<Text> {
-  bank = Bank(plain.towers, plain.pressure)
-  plant = Plant {
-    load_kw: plain.load_kw,
-    bank,
-    chillers: plain.chillers,
-    exchanger: plain.exchanger,
-  }
-
-  Report(plant, WeatherFile { rows: weathers }).text().lines()[2..].map(line => "{line}")
+  Report(plant_of(plain), WeatherFile { rows: weathers }).text().lines()[2..].map(line => "{line}")
 }
 
 // The words of a row that has no name.
@@ -270,4 +269,97 @@ test "the printed evaporation falls short of Poppe's by a known share" {
   row = Row { line: printed_lines(plain, [weather])[0] }
   share = row.number(:evaporation) / plain.evaporation_by_poppe(row.choice(), weather)
   expect (100.0 * (1.0 - share) - percent_short).abs() < 1.0
+}
+
+// A row with a load, hours and a fixed plan. `best` has the rest of its columns.
+data ComparedRow { best: Row, fixed_c: F64, fixed_kw: F64 }
+
+fn number(word: Str) -> F64 { word.to_float() else panic("it isn't a number") }
+
+fn ComparedRow.read(line: Str) -> ComparedRow {
+  words = line.words().list()
+  best = Row { line: "{words[..3].join(" ")} {words[5..].first_items(11).join(" ")}" }
+  if words[5] == "NONE" {
+    return ComparedRow { best, fixed_c: F64.nan(), fixed_kw: F64.nan() }
+  }
+
+  ComparedRow { best, fixed_c: number(words[16]), fixed_kw: number(words[17]) }
+}
+
+type Drift = as_best | held | warmer | colder
+
+fn expect_true_fixed_plan(plain: Model, fixed_tenths: Int, row: ComparedRow) -> Drift {
+  wet_bulb = row.best.number(:wet_bulb)
+  if row.best.word(:chillers) != "off" {
+    for at, setpoint in model.by_nearness(fixed_tenths) {
+      most_kw = plain.least_power_at(setpoint, wet_bulb, less_air)
+      if setpoint != row.fixed_c {
+        expect most_kw == F64.infinity()
+        continue
+      }
+
+      // Power is printed to 0.1 kW, after up to ten cells and the chillers are rounded to watts.
+      least_kw = plain.least_power_at(setpoint, wet_bulb, more_air)
+      rounding = 0.0565 + 15e-6 * least_kw
+      expect least_kw - rounding <= row.fixed_kw <= most_kw + rounding
+      if at == 0 { return :held }
+      return if setpoint > F64(fixed_tenths) / 10.0 { :warmer } else { :colder }
+    }
+  }
+
+  expect row.fixed_c == row.best.number(:setpoint) and row.fixed_kw == row.best.number(:total_kw)
+  :as_best
+}
+
+// Checks each row at its own load, and then the totals against the rows.
+fn expect_true_comparison(seed: Int) -> List<Drift> {
+  var rng = random.new(seed)
+  (design, fixed_tenths) = (generated.any_plant(edit rng), rng.between(100, 400))
+  rows = List.filled_by(3, _ => Weather {
+    ..generated.any_weather(edit rng),
+    heat_load_kw: design.load_kw * F64(rng.between(20, 120)) / 100.0,
+    hours: Hours.units(rng.between(0, 300_000)),
+  })
+
+  file = WeatherFile { rows, has_loads: true, has_hours: true }
+  report = Report(plant_of(design), file, Tenths.units(fixed_tenths))
+  text = report.text()
+
+  var drifts = List<Drift>(), met: Hours = 0, not_met: Hours = 0, best_kwh = 0.0, fixed_kwh = 0.0
+  for at, weather in rows {
+    plain = Model { ..design, load_kw: weather.heat_load_kw else panic("every row has a load") }
+    row = ComparedRow.read(text.lines()[2 + at])
+    expect_true_row(plain, weather, row.best)
+    if row.best.word(:setpoint) == "NONE" {
+      not_met += weather.hours
+      continue
+    }
+
+    drifts.push(expect_true_fixed_plan(plain, fixed_tenths, row))
+    met += weather.hours
+    best_kwh += row.best.number(:total_kw) * F64(weather.hours)
+    fixed_kwh += row.fixed_kw * F64(weather.hours)
+  }
+
+  totals_text = report.totals_text()
+  totals = totals_text.lines().map(line => line.words().list())
+  expect totals[1][2] == "{met}" and totals[2][3] == "{not_met}"
+
+  rounding = 0.05 * F64(met) + 0.5
+  expect (number(totals[6][2]) - best_kwh).abs() <= rounding
+  expect (number(totals[6][3]) - fixed_kwh).abs() <= rounding
+  expect not totals[6][4].starts_with("-")
+  drifts
+}
+
+test "the model agrees with the comparison on any generated plant, loads and setpoint" (seed: Int) {
+  set_time_limit(120s)
+  _ = expect_true_comparison(seed)
+}
+
+test "generated comparisons hold their setpoint, and drift both ways" {
+  set_time_limit(120s)
+  var drifts = List<Drift>()
+  for seed in 0..60 { drifts += expect_true_comparison(seed) }
+  for kind in Drift.all { expect drifts.count(drift => drift == kind) >= 5 }
 }

@@ -74,6 +74,36 @@ pub fn Model.can_meet_load_with(self, chillers: Int, wet_bulb: F64, air_factor: 
   false
 }
 
+// The least power in kW with chillers at this setpoint, which is infinite if they can't hold it.
+pub fn Model.least_power_at(self, setpoint: F64, wet_bulb: F64, air_factor: F64) -> F64 {
+  var least = F64.infinity()
+  for chillers in 1..=@chillers.count {
+    for cells in 1..=@towers.cells {
+      for speed in reverse 1..1001 {
+        steady = Choice { setpoint, cells, fan_speed: F64(speed) / 1000.0, chillers }
+        if not @works(steady, wet_bulb, air_factor) { break }
+
+        chiller_kw = @chiller_kw(steady) else panic("a choice that works is on the curves")
+        for run_percent in reverse 1..101 {
+          choice = Choice { ..steady, run_percent }
+          if not @works(choice, wet_bulb, air_factor) { break }
+          least = min(least, chiller_kw + @fan_kw(choice, wet_bulb))
+        }
+      }
+    }
+  }
+
+  least
+}
+
+// Every tenth of a degree, in the order that a plant would drift from a fixed one.
+pub fn by_nearness(fixed_tenths: Int) -> List<F64> {
+  List
+    .filled_by(700, at => at + 1)
+    .sorted_by(tenths => ((tenths - fixed_tenths).abs(), -tenths))
+    .map(tenths => F64(tenths) / 10.0)
+}
+
 pub fn Model.fan_kw(self, choice: Choice, wet_bulb: F64) -> F64 {
   rating = @towers.cell_rating
   heaviness = moist_kg_m3(wet_bulb, @pressure) / moist_kg_m3(float(rating.wet_bulb_c), 101.325)
