@@ -100,6 +100,13 @@ pub spec fn Plan.matches_or_beats(self, other: Plan, plant: Plant, wet_bulb: Cel
   }
 }
 
+// Of two setpoints that are as near to the fixed one, the warmer wins.
+pub spec fn Plan.drifts_less_than(self, other: Plan, fixed: FixedSetpoint) -> Bool {
+  drift = (@setpoint.units - 10 * fixed.units).abs()
+  other_drift = (other.setpoint.units - 10 * fixed.units).abs()
+  drift < other_drift or (drift == other_drift and @setpoint > other.setpoint)
+}
+
 // Whether there's a way to meet the entire load with the chillers off.
 pub spec fn towers_suffice(plant: Plant, wet_bulb: Celsius) -> Bool {
   any plan: Plan { plan.chillers is none and plan.works(plant, wet_bulb) }
@@ -155,6 +162,15 @@ pub fn advise(plant: Plant, wet_bulb: Celsius) -> Advice? {
   // Nobody is told that the chillers could be switched off when the towers would fall short.
   claim if result is some(advice) and advice.can_cool_alone { towers_suffice(plant, wet_bulb) }
 
+  // Holding the chillers' water at some tenth never takes less power, be that plan a rival or not.
+  claim every setpoint: Setpoint {
+    if setpoint.units % 10 == 0
+        and plan_at(plant, wet_bulb, :with_chillers, setpoint) is some(held) {
+      result is some(advice)
+        and advice.best.total_power(plant, wet_bulb) <= held.total_power(plant, wet_bulb)
+    }
+  }
+
   chilled = best_plan(plant, wet_bulb, :with_chillers)
   alone = best_plan(plant, wet_bulb, :towers_alone)
     else return Advice { best: try chilled, can_cool_alone: false }
@@ -164,10 +180,43 @@ pub fn advise(plant: Plant, wet_bulb: Celsius) -> Advice? {
 // How a plant that's held at one setpoint would run, in weather whose best plan is given. If it
 // can't hold that setpoint, it drifts to the nearest tenth that it can, and the warmer of two.
 pub fn fixed_plan(plant: Plant, wet_bulb: Celsius, best: Plan, fixed: FixedSetpoint) -> Plan {
+  proved require advise(plant, wet_bulb)?.best == best
+
+  claim result.works(plant, wet_bulb) and result.mode() == best.mode()
+  claim result == best or (result.chillers is not none and result.is_round())
+
+  // No rival with chillers is at a nearer tenth, and none does better at the same one.
+  claim every rival: Plan {
+    if best.chillers is not none
+        and rival.chillers is not none
+        and rival.is_round()
+        and rival.is_rival(plant, wet_bulb) {
+      result.is_round()
+        and if rival.setpoint == result.setpoint {
+          result.matches_or_beats(rival, plant, wet_bulb)
+        } else {
+          result.drifts_less_than(rival, fixed)
+        }
+    }
+  }
+
+  // Nobody is advised to use more power than they do already.
+  claim result.total_power(plant, wet_bulb) >= best.total_power(plant, wet_bulb)
+
+  // However far it drifts, the spare is idle, and the water is neither impossible nor too cold.
+  claim plant.bank.towers.cells - result.towers.cells >= plant.bank.towers.spare_cells
+  claim result.setpoint > wet_bulb and result.setpoint >= plant.bank.towers.min_water_c
+
   // A setpoint deserves no credit for the exchanger.
   if best.chillers is none { return best }
 
   for drift in 0..highest_setpoint.units / 10 {
+    invariant every rival: Plan {
+      if rival.chillers is not none and rival.is_round() and rival.is_rival(plant, wet_bulb) {
+        (rival.setpoint.units - 10 * fixed.units).abs() >= 10 * drift
+      }
+    }
+
     if chilled_plan_at(plant, wet_bulb, fixed.units + drift) is some(warmer) { return warmer }
     if chilled_plan_at(plant, wet_bulb, fixed.units - drift) is some(colder) { return colder }
   }
@@ -230,8 +279,26 @@ fn best_in_steps(plant: Plant, wet_bulb: Celsius, mode: Mode, step: Step) -> Pla
     }
   }
 
+  // Nor does the plan for any one step do better, even if it isn't a rival. A fixed plan is such a
+  // one.
+  claim every setpoint: Setpoint {
+    if step.lands_on(setpoint) and plan_at(plant, wet_bulb, mode, setpoint) is some(other) {
+      result is some(best)
+        and best.total_power(plant, wet_bulb) <= other.total_power(plant, wet_bulb)
+    }
+  }
+
   var best: Plan? = none
   for hundredths in 1..highest_setpoint.units + 1 {
+    invariant every tried: Setpoint {
+      if tried.units < hundredths
+          and step.lands_on(tried)
+          and plan_at(plant, wet_bulb, mode, tried) is some(other) {
+        best is some(plan)
+          and plan.total_power(plant, wet_bulb) <= other.total_power(plant, wet_bulb)
+      }
+    }
+
     invariant every rival: Plan {
       if rival.setpoint.units < hundredths
           and step.lands_on(rival.setpoint)

@@ -21,6 +21,23 @@ pub type Report {
     row.answer?.advice == plan.advise(row.loaded(@plant), row.wet_bulb)
   }
 
+  // The same goes for `fixed_plan`, in each row that's met.
+  claim every row in @rows {
+    if row.answer is some(answer) {
+      answer.fixed?.plan == @fixed.map(setpoint => {
+        plan.fixed_plan(row.loaded(@plant), row.wet_bulb, answer.advice.best, setpoint)
+      })
+    }
+  }
+
+  // No row would save power by staying at the fixed setpoint.
+  claim every row in @rows {
+    if row.answer is some(answer) and answer.fixed is some(fixed) {
+      fixed.plan.total_power(@plant, row.wet_bulb)
+        >= answer.advice.best.total_power(@plant, row.wet_bulb)
+    }
+  }
+
 data Row {
   weather: Weather,
   wet_bulb: Celsius,
@@ -37,6 +54,7 @@ data Outcome { plan: Plan, water: WaterUse }
 
 pub fn Report.new(plant: Plant, file: WeatherFile, fixed: FixedSetpoint? = none) -> Report {
   claim identical(result.plant, plant) and result.rows.size == file.rows.size
+  claim result.fixed == fixed
   claim every at, weather in file.rows {
     inlet = Air(weather.dry_bulb_c, weather.humidity_percent, plant.bank.pressure)
     identical(result.rows[at].weather, weather) and result.rows[at].wet_bulb == inlet.wet_bulb
@@ -61,8 +79,28 @@ pub fn Report.totals_text(self) -> Text {
 
 // With no fixed setpoint, the best plan is on both sides.
 fn Report.totals(self) -> Totals {
+  // Every hour is counted exactly once.
+  claim result.hours_met.units + result.hours_not_met.units
+    == @rows.sum(row => row.weather.hours.units)
+  claim result.hours_not_met.units
+    == @rows.sum(row => if row.answer is none { row.weather.hours.units } else { 0 })
+
+  // Both sides have the energy of the same hours.
+  claim result.best.energy() == @rows.sum(row => row.energy(@plant, row.answer?.advice.best))
+  claim if @fixed is not none {
+    result.fixed.energy() == @rows.sum(row => row.energy(@plant, row.answer?.fixed?.plan))
+  }
+
   var sums = Totals()
-  for row in @rows {
+  for at, row in @rows {
+    invariant sums.hours_met.units + sums.hours_not_met.units
+      == @rows[..at].sum(done => done.weather.hours.units)
+    invariant sums.best.energy()
+      == @rows[..at].sum(done => done.energy(@plant, done.answer?.advice.best))
+    invariant if @fixed is not none {
+      sums.fixed.energy() == @rows[..at].sum(done => done.energy(@plant, done.answer?.fixed?.plan))
+    }
+
     if row.answer is some(answer) {
       best = Outcome { plan: answer.advice.best, water: answer.water }
       sums.add_met(
@@ -180,6 +218,12 @@ fn Row.new(design: Plant, weather: Weather, fixed_setpoint: FixedSetpoint?) -> R
 // The plant at this row's load. It's for the claims, so it doesn't call `at_load`.
 spec fn Row.loaded(self, design: Plant) -> Plant {
   if @weather.heat_load_kw is some(load_kw) { Plant { ..design, load_kw } } else { design }
+}
+
+// The plan's whole watts times this row's hundredths of an hour, or 0 if there's no plan.
+spec fn Row.energy(self, plant: Plant, chosen: Plan?) -> Int {
+  running = chosen else return 0
+  running.total_power(plant, @wet_bulb).units * @weather.hours.units
 }
 
 fn Report.cells(self, row: Row) -> List<Text> {

@@ -9,6 +9,7 @@ pub type Totals {
   pub readonly best: Consumption = Consumption {},
   pub readonly fixed: Consumption = Consumption {},
 }
+  claim @fixed.fans + @fixed.chillers >= @best.fans + @best.chillers
 
 // How fast a plan uses energy and water. Makeup is in m³/h.
 pub data Rates { fans: Kilowatts, chillers: Kilowatts, makeup: F64 }
@@ -30,6 +31,8 @@ pub fn Totals.add_met(
   fixed: Rates,
   is_towers_alone: Bool,
 ) {
+  proved require fixed.fans + fixed.chillers >= best.fans + best.chillers
+
   @hours_met += hours
   if is_towers_alone { @hours_towers_alone += hours }
   @best.add(best, hours)
@@ -40,6 +43,9 @@ pub fn Totals.add_not_met(edit self, hours: RowHours) { @hours_not_met += hours 
 
 // It may be negative for fans, chillers or water.
 pub fn Totals.saved(self) -> Consumption {
+  claim result.energy() >= 0
+  claim result.energy() == (@fixed.fans + @fixed.chillers) - (@best.fans + @best.chillers)
+
   Consumption {
     fans: @fixed.fans - @best.fans,
     chillers: @fixed.chillers - @best.chillers,
