@@ -32,3 +32,14 @@ awk '$1 == "hour" {
   }
 }
 END { exit !(rows == 8760 && broken == 0) }' out
+
+# The same year at a load that changes by the hour, against a fixed setpoint.
+awk 'NR == 1 { print $0 ",heat_load_kw"; next } { print $0 "," 2000 + 80 * (NR % 24) }' year.csv > loads.csv
+"$PROGRAM" --fixed 27 "$project/example/plant.json" loads.csv > out
+
+# Each row's power is printed to within 0.05 kW, so the rows add up to within that of the totals.
+awk 'function near(a, b) { return a - b <= 0.05 * 8760 && b - a <= 0.05 * 8760 }
+$1 == "hour" { best += $13; fixed += $18; if ($18 < $13) broken++ }
+$1 == "Hours" && $2 == "met" { met = $3 }
+$1 == "Total" { adds_up = near($3, best) && near($4, fixed) && $5 > 0 }
+END { exit !(met == 8760 && adds_up && broken == 0) }' out
