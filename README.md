@@ -2,7 +2,7 @@
 
 Finds the cooling water temperature at which tower fans and chillers together use the least power,
 for each kind of weather. It prints the setpoint, fan speed and water use, and shows when the towers
-can cool the building alone.
+can cool the building alone. It can also add up a year, and show what's saved over a fixed setpoint.
 
     stet build -o tmp/tower-setpoint
     tmp/tower-setpoint example/plant.json example/weather.csv
@@ -31,11 +31,62 @@ blowdown and drift. Three more marks can appear:
 
 The exit code is 1 if any row is `NONE`, 2 for bad input, and 3 if the output couldn't be written.
 
+## What a year saves
+
+    tmp/tower-setpoint --fixed 27 example/plant.json example/year.csv
+
+```
+          Air  RH  Wet bulb    Load     Time  Setpoint  Cells  Fans  Run  Chillers  Fans  Chillers  Total  Evap.  Makeup  Towers  Fixed  Fixed
+Weather    °C   %        °C      kW        h        °C     on     %    %        on    kW        kW     kW   m³/h    m³/h   alone     °C     kW
+Winter    2.0  80      0.76  2800.0  3000.00      12.5      4  51.4  100       off  13.2       0.0   13.2   2.31    3.08     yes   12.5   13.2
+Mild     15.0  60     10.82  3000.0  4000.00      18.0      4  70.8  100         3  33.1     226.6  259.7   3.67    4.90      no   27.0  381.1
+Summer   27.0  50     19.53  3600.0  1700.00      24.8      4  78.5  100         3  43.6     406.3  449.9   5.55    7.40      no   27.0  473.7
+Muggy    34.0  70     29.15  4000.0    60.00      32.6      4  78.8  100         3  42.4     664.9  707.3   6.26    8.35      no   31.8  720.8
+
+At 2800.0 kW, the towers can cool the building alone at wet bulbs up to 7.06 °C.
+At 4000.0 kW, the towers can cool the building alone at wet bulbs up to 4.57 °C.
+
+Totals                 Best    Fixed    Saved
+Hours met           8760.00
+Hours not met          0.00
+Hours towers alone  3000.00
+Fans kWh             248499    76384  -172115
+Chillers kWh        1636930  2336150   699219
+Total kWh           1885429  2412533   527104
+Makeup m³           41929.3  41622.3   -307.0
+```
+
+`--totals` adds the second table, with just `Best`. A `NONE` row adds only to `Hours not met`, and
+`Hours towers alone` counts `yes` but not `could`. Each figure is rounded once, at the end, so they
+may not add up in the last digit.
+
+`--fixed` implies `--totals`, and compares with holding one setpoint whenever chillers run. It takes
+tenths of a degree, above 0 and at most 70. The `Fixed` columns give each row's fixed plan:
+
+- If the best plan has the chillers off, it's that plan, so nothing is credited for the exchanger.
+- Otherwise it's the plan with chillers that uses least power at that setpoint, within the same
+  limits. Its cells, fans and chillers are still chosen at their best.
+- If none works there, the plant drifts to the nearest tenth at which one does, as Muggy shows. Of
+  two that are as near, it takes the warmer.
+- If no tenth works, it's the best plan.
+
+`Saved` is fixed minus best. It may be negative for fans, chillers or water, but never for total
+energy. The marks and notes speak of the best plan.
+
 ## The weather
 
 A CSV file with the columns `dry_bulb_c` (-70 to 60), `humidity_percent` (relative, 0 to 100) and,
-if you like, `name`. Other columns are ignored. On four cores, a year of hourly weather takes a
-second for the example plant, and ten seconds for one with 50 cells.
+if you like, these:
+
+| Column | Meaning | Without it |
+|-|-|-|
+| `name` | What to call the row | |
+| `heat_load_kw` | The building's heat in that row | The plant's |
+| `hours` | The time that the row stands for, from 0 to 1,000,000, with at most two decimals | 1 |
+
+A blank load or time is refused. With loads, the note on the towers alone is given for the lightest
+and the heaviest. Other columns are ignored. On four cores, a year of hourly weather takes a second
+or two for the example plant, and ten seconds for one with 50 cells, with or without `--fixed`.
 
 A humidity above 0 and below 1 is refused, since some files give 60% as the fraction 0.6. Exactly 0
 and 1 are read as percents.
@@ -47,7 +98,7 @@ most two decimal places.
 
 | Field | Meaning | Default |
 |-|-|-|
-| `heat_load_kw` | The building's heat | |
+| `heat_load_kw` | The building's heat, unless the weather file gives it | |
 | `elevation_m` | The site's height above sea level | 0 |
 | **`towers`** | | |
 | `cells`, `spare_cells` | How many cells there are, and how many must stay idle | |
@@ -95,8 +146,8 @@ it's about 18% below at -15 °C, and 30% below at -40 °C and 3,000 m.
 
 ## What's proved, and what's tested
 
-The report is proved to have a row for each kind of weather, in order, planned for the wet bulb that
-the row holds. These are proved of every row, for every plant:
+The report is proved to have a row for each kind of weather, in order, planned for the wet bulb and
+the load that the row holds. These are proved of every row's plans, best and fixed, for every plant:
 
 - A whole number of cells runs, and the spare cells are left idle.
 - The setpoint is above the wet bulb, and no colder than `min_water_c`. So is the water that leaves
@@ -113,12 +164,21 @@ These are proved too, but only against *rivals*. A rival is a plan that works, t
 every longer run and with fans that never rest at every higher speed, and whose chillers are off or
 are a number that draws least at its setpoint. It may cycle or not.
 
-- No rival whose setpoint is in tenths of a degree uses less power than the chosen plan. In a tie,
+- No rival whose setpoint is in tenths of a degree uses less power than the best plan. In a tie,
   the towers alone win, then the warmer setpoint, then fewer cells and chillers, then a shorter run.
 - If there's a rival at any hundredth of a degree, a plan is found. If its chillers are off, the
   towers are said to be able to work alone.
 - The towers can work alone at the wet bulb that's given as their limit, and no rival does at
   0.01 °C above it, unless the limit is 60 °C. If there's no limit, none does even at -71 °C.
+- If the best plan has chillers, no rival with chillers is at a tenth that's nearer to `--fixed` than
+  the fixed plan is, or as near and warmer. None at the same tenth uses less power.
+
+These are proved of the comparison and the totals, before they're rounded for printing:
+
+- A fixed plan is the best plan, or else both have chillers and the fixed plan is at a tenth.
+- No fixed plan uses less power than its row's best, so the saving in total energy is never negative.
+- Every hour is counted exactly once: as not met if its row is `NONE`, and otherwise as met.
+- On both sides, total energy is each plan's whole watts times its hours, over the rows that are met.
 
 Merkel's test is allowed a part in a billion for rounding, and the hot water a billionth of a degree,
 as is the water that cycling fans make.
@@ -135,11 +195,14 @@ The proofs stop there, and the rest is only tested:
   a rival does no better, and why the towers can work alone at every wet bulb up to the limit, and at
   none above.
 - **Water use.** It's within 0.5% of the plain model's, and it's compared with Poppe's method.
+- **The rest of the totals:** the towers' hours alone, the split between fans and chillers, the water
+  and the rounding. So is the choice of loads for the notes on the towers alone.
 - **Reading the files, refusing fractions, printing the table and the exit codes.**
 
 The plain model shares no code with the program. On chosen and generated plants, from frost to
 desert heat and up to 5,000 m, it's asked whether each printed plan works and uses the least power,
-and whether `NONE`, `could` and the limit are true, all to within 0.3% of the air flow.
+and whether `NONE`, `could`, the limit and the fixed plan's setpoint and power are true, all to within
+0.3% of the air flow.
 
 Overflow and indexes are checked as the program runs, and it isn't proved that those checks never
 stop it. A setpoint or a fan speed between the steps may use a little less power. The handbook values

@@ -1,4 +1,4 @@
-// tower-setpoint PLANT WEATHER
+// tower-setpoint [--totals] [--fixed CELSIUS] PLANT WEATHER
 import cli
 import io
 import system
