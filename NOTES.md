@@ -1,7 +1,13 @@
 # Notes
 
 ## Open questions
-None.
+Rounding as `--step` was asked for would sometimes break a rule below. The rule is kept there.
+- What should a row show if no plan works at the nearest multiple? The example's 12.5 °C with the
+  chillers off would round to 13 °C, which doesn't cool the building (rules 2 to 4). For now it takes
+  the nearest multiple that works. If none does, it keeps its best plan, unrounded, and a note says
+  so (rule 6). Should it switch the chillers on or off instead, if that reaches a multiple?
+- May rounding make the total saving negative (rule 9)? For now it may not. Just where it would, the
+  rows that lose to their fixed plans show those plans instead, and a note says so.
 
 ## Rules that must always hold
 1. A whole number of tower cells runs, and the required spare cells are always left idle.
@@ -11,15 +17,17 @@ None.
 4. A setpoint is one that the plant can hold: no chiller is overloaded, and the towers get rid of
    the building's heat and the chillers' own. Cycling fans do so in the time that they run.
 5. No plan that works with a setpoint in tenths of a degree, cycling or not, uses less power than the
-   best plan.
+   best plan. The plan that `--step` shows in its place may use more.
 6. Weather in which the plant can't meet the load is reported as that, and no other weather is. The
    same goes for the towers alone. Both hold for setpoints to a hundredth of a degree.
 7. In their rated weather at sea level, cells do exactly their rated duty for exactly their rated
    fan power.
-8. Every rule about a plan holds at its row's own load. A fixed plan keeps them all too, except for
-   using the least power.
+8. Every rule about a plan holds at its row's own load. Fixed and rounded plans keep them all too,
+   except for using the least power.
 9. The saving in total energy is never negative, and compares the same hours on both sides.
 10. Every hour is counted exactly once, as met or as not met.
+11. A row's fans, power and water are those of the setpoint that it shows, and the totals add up the
+    plans that are shown. Without `--step`, those are the best plans.
 
 ## Other rules
 - Cells are all alike, and so are chillers. Those that run share the work equally.
@@ -46,11 +54,14 @@ None.
   fewer machines.
 - A weather file that names a used column twice is refused. Other columns may share a name.
 - A blank `heat_load_kw` or `hours` is refused, but a row whose cells are all blank is skipped.
-- `hours` and `--fixed` are judged by their value, so 1.500 hours and `--fixed 27.00` are accepted.
+- `hours`, `--fixed` and `--step` are judged by their value, so 1.500 hours, `--fixed 27.00` and
+  `--step 0.50` are accepted.
 - The header decides whether `Load` and `Time` are shown, even if there are no rows.
 - The lightest and heaviest loads are taken from all rows, even those that are `NONE` or have no
   hours. They're compared before rounding, so two that print alike still get a note each.
 - A `could` row's fixed plan runs chillers, even if the towers alone would use less than that plan.
+- A `could` row stays `could` with `--step`, even if the towers alone would use less than its rounded
+  plan.
 - Each total is rounded by itself, with halves away from zero, and a zero has no minus sign.
 - Towers that could never run are refused as bad input. Too few chillers give `NONE` instead, since
   the towers may still manage alone in the cold.
