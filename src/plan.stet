@@ -100,10 +100,10 @@ pub spec fn Plan.matches_or_beats(self, other: Plan, plant: Plant, wet_bulb: Cel
   }
 }
 
-// Of two setpoints that are as near to the fixed one, the warmer wins.
-pub spec fn Plan.drifts_less_than(self, other: Plan, fixed: FixedSetpoint) -> Bool {
-  drift = (@setpoint.units - 10 * fixed.units).abs()
-  other_drift = (other.setpoint.units - 10 * fixed.units).abs()
+// Of two setpoints that are as near to the target, the warmer wins.
+pub spec fn Plan.drifts_less_than(self, other: Plan, target: Celsius) -> Bool {
+  drift = (@setpoint.units - target.units).abs()
+  other_drift = (other.setpoint.units - target.units).abs()
   drift < other_drift or (drift == other_drift and @setpoint > other.setpoint)
 }
 
@@ -195,7 +195,7 @@ pub fn fixed_plan(plant: Plant, wet_bulb: Celsius, best: Plan, fixed: FixedSetpo
         and if rival.setpoint == result.setpoint {
           result.matches_or_beats(rival, plant, wet_bulb)
         } else {
-          result.drifts_less_than(rival, fixed)
+          result.drifts_less_than(rival, Celsius.units(10 * fixed.units))
         }
     }
   }
@@ -210,18 +210,7 @@ pub fn fixed_plan(plant: Plant, wet_bulb: Celsius, best: Plan, fixed: FixedSetpo
   // A setpoint deserves no credit for the exchanger.
   if best.chillers is none { return best }
 
-  for drift in 0..highest_setpoint.units / 10 {
-    invariant every rival: Plan {
-      if rival.chillers is not none and rival.is_round() and rival.is_rival(plant, wet_bulb) {
-        (rival.setpoint.units - 10 * fixed.units).abs() >= 10 * drift
-      }
-    }
-
-    if chilled_plan_at(plant, wet_bulb, fixed.units + drift) is some(warmer) { return warmer }
-    if chilled_plan_at(plant, wet_bulb, fixed.units - drift) is some(colder) { return colder }
-  }
-
-  best
+  nearest_plan(plant, wet_bulb, :with_chillers, Celsius.units(10 * fixed.units), :tenth) else best
 }
 
 // The highest wet bulb at which the towers can cool the building alone, or none if they never can.
@@ -267,6 +256,12 @@ type Step = tenth | hundredth
 
 fn Step.lands_on(self, setpoint: Setpoint) -> Bool {
   self == :hundredth or setpoint.units % 10 == 0
+}
+
+// Returns none if so many hundredths are out of range, or between two steps.
+fn Step.setpoint_at(self, hundredths: Int) -> Setpoint? {
+  setpoint = try Setpoint.of(Celsius.units(hundredths))
+  if @lands_on(setpoint) { setpoint } else { none }
 }
 
 // Total power jumps wherever a cell or a chiller starts, so it can have several dips, and every
@@ -318,6 +313,37 @@ fn best_in_steps(plant: Plant, wet_bulb: Celsius, mode: Mode, step: Step) -> Pla
   best
 }
 
+// The plan at the step that's nearest to the target, of those that work, and the warmer of two.
+fn nearest_plan(
+  plant: Plant,
+  wet_bulb: Celsius,
+  mode: Mode,
+  target: Setpoint,
+  step: Step,
+) -> Plan? {
+  for drift in 0..highest_setpoint.units {
+    invariant every rival: Plan {
+      if step.lands_on(rival.setpoint)
+          and rival.mode() == mode
+          and rival.is_rival(plant, wet_bulb) {
+        (rival.setpoint.units - target.units).abs() >= drift
+      }
+    }
+
+    if step.setpoint_at(target.units + drift) is some(warmer)
+        and plan_at(plant, wet_bulb, mode, warmer) is some(plan) {
+      return plan
+    }
+
+    if step.setpoint_at(target.units - drift) is some(colder)
+        and plan_at(plant, wet_bulb, mode, colder) is some(plan) {
+      return plan
+    }
+  }
+
+  none
+}
+
 // The fans take longest to work out, so this gives up if the chillers alone lose to `to_beat`.
 fn plan_at(
   plant: Plant,
@@ -357,10 +383,6 @@ fn plan_at(
   towers = try plant.bank.best_setting(duty, wet_bulb)
 
   Plan { setpoint, chillers, towers }
-}
-
-fn chilled_plan_at(plant: Plant, wet_bulb: Celsius, tenths: Int) -> Plan? {
-  plan_at(plant, wet_bulb, :with_chillers, try Setpoint.of(Celsius.units(10 * tenths)))
 }
 
 fn Plan.unless_beaten_by(self, other: Plan?, plant: Plant, wet_bulb: Celsius) -> Plan {
