@@ -15,6 +15,9 @@ const highest_setpoint: Celsius = 70
 pub type FixedSetpoint = Tenths where 0 < it <= 70, "must be above 0 and at most 70"
 pub type Tenths = Decimal(1)
 
+// Some controllers take only half or whole degrees.
+pub type ControllerStep = Tenths where it == 0.5 or it == 1, "must be 0.5 or 1"
+
 pub type Mode = towers_alone | with_chillers
 
 pub data Plan {
@@ -41,6 +44,11 @@ pub fn Plan.total_power(self, plant: Plant, wet_bulb: Celsius) -> Kilowatts {
     == if @chillers is some(stage) { stage.power } else { 0 }
 
   @chiller_power() + plant.bank.fan_power(@towers, wet_bulb)
+}
+
+// Whether a controller with this step takes the plan's setpoint.
+pub fn Plan.is_on_step(self, step: ControllerStep) -> Bool {
+  @setpoint.units % (10 * step.units) == 0
 }
 
 pub spec fn Plan.mode(self) -> Mode {
@@ -213,6 +221,17 @@ pub fn fixed_plan(plant: Plant, wet_bulb: Celsius, best: Plan, fixed: FixedSetpo
   nearest_plan(plant, wet_bulb, :with_chillers, Celsius.units(10 * fixed.units), :tenth) else best
 }
 
+// The plan at the multiple of the step that's nearest to the best plan's setpoint, and the warmer
+// of two. The best plan is often at one of the plant's limits, so multiples that don't work are
+// passed over. If none works, the load still has to be met, so the best plan is kept.
+pub fn rounded_plan(plant: Plant, wet_bulb: Celsius, best: Plan, step: ControllerStep) -> Plan {
+  proved require advise(plant, wet_bulb)?.best == best
+
+  mode: Mode = if best.chillers is none { :towers_alone } else { :with_chillers }
+  size: Step = if step == 1 { :whole } else { :half }
+  nearest_plan(plant, wet_bulb, mode, best.setpoint, size) else best
+}
+
 // The highest wet bulb at which the towers can cool the building alone, or none if they never can.
 pub fn towers_alone_limit(plant: Plant) -> Celsius? {
   // The towers suffice at the limit, and nothing just above it was missed. That they suffice at
@@ -252,10 +271,15 @@ fn best_plan(plant: Plant, wet_bulb: Celsius, mode: Mode) -> Plan? {
   best_in_steps(plant, wet_bulb, mode, :tenth) else best_in_steps(plant, wet_bulb, mode, :hundredth)
 }
 
-type Step = tenth | hundredth
+type Step = whole | half | tenth | hundredth
 
 fn Step.lands_on(self, setpoint: Setpoint) -> Bool {
-  self == :hundredth or setpoint.units % 10 == 0
+  match self {
+    :whole => setpoint.units % 100 == 0
+    :half => setpoint.units % 50 == 0
+    :tenth => setpoint.units % 10 == 0
+    :hundredth => true
+  }
 }
 
 // Returns none if so many hundredths are out of range, or between two steps.

@@ -214,3 +214,48 @@ test "the towers work alone at a fixed setpoint if that's best, but not if they 
   held = held_at(plant_with(installed: Towers { ..samples.towers, cell_rating }), 3, 12.5)
   expect held.setpoint == 18 and held.chillers is not none
 }
+
+// The best setpoint, and what it's rounded to.
+fn rounding(plant: Plant, wet_bulb: Celsius, step: ControllerStep) -> Text {
+  exact = best(plant, wet_bulb)
+  rounded = rounded_plan(plant, wet_bulb, exact, step)
+  expect (rounded.chillers is none) == (exact.chillers is none)
+  "{exact.setpoint} to {rounded.setpoint}"
+}
+
+test "a setpoint is rounded to the nearest multiple, and to the warmer of two" {
+  expect rounding(plant_with(), 29.15, step: 0.5) == "32.60 to 32.50"
+  expect rounding(plant_with(), 29.15, step: 1) == "32.60 to 33.00"
+  expect rounding(plant_with(), 18.87, step: 0.5) == "24.50 to 24.50"
+  expect rounding(plant_with(), 18.87, step: 1) == "24.50 to 25.00"
+}
+
+test "rounding doesn't make the water too warm for the exchanger" {
+  expect rounding(plant_with(), 0.76, step: 1) == "12.50 to 12.00"
+}
+
+test "rounding doesn't make the water colder than the towers allow" {
+  plant = plant_with(installed: Towers { ..samples.towers, min_water_c: 20.1 })
+  expect rounding(plant, 8, step: 0.5) == "20.10 to 20.50"
+}
+
+test "rounding doesn't ask for colder water than the fans can make" {
+  cell_rating = Rating { ..samples.cell_rating, fan_kw: 0.1 }
+  plant = plant_with(100.0, Towers { ..samples.towers, cell_rating })
+  expect rounding(plant, 25, step: 1) == "25.20 to 26.00"
+}
+
+test "rounding passes over every multiple that would overload the chillers" {
+  plant = plant_with_capacities([(20, 1000.0), (25, 500.0), (30.2, 1000.0)])
+  expect rounding(plant, 8, step: 1) == "30.20 to 20.00"
+}
+
+test "if no multiple works with the chillers as they are, the best plan is kept" {
+  (plant, wet_bulb): (Plant, Celsius) = each(
+    (plant_with(), 4.5),
+    (plant_with_capacities([(20.1, 1000.0), (20.9, 1000.0)]), 8),
+    (plant_with_capacities([(20.01, 1000.0), (20.09, 1000.0)]), 8),
+  )
+  exact = best(plant, wet_bulb)
+  expect not exact.is_on_step(1) and rounded_plan(plant, wet_bulb, exact, 1) == exact
+}
