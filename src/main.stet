@@ -1,8 +1,8 @@
-// tower-setpoint [--totals] [--fixed CELSIUS] PLANT WEATHER
+// tower-setpoint [--totals] [--fixed CELSIUS] [--step CELSIUS] PLANT WEATHER
 import cli
 import io
 import system
-import ./plan { FixedSetpoint }
+import ./plan { ControllerStep, FixedSetpoint }
 import ./plant { Plant }
 import ./report { Report }
 import ./weather
@@ -16,10 +16,11 @@ data Options {
   weather: cli.File,
   totals: Bool,           // add up the hours, energy and water
   fixed: FixedSetpoint?,  // compare with one setpoint whenever chillers run (implies --totals)
+  step: ControllerStep?,  // 0.5 or 1: round each setpoint to the nearest multiple that works
 }
 
 Options is cli.Cli {
-  plant as "PLANT", weather as "WEATHER", fixed as "--fixed CELSIUS"
+  plant as "PLANT", weather as "WEATHER", fixed as "--fixed CELSIUS", step as "--step CELSIUS"
 }
 
 const exit_load_not_met: u8 = 1
@@ -40,7 +41,7 @@ fn read_input<T: Owned, E: Shown>(file: cli.File, parse: fn(Str) -> T fails E) -
 
 fn run(options: Options) -> u8 {
   plant = read_input(options.plant, source => Plant.from_json(source))
-  report = Report(plant, read_input(options.weather, weather.from_csv), options.fixed)
+  report = Report(plant, read_input(options.weather, weather.from_csv), options.fixed, options.step)
   var text = report.text()
   if options.totals or options.fixed is not none { text += "\n{report.totals_text()}" }
 

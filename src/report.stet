@@ -2,7 +2,7 @@
 import parallel
 import unicode
 import ./air { Air }
-import ./plan { Advice, FixedSetpoint, Plan }
+import ./plan { Advice, ControllerStep, FixedSetpoint, Plan }
 import ./plant { Plant }
 import ./totals { Rates, Totals }
 import ./tower { WaterUse }
@@ -15,24 +15,43 @@ pub type Report {
   has_loads: Bool,
   has_hours: Bool,
   fixed: FixedSetpoint?,
+  step: ControllerStep?,
 }
   // So all that's proved of `advise` holds for each row, at the wet bulb and load that it shows.
   claim every row in @rows {
     row.answer?.advice == plan.advise(row.loaded(@plant), row.wet_bulb)
   }
 
-  // The same goes for `fixed_plan`, in each row that's met.
+  // The same goes for `rounded_plan`, in each row that's met. With no step, the best plan is shown.
+  claim every row in @rows {
+    if row.answer is some(answer) {
+      answer.shown.plan
+        == if @step is some(step) {
+          plan.rounded_plan(row.loaded(@plant), row.wet_bulb, answer.advice.best, step)
+        } else {
+          answer.advice.best
+        }
+    }
+  }
+
+  // And for `fixed_plan`, except that a row with the chillers off has one plan on both sides.
   claim every row in @rows {
     if row.answer is some(answer) {
       answer.fixed?.plan == @fixed.map(setpoint => {
-        plan.fixed_plan(row.loaded(@plant), row.wet_bulb, answer.advice.best, setpoint)
+        if answer.advice.best.chillers is none {
+          answer.shown.plan
+        } else {
+          plan.fixed_plan(row.loaded(@plant), row.wet_bulb, answer.advice.best, setpoint)
+        }
       })
     }
   }
 
-  // No row would save power by staying at the fixed setpoint.
+  // No fixed plan uses less power than the best. One that's rounded is on both sides, as above.
   claim every row in @rows {
-    if row.answer is some(answer) and answer.fixed is some(fixed) {
+    if row.answer is some(answer)
+        and answer.fixed is some(fixed)
+        and (answer.shown.plan == answer.advice.best or answer.advice.best.chillers is not none) {
       fixed.plan.total_power(@plant, row.wet_bulb)
         >= answer.advice.best.total_power(@plant, row.wet_bulb)
     }
@@ -46,22 +65,27 @@ data Row {
 
 data Answer {
   advice: Advice,
-  water: WaterUse,
+  shown: Outcome,   // the best plan, or the one that a step puts in its place
   fixed: Outcome?,  // none if there's no fixed setpoint to compare with
 }
 
 data Outcome { plan: Plan, water: WaterUse }
 
-pub fn Report.new(plant: Plant, file: WeatherFile, fixed: FixedSetpoint? = none) -> Report {
+pub fn Report.new(
+  plant: Plant,
+  file: WeatherFile,
+  fixed: FixedSetpoint? = none,
+  step: ControllerStep? = none,
+) -> Report {
   claim identical(result.plant, plant) and result.rows.size == file.rows.size
-  claim result.fixed == fixed
+  claim result.fixed == fixed and result.step == step
   claim every at, weather in file.rows {
     inlet = Air(weather.dry_bulb_c, weather.humidity_percent, plant.bank.pressure)
     identical(result.rows[at].weather, weather) and result.rows[at].wet_bulb == inlet.wet_bulb
   }
 
-  rows = parallel.map(file.rows, weather => Row(plant, weather, fixed))
-  Report { plant, rows, has_loads: file.has_loads, has_hours: file.has_hours, fixed }
+  rows = parallel.map(file.rows, weather => Row(plant, weather, fixed, step))
+  Report { plant, rows, has_loads: file.has_loads, has_hours: file.has_hours, fixed, step }
 }
 
 pub fn Report.shortfalls(self) -> Size { @rows.count(row => row.answer is none) }
@@ -77,7 +101,7 @@ pub fn Report.totals_text(self) -> Text {
   format_table(@totals().lines(shows_fixed: @fixed is not none))
 }
 
-// With no fixed setpoint, the best plan is on both sides.
+// With no fixed setpoint, the plan that's shown is on both sides.
 fn Report.totals(self) -> Totals {
   // Every hour is counted exactly once.
   claim result.hours_met.units + result.hours_not_met.units
@@ -86,7 +110,7 @@ fn Report.totals(self) -> Totals {
     == @rows.sum(row => if row.answer is none { row.weather.hours.units } else { 0 })
 
   // Both sides have the energy of the same hours.
-  claim result.best.energy() == @rows.sum(row => row.energy(@plant, row.answer?.advice.best))
+  claim result.best.energy() == @rows.sum(row => row.energy(@plant, row.answer?.shown.plan))
   claim if @fixed is not none {
     result.fixed.energy() == @rows.sum(row => row.energy(@plant, row.answer?.fixed?.plan))
   }
@@ -96,18 +120,17 @@ fn Report.totals(self) -> Totals {
     invariant sums.hours_met.units + sums.hours_not_met.units
       == @rows[..at].sum(done => done.weather.hours.units)
     invariant sums.best.energy()
-      == @rows[..at].sum(done => done.energy(@plant, done.answer?.advice.best))
+      == @rows[..at].sum(done => done.energy(@plant, done.answer?.shown.plan))
     invariant if @fixed is not none {
       sums.fixed.energy() == @rows[..at].sum(done => done.energy(@plant, done.answer?.fixed?.plan))
     }
 
     if row.answer is some(answer) {
-      best = Outcome { plan: answer.advice.best, water: answer.water }
       sums.add_met(
         row.weather.hours,
-        best: best.rates(@plant, row.wet_bulb),
-        fixed: (answer.fixed else best).rates(@plant, row.wet_bulb),
-        is_towers_alone: towers_alone(answer.advice) == :yes,
+        best: answer.shown.rates(@plant, row.wet_bulb),
+        fixed: (answer.fixed else answer.shown).rates(@plant, row.wet_bulb),
+        is_towers_alone: answer.towers_alone() == :yes,
       )
     } else {
       sums.add_not_met(row.weather.hours)
@@ -115,6 +138,12 @@ fn Report.totals(self) -> Totals {
   }
 
   sums
+}
+
+fn Outcome.new(plant: Plant, inlet: Air, chosen: Plan) -> Outcome {
+  proved require chosen.works(plant, inlet.wet_bulb)
+
+  Outcome { plan: chosen, water: plant.bank.water_use(chosen.duty(plant), inlet, chosen.towers) }
 }
 
 fn Outcome.rates(self, plant: Plant, wet_bulb: Celsius) -> Rates {
@@ -160,13 +189,21 @@ const answer_headings: List<Heading> = [
 
 fn Report.notes(self) -> List<Text> {
   var notes = @towers_alone_notes()
-  advice = @rows.filter_map(row => row.answer?.advice)
-  if advice.any(item => towers_alone(item) == :could) {
+  answers = @rows.filter_map(row => row.answer)
+  if answers.any(answer => answer.towers_alone() == :could) {
     notes.push("could: The towers could do it alone, but running chillers takes less power.")
   }
 
-  if advice.any(item => has_slowest_fans(@plant, item)) {
+  if answers.any(answer => answer.has_slowest_fans(@plant)) {
     notes.push("* The fans are at their slowest. Cycle them, or bypass, to hold the setpoint.")
+  }
+
+  unrounded = answers.count(answer => answer.is_unrounded(@step))
+  if unrounded > 0 {
+    kinds = unrounded.with_noun("kind", "kinds")
+    notes.push(
+      "Not rounded: No multiple of the step works without switching the chillers, in {kinds} of weather."
+    )
   }
 
   if @shortfalls() > 0 {
@@ -197,22 +234,29 @@ fn towers_alone_clause(plant: Plant) -> Text {
   }
 }
 
-fn Row.new(design: Plant, weather: Weather, fixed_setpoint: FixedSetpoint?) -> Row {
+fn Row.new(
+  design: Plant,
+  weather: Weather,
+  fixed_setpoint: FixedSetpoint?,
+  step: ControllerStep?,
+) -> Row {
   plant = design.at_load(weather.heat_load_kw)
   inlet = Air(weather.dry_bulb_c, weather.humidity_percent, plant.bank.pressure)
   advice = plan.advise(plant, inlet.wet_bulb)
     else return Row { weather, wet_bulb: inlet.wet_bulb, answer: none }
-  water = plant.bank.water_use(advice.best.duty(plant), inlet, advice.best.towers)
+  var chosen = advice.best
+  if step is some(size) {
+    chosen = plan.rounded_plan(plant, inlet.wet_bulb, advice.best, size)
+  }
+
+  shown = Outcome(plant, inlet, chosen)
   var fixed: Outcome? = none
   if fixed_setpoint is some(setpoint) {
     held = plan.fixed_plan(plant, inlet.wet_bulb, advice.best, setpoint)
-    fixed = Outcome {
-      plan: held,
-      water: plant.bank.water_use(held.duty(plant), inlet, held.towers),
-    }
+    fixed = if held.chillers is none { shown } else { Outcome(plant, inlet, held) }
   }
 
-  Row { weather, wet_bulb: inlet.wet_bulb, answer: Answer { advice, water, fixed } }
+  Row { weather, wet_bulb: inlet.wet_bulb, answer: Answer { advice, shown, fixed } }
 }
 
 // The plant at this row's load. It's for the claims, so it doesn't call `at_load`.
@@ -242,20 +286,20 @@ fn Report.cells(self, row: Row) -> List<Text> {
 }
 
 fn Answer.cells(self, plant: Plant, wet_bulb: Celsius) -> List<Text> {
-  best = @advice.best
-  mark = if has_slowest_fans(plant, @advice) { "*" } else { "" }
+  shown = @shown.plan
+  mark = if @has_slowest_fans(plant) { "*" } else { "" }
   cells: List<Text> = [
-    setpoint_cell(best.setpoint),
-    "{best.towers.cells}",
-    "{mark}{best.towers.fan_speed}",
-    "{best.towers.run_percent}",
-    if best.chillers is some(stage) { "{stage.running}" } else { "off" },
-    power_cell(plant.bank.fan_power(best.towers, wet_bulb)),
-    power_cell(best.chiller_power()),
-    power_cell(best.total_power(plant, wet_bulb)),
-    @water.evaporation.to_fixed(2),
-    @water.makeup.to_fixed(2),
-    towers_alone(@advice).name,
+    setpoint_cell(shown.setpoint),
+    "{shown.towers.cells}",
+    "{mark}{shown.towers.fan_speed}",
+    "{shown.towers.run_percent}",
+    if shown.chillers is some(stage) { "{stage.running}" } else { "off" },
+    power_cell(plant.bank.fan_power(shown.towers, wet_bulb)),
+    power_cell(shown.chiller_power()),
+    power_cell(shown.total_power(plant, wet_bulb)),
+    @shown.water.evaporation.to_fixed(2),
+    @shown.water.makeup.to_fixed(2),
+    @towers_alone().name,
   ]
   fixed = @fixed?.plan else return cells
   cells + [setpoint_cell(fixed.setpoint), power_cell(fixed.total_power(plant, wet_bulb))]
@@ -263,12 +307,16 @@ fn Answer.cells(self, plant: Plant, wet_bulb: Celsius) -> List<Text> {
 
 type TowersAlone = yes | could | no
 
-fn towers_alone(advice: Advice) -> TowersAlone {
-  if advice.best.chillers is none { :yes } else if advice.can_cool_alone { :could } else { :no }
+fn Answer.towers_alone(self) -> TowersAlone {
+  if @shown.plan.chillers is none { :yes } else if @advice.can_cool_alone { :could } else { :no }
 }
 
-fn has_slowest_fans(plant: Plant, advice: Advice) -> Bool {
-  advice.best.towers.fan_speed == plant.bank.towers.min_fan_percent
+fn Answer.has_slowest_fans(self, plant: Plant) -> Bool {
+  @shown.plan.towers.fan_speed == plant.bank.towers.min_fan_percent
+}
+
+fn Answer.is_unrounded(self, step: ControllerStep?) -> Bool {
+  step is some(size) and not @shown.plan.is_on_step(size)
 }
 
 // The hundredths are only shown if there are any.

@@ -9,7 +9,6 @@ pub type Totals {
   pub readonly best: Consumption = Consumption {},
   pub readonly fixed: Consumption = Consumption {},
 }
-  claim @fixed.fans + @fixed.chillers >= @best.fans + @best.chillers
 
 // How fast a plan uses energy and water. Makeup is in m³/h.
 pub data Rates { fans: Kilowatts, chillers: Kilowatts, makeup: F64 }
@@ -31,8 +30,6 @@ pub fn Totals.add_met(
   fixed: Rates,
   is_towers_alone: Bool,
 ) {
-  proved require fixed.fans + fixed.chillers >= best.fans + best.chillers
-
   @hours_met += hours
   if is_towers_alone { @hours_towers_alone += hours }
   @best.add(best, hours)
@@ -43,6 +40,8 @@ pub fn Totals.add_not_met(edit self, hours: RowHours) { @hours_not_met += hours 
 
 // It may be negative for fans, chillers or water.
 pub fn Totals.saved(self) -> Consumption {
+  proved require @fixed.energy() >= @best.energy()
+
   claim result.energy() >= 0
   claim result.energy() == (@fixed.fans + @fixed.chillers) - (@best.fans + @best.chillers)
 
@@ -55,6 +54,8 @@ pub fn Totals.saved(self) -> Consumption {
 
 // The cells of a table, with its headings.
 pub fn Totals.lines(self, shows_fixed: Bool) -> List<List<Text>> {
+  proved require @fixed.energy() >= @best.energy()
+
   var columns: List<Column> = [Column { heading: "Best", used: @best }]
   if shows_fixed {
     columns.push(Column { heading: "Fixed", used: @fixed })
