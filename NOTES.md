@@ -7,7 +7,7 @@ Rounding as `--step` was asked for would sometimes break a rule below. The rule 
   the nearest multiple that works. If none does, it keeps its best plan, unrounded, and a note says
   so (rule 6). Should it switch the chillers on or off instead, if that reaches a multiple?
 - May rounding make the total saving negative (rule 9)? For now it may not. Just where it would, the
-  rows that lose to their fixed plans show those plans instead, and a note says so.
+  rows that lose energy to their fixed plans show those plans instead, and a note says so.
 
 ## Rules that must always hold
 1. A whole number of tower cells runs, and the required spare cells are always left idle.

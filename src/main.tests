@@ -685,3 +685,41 @@ test "a setpoint is only rounded to one that works, and a note says if there's n
     ]
   })
 }
+
+test "a rounded plan may lose to its fixed plan, if the total doesn't" with scenarios {
+  rows = each("Summer,27,50,1000\nMild,15,60,1000\n", "Summer,27,50,0\nWinter,2,80,1000\n")
+  with_example(() => {
+    ran = run_with("--fixed 25.1 --step 1", ",hours", rows)
+    expect body(ran)[0].ends_with(" 25.0 4 82.1 100 3 49.9 456.5 506.4 6.09 8.12 no 25.1 506.3")
+    expect not ran.stdout.contains("Left fixed") and not totals_of(ran)[5].contains("-")
+  })
+}
+
+test "if rounding would make the total saving negative, just the rows that lose are left fixed"
+    with scenarios {
+  rows = "Summer,27,50,1000\nMild,15,60,0.01\nWinter,2,80,10\n"
+  with_example(() => {
+    ran = run_with("--fixed 25.1 --step 1", ",hours", rows)
+    expect ran.exit_code == 0
+    expect body(ran)[..7] == [
+      "Summer 27.0 50 19.53 1000.00 25.1 4 80.6 100 3 47.2 459.1 506.3 6.08 8.10 no 25.1 506.3",
+      "Mild 15.0 60 10.82 0.01 19.0 4 78.7 100 3 45.4 328.6 374.1 4.83 6.44 no 25.1 465.1",
+      "Winter 2.0 80 0.76 10.00 12.0 4 76.1 100 off 42.7 0.0 42.7 3.32 4.42 yes 12.0 42.7",
+      "",
+      "The towers can cool the building alone at wet bulbs up to 4.57 °C.",
+      "Left fixed: The fixed plan takes less power than the rounded one, in 1 kind of weather.",
+      "",
+    ]
+    expect totals_of(ran)[5].ends_with(" 1")
+  })
+}
+
+test "a fixed setpoint in whole degrees can beat the rounded one too" with scenarios {
+  plant_json = example_with(500, `"min_fan_percent": 100`)
+  with_example(() => {
+    // Its rounded plan is at 33 °C, and takes 132.8 kW.
+    ran = run_with("--fixed 32 --step 1", ",hours", "Muggy,34,70,1000\n", plant_json)
+    expect body(ran)[0].ends_with(" 32.0 3 *100.0 37 1 24.1 108.5 132.6 0.99 1.32 no 32.0 132.6")
+    expect totals_of(ran)[5].ends_with(" 0") and totals_of(ran)[6].ends_with(" 0.0")
+  })
+}

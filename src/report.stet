@@ -4,7 +4,7 @@ import unicode
 import ./air { Air }
 import ./plan { Advice, ControllerStep, FixedSetpoint, Plan }
 import ./plant { Plant }
-import ./totals { Rates, Totals }
+import ./totals { Energy, Rates, Totals }
 import ./tower { WaterUse }
 import ./units { Amount, Celsius, Kilowatts }
 import ./weather { Weather, WeatherFile }
@@ -25,12 +25,19 @@ pub type Report {
   // The same goes for `rounded_plan`, in each row that's met. With no step, the best plan is shown.
   claim every row in @rows {
     if row.answer is some(answer) {
-      answer.shown.plan
-        == if @step is some(step) {
-          plan.rounded_plan(row.loaded(@plant), row.wet_bulb, answer.advice.best, step)
+      if @step is some(step) {
+        rounded = plan.rounded_plan(row.loaded(@plant), row.wet_bulb, answer.advice.best, step)
+        if answer.stays_fixed {
+          answer.fixed?.plan == answer.shown.plan
+            and answer.advice.best.chillers is not none
+            and answer.shown.plan.total_power(@plant, row.wet_bulb)
+              < rounded.total_power(@plant, row.wet_bulb)
         } else {
-          answer.advice.best
+          answer.shown.plan == rounded
         }
+      } else {
+        answer.shown.plan == answer.advice.best and not answer.stays_fixed
+      }
     }
   }
 
@@ -57,6 +64,9 @@ pub type Report {
     }
   }
 
+  // Nobody is advised to use more energy than they do already.
+  claim @rows.sum(row => row.saving(@plant)) >= 0
+
 data Row {
   weather: Weather,
   wet_bulb: Celsius,
@@ -65,8 +75,9 @@ data Row {
 
 data Answer {
   advice: Advice,
-  shown: Outcome,   // the best plan, or the one that a step puts in its place
-  fixed: Outcome?,  // none if there's no fixed setpoint to compare with
+  shown: Outcome,             // the best plan, or the one that a step puts in its place
+  fixed: Outcome?,            // none if there's no fixed setpoint to compare with
+  stays_fixed: Bool = false,  // whether the fixed plan is shown in place of the rounded one
 }
 
 data Outcome { plan: Plan, water: WaterUse }
@@ -84,7 +95,11 @@ pub fn Report.new(
     identical(result.rows[at].weather, weather) and result.rows[at].wet_bulb == inlet.wet_bulb
   }
 
-  rows = parallel.map(file.rows, weather => Row(plant, weather, fixed, step))
+  var rows = parallel.map(file.rows, weather => Row(plant, weather, fixed, step))
+
+  // A rounded plan may lose to its row's fixed plan, so long as the other rows make up for it.
+  if rows.sum(row => row.saving(plant)) < 0 { rows = rows.map(row => row.without_loss(plant)) }
+
   Report { plant, rows, has_loads: file.has_loads, has_hours: file.has_hours, fixed, step }
 }
 
@@ -114,6 +129,9 @@ fn Report.totals(self) -> Totals {
   claim if @fixed is not none {
     result.fixed.energy() == @rows.sum(row => row.energy(@plant, row.answer?.fixed?.plan))
   }
+
+  // The saving in total energy is never negative.
+  claim result.fixed.energy() >= result.best.energy()
 
   var sums = Totals()
   for at, row in @rows {
@@ -206,6 +224,14 @@ fn Report.notes(self) -> List<Text> {
     )
   }
 
+  left_fixed = answers.count(answer => answer.stays_fixed)
+  if left_fixed > 0 {
+    kinds = left_fixed.with_noun("kind", "kinds")
+    notes.push(
+      "Left fixed: The fixed plan takes less power than the rounded one, in {kinds} of weather."
+    )
+  }
+
   if @shortfalls() > 0 {
     kinds = @shortfalls().with_noun("kind", "kinds")
     notes.push("NONE: No setpoint meets the load within the plant's limits, in {kinds} of weather.")
@@ -257,6 +283,22 @@ fn Row.new(
   }
 
   Row { weather, wet_bulb: inlet.wet_bulb, answer: Answer { advice, shown, fixed } }
+}
+
+// What the plan that's shown saves over the fixed plan. Only rounding can make it negative.
+fn Row.saving(self, plant: Plant) -> Energy {
+  answer = @answer else return 0
+  fixed = answer.fixed else return 0
+  power = fixed.plan.total_power(plant, @wet_bulb) - answer.shown.plan.total_power(plant, @wet_bulb)
+  i128(power.units) * @weather.hours.units
+}
+
+fn Row.without_loss(self, plant: Plant) -> Row {
+  if @saving(plant) < 0 and @answer is some(answer) and answer.fixed is some(fixed) {
+    Row { ..self, answer: Answer { ..answer, shown: fixed, stays_fixed: true } }
+  } else {
+    self
+  }
 }
 
 // The plant at this row's load. It's for the claims, so it doesn't call `at_load`.
@@ -316,7 +358,7 @@ fn Answer.has_slowest_fans(self, plant: Plant) -> Bool {
 }
 
 fn Answer.is_unrounded(self, step: ControllerStep?) -> Bool {
-  step is some(size) and not @shown.plan.is_on_step(size)
+  step is some(size) and not @shown.plan.is_on_step(size) and not @stays_fixed
 }
 
 // The hundredths are only shown if there are any.
