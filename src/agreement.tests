@@ -3,7 +3,7 @@ import random
 import ./chiller { Chillers, Curve }
 import ./generated
 import ./model { Choice, Model }
-import ./plan { Tenths }
+import ./plan { ControllerStep, Tenths }
 import ./plant { Exchanger, Plant }
 import ./report { Report }
 import ./samples
@@ -93,7 +93,12 @@ fn expect_true_row(plain: Model, weather: Weather, row: Row) {
     return
   }
 
-  choice = row.choice()
+  expect expect_true_plan(plain, weather, row) <= least_kw + 0.002
+}
+
+// Checks that the plan works, and that every column is true of it. Returns its power in kW.
+fn expect_true_plan(plain: Model, weather: Weather, row: Row) -> F64 {
+  (choice, wet_bulb) = (row.choice(), row.number(:wet_bulb))
   expect plain.works(choice, wet_bulb, more_air)
   expect choice.setpoint > plain.wet_bulb(weather)
 
@@ -102,7 +107,6 @@ fn expect_true_row(plain: Model, weather: Weather, row: Row) {
   power_rounding = 0.05 + 0.0005 * F64(choice.cells + 1) + 0.001
   fan_kw = plain.fan_kw(choice, wet_bulb)
   chiller_kw = plain.chiller_kw(choice) else panic("a choice that works is on the curves")
-  expect fan_kw + chiller_kw <= least_kw + 0.002
 
   // The two formulas for vapor give densities that are up to 15 parts in a million apart.
   density_error = 15e-6 * fan_kw
@@ -121,6 +125,8 @@ fn expect_true_row(plain: Model, weather: Weather, row: Row) {
   } else {
     expect plain.can_cool_alone(wet_bulb, more_air)
   }
+
+  fan_kw + chiller_kw
 }
 
 // Both figures have to be within 0.5%, before they're rounded for printing.
@@ -362,4 +368,87 @@ test "generated comparisons hold their setpoint, and drift both ways" {
   var drifts = List<Drift>()
   for seed in 0..60 { drifts += expect_true_comparison(seed) }
   for kind in Drift.all { expect drifts.count(drift => drift == kind) >= 5 }
+}
+
+type Rounding = not_met | nearest | farther | unrounded
+
+fn expect_true_rounded_row(
+  plain: Model,
+  weather: Weather,
+  step: F64,
+  best: Row,
+  row: Row,
+) -> Rounding {
+  if best.word(:setpoint) == "NONE" {
+    expect row.word(:setpoint) == "NONE"
+    return :not_met
+  }
+
+  expect row.word(:alone) == best.word(:alone)
+  power_kw = expect_true_plan(plain, weather, row)
+  has_chillers = best.word(:chillers) != "off"
+  for at, setpoint in model.multiples_near(best.number(:setpoint), step) {
+    most_kw = plain.least_power_at(setpoint, row.number(:wet_bulb), less_air, has_chillers)
+    if setpoint == row.number(:setpoint) {
+      expect power_kw <= most_kw + 0.002
+      return if at == 0 { :nearest } else { :farther }
+    }
+
+    expect most_kw == F64.infinity()
+  }
+
+  expect row.choice() == best.choice()
+  :unrounded
+}
+
+fn expect_true_rounding(seed: Int, step: ControllerStep) -> List<Rounding> {
+  var rng = random.new(seed)
+  plain = generated.any_plant(edit rng)
+  rows = List.filled_by(3, _ => generated.any_weather(edit rng))
+  best_lines = printed_lines(plain, rows)
+  text = Report(plant_of(plain), WeatherFile { rows }, step: step).text()
+
+  var roundings = List<Rounding>()
+  for at, weather in rows {
+    (best, row) = (Row { line: best_lines[at] }, Row { line: text.lines()[2 + at] })
+    roundings.push(expect_true_rounded_row(plain, weather, F64(step), best, row))
+  }
+
+  expect text.contains("Not rounded") == roundings.has(:unrounded)
+  roundings
+}
+
+test "the model agrees with the rounded plans of any generated plant" (seed: Int) {
+  set_time_limit(120s)
+  _ = expect_true_rounding(seed, Tenths.units(each(5, 10)))
+}
+
+test "generated plants reach every kind of rounding" {
+  set_time_limit(120s)
+  var roundings = List<Rounding>()
+  for seed in 0..200 { roundings += expect_true_rounding(seed, step: 1) }
+  for kind in Rounding.all { expect roundings.has(kind) }
+}
+
+// Rounding loses most often if the fixed setpoint is next to the best one.
+test "the total saving is never negative, even if the plant is held near its best setpoint" (
+  seed: Int,
+) {
+  var rng = random.new(seed)
+  plain = generated.any_plant(edit rng)
+  weather = Weather { ..generated.any_weather(edit rng), hours: 1000 }
+  best = Row { line: printed_lines(plain, [weather])[0] }
+  if best.word(:setpoint) == "NONE" { return }
+
+  fixed_tenths = (10.0 * best.number(:setpoint)).to_int_clamped(4, 697) + rng.between(-3, 3)
+  file = WeatherFile { rows: [weather], has_loads: true, has_hours: true }
+  report = Report(plant_of(plain), file, Tenths.units(fixed_tenths), step: 1)
+  row = ComparedRow.read(report.text().lines()[2])
+  _ = expect_true_plan(plain, weather, row.best)
+
+  totals_text = report.totals_text()
+  energy = totals_text.lines()[6].words().list()
+  expect (number(energy[2]) - 1000.0 * row.best.number(:total_kw)).abs() <= 50.5
+  expect (number(energy[3]) - 1000.0 * row.fixed_kw).abs() <= 50.5
+  expect number(energy[4]) == number(energy[3]) - number(energy[2]) and number(energy[4]) >= 0.0
 }

@@ -74,10 +74,17 @@ pub fn Model.can_meet_load_with(self, chillers: Int, wet_bulb: F64, air_factor: 
   false
 }
 
-// The least power in kW with chillers at this setpoint, which is infinite if they can't hold it.
-pub fn Model.least_power_at(self, setpoint: F64, wet_bulb: F64, air_factor: F64) -> F64 {
+// The least power in kW at this setpoint, which is infinite if the plant can't hold it.
+pub fn Model.least_power_at(
+  self,
+  setpoint: F64,
+  wet_bulb: F64,
+  air_factor: F64,
+  has_chillers: Bool = true,
+) -> F64 {
   var least = F64.infinity()
-  for chillers in 1..=@chillers.count {
+  (fewest, most) = if has_chillers { (1, Int(@chillers.count)) } else { (0, 0) }
+  for chillers in fewest..=most {
     for cells in 1..=@towers.cells {
       for speed in reverse 1..1001 {
         steady = Choice { setpoint, cells, fan_speed: F64(speed) / 1000.0, chillers }
@@ -102,6 +109,14 @@ pub fn by_nearness(fixed_tenths: Int) -> List<F64> {
     .filled_by(700, at => at + 1)
     .sorted_by(tenths => ((tenths - fixed_tenths).abs(), -tenths))
     .map(tenths => F64(tenths) / 10.0)
+}
+
+// Every multiple of the step, in the order that a setpoint would be rounded to them.
+pub fn multiples_near(setpoint: F64, step: F64) -> List<F64> {
+  List
+    .filled_by(140, at => F64(at + 1) * step)
+    .filter(multiple => multiple <= 70.0)
+    .sorted_by(multiple => ((multiple - setpoint).abs(), -multiple))
 }
 
 pub fn Model.fan_kw(self, choice: Choice, wet_bulb: F64) -> F64 {
