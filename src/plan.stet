@@ -227,6 +227,28 @@ pub fn fixed_plan(plant: Plant, wet_bulb: Celsius, best: Plan, fixed: FixedSetpo
 pub fn rounded_plan(plant: Plant, wet_bulb: Celsius, best: Plan, step: ControllerStep) -> Plan {
   proved require advise(plant, wet_bulb)?.best == best
 
+  claim result.works(plant, wet_bulb) and result.mode() == best.mode()
+  claim result.is_on_step(step) or result == best
+
+  // With the chillers as they are, no rival is at a nearer multiple, and none does better at the
+  // same one.
+  claim every rival: Plan {
+    if rival.mode() == best.mode() and rival.is_on_step(step) and rival.is_rival(plant, wet_bulb) {
+      result.is_on_step(step)
+        and if rival.setpoint == result.setpoint {
+          result.matches_or_beats(rival, plant, wet_bulb)
+        } else {
+          result.drifts_less_than(rival, best.setpoint)
+        }
+    }
+  }
+
+  // Rounding never takes the spare, makes the water impossible or too cold, or leaves the building
+  // short of cooling.
+  claim plant.bank.towers.cells - result.towers.cells >= plant.bank.towers.spare_cells
+  claim result.setpoint > wet_bulb and result.setpoint >= plant.bank.towers.min_water_c
+  claim if result.chillers is none { plant.is_cooled_by(result.setpoint) }
+
   mode: Mode = if best.chillers is none { :towers_alone } else { :with_chillers }
   size: Step = if step == 1 { :whole } else { :half }
   nearest_plan(plant, wet_bulb, mode, best.setpoint, size) else best

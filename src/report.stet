@@ -95,7 +95,14 @@ pub fn Report.new(
     identical(result.rows[at].weather, weather) and result.rows[at].wet_bulb == inlet.wet_bulb
   }
 
+  // No row is left fixed unless the rounded plans would lose in total.
+  claim if file.rows.sum(weather => Row(plant, weather, fixed, step).saving(plant)) >= 0 {
+    every row in result.rows { row.answer?.stays_fixed != true }
+  }
+
   var rows = parallel.map(file.rows, weather => Row(plant, weather, fixed, step))
+  prove rows.sum(row => row.saving(plant))
+    == file.rows.sum(weather => Row(plant, weather, fixed, step).saving(plant))
 
   // A rounded plan may lose to its row's fixed plan, so long as the other rows make up for it.
   if rows.sum(row => row.saving(plant)) < 0 { rows = rows.map(row => row.without_loss(plant)) }
@@ -113,7 +120,8 @@ pub fn Report.text(self) -> Text {
 }
 
 pub fn Report.totals_text(self) -> Text {
-  format_table(@totals().lines(shows_fixed: @fixed is not none))
+  sums = @totals()
+  format_table(sums.lines(shows_fixed: @fixed is not none))
 }
 
 // With no fixed setpoint, the plan that's shown is on both sides.
@@ -131,7 +139,7 @@ fn Report.totals(self) -> Totals {
   }
 
   // The saving in total energy is never negative.
-  claim result.fixed.energy() >= result.best.energy()
+  claim result.loses_no_energy()
 
   var sums = Totals()
   for at, row in @rows {
@@ -139,6 +147,8 @@ fn Report.totals(self) -> Totals {
       == @rows[..at].sum(done => done.weather.hours.units)
     invariant sums.best.energy()
       == @rows[..at].sum(done => done.energy(@plant, done.answer?.shown.plan))
+    invariant sums.fixed.energy() - sums.best.energy()
+      == @rows[..at].sum(done => done.saving(@plant))
     invariant if @fixed is not none {
       sums.fixed.energy() == @rows[..at].sum(done => done.energy(@plant, done.answer?.fixed?.plan))
     }

@@ -38,9 +38,13 @@ pub fn Totals.add_met(
 
 pub fn Totals.add_not_met(edit self, hours: RowHours) { @hours_not_met += hours }
 
+pub spec fn Totals.loses_no_energy(self) -> Bool {
+  @fixed.fans + @fixed.chillers >= @best.fans + @best.chillers
+}
+
 // It may be negative for fans, chillers or water.
 pub fn Totals.saved(self) -> Consumption {
-  proved require @fixed.energy() >= @best.energy()
+  proved require @loses_no_energy()
 
   claim result.energy() >= 0
   claim result.energy() == (@fixed.fans + @fixed.chillers) - (@best.fans + @best.chillers)
@@ -54,7 +58,7 @@ pub fn Totals.saved(self) -> Consumption {
 
 // The cells of a table, with its headings.
 pub fn Totals.lines(self, shows_fixed: Bool) -> List<List<Text>> {
-  proved require @fixed.energy() >= @best.energy()
+  proved require @loses_no_energy()
 
   var columns: List<Column> = [Column { heading: "Best", used: @best }]
   if shows_fixed {
