@@ -43,3 +43,16 @@ $1 == "hour" { best += $13; fixed += $18; if ($18 < $13) broken++ }
 $1 == "Hours" && $2 == "met" { met = $3 }
 $1 == "Total" { adds_up = near($3, best) && near($4, fixed) && $5 > 0 }
 END { exit !(met == 8760 && adds_up && broken == 0) }' out
+
+# The first year in whole degrees. Near their limit, the towers alone can't get down to 12 °C.
+"$PROGRAM" --fixed 27 --step 1 "$project/example/plant.json" year.csv > out
+awk '$1 == "hour" {
+  rows++; shown += $12
+  wet_bulb = $4; setpoint = $5; is_alone = $9 == "off"
+  if (setpoint <= wet_bulb || is_alone != (wet_bulb <= 4.57)) broken++
+  if (is_alone && (setpoint > 12.5 || $16 != setpoint || $17 != $12)) broken++
+  if (setpoint !~ /\.0$/) { unrounded++; if (!is_alone || wet_bulb < 3.8) broken++ }
+}
+$1 == "Not" && $2 == "rounded:" { noted = $(NF - 3) }
+$1 == "Total" { adds_up = $3 - shown <= 0.05 * 8760 && shown - $3 <= 0.05 * 8760 && $5 > 0 }
+END { exit !(rows == 8760 && unrounded > 0 && noted == unrounded && adds_up && broken == 0) }' out
