@@ -73,6 +73,42 @@ tenths of a degree, above 0 and at most 70. The `Fixed` columns give each row's 
 `Saved` is fixed minus best. It may be negative for fans, chillers or water, but never for total
 energy. The marks and notes speak of the best plan.
 
+## Whole or half degrees
+
+    tmp/tower-setpoint --step 1 example/plant.json example/weather.csv
+
+```
+              Air  RH  Wet bulb  Setpoint  Cells  Fans  Run  Chillers  Fans  Chillers  Total  Evap.  Makeup  Towers
+Weather        °C   %        °C        °C     on     %    %        on    kW        kW     kW   m³/h    m³/h   alone
+Hard frost  -15.0  70    -15.72      12.0      4  36.0  100       off   4.8       0.0    4.8   2.61    3.48     yes
+Winter        2.0  80      0.76      12.0      4  76.1  100       off  42.7       0.0   42.7   3.32    4.42     yes
+Dry spring    9.0  30      2.80      12.0      4  90.1  100       off  70.3       0.0   70.3   4.45    5.93     yes
+Mild         15.0  60     10.82      19.0      4  78.7  100         3  45.4     328.6  374.1   4.83    6.44      no
+Summer       27.0  50     19.53      25.0      4  82.1  100         3  49.9     456.5  506.4   6.09    8.12      no
+Dry heat     40.0  15     20.33      26.0      4  76.3  100         3  39.9     482.1  522.0   8.21   10.94      no
+Muggy        34.0  70     29.15      33.0      4  71.7  100         3  31.9     677.4  709.4   6.22    8.29      no
+
+The towers can cool the building alone at wet bulbs up to 4.57 °C.
+```
+
+`--step` takes 0.5 or 1, for a controller that takes nothing finer. Each row then shows a rounded
+plan in place of its best. Its setpoint is the nearest multiple of the step, and the warmer of two.
+Its chillers stay on or off, and its cells, fans and number of chillers are those that use least
+power there. That may be more than the best plan uses. The columns, the marks and the totals under
+`Best` speak of the plan that's shown. The note on the towers alone doesn't change.
+
+With `--fixed`, the saving is that of the plans that are shown. A row with the chillers off has its
+rounded plan on both sides. Other rows' fixed plans aren't rounded.
+
+Rounding gives way in three cases:
+
+- If no plan works at the nearest multiple, the nearest that works is taken. Above, Winter's 12.5 °C
+  becomes 12 °C, since 13 °C is too warm for the exchanger.
+- If no multiple works with the chillers left on or off, the row keeps its best plan. The note
+  `Not rounded` counts those rows. Don't round them by hand: the plant can't hold the result.
+- If the saving in total energy would be negative, each row that loses energy to its fixed plan
+  shows that plan instead, even if it's not at a multiple. The note `Left fixed` counts those rows.
+
 ## The weather
 
 A CSV file with the columns `dry_bulb_c` (-70 to 60), `humidity_percent` (relative, 0 to 100) and,
@@ -86,7 +122,7 @@ if you like, these:
 
 A blank load or time is refused. With loads, the note on the towers alone is given for the lightest
 and the heaviest. Other columns are ignored. On four cores, a year of hourly weather takes a second
-or two for the example plant, and ten seconds for one with 50 cells, with or without `--fixed`.
+or two for the example plant, and ten seconds for one with 50 cells, whatever the options.
 
 A humidity above 0 and below 1 is refused, since some files give 60% as the fraction 0.6. Exactly 0
 and 1 are read as percents.
@@ -147,7 +183,8 @@ it's about 18% below at -15 °C, and 30% below at -40 °C and 3,000 m.
 ## What's proved, and what's tested
 
 The report is proved to have a row for each kind of weather, in order, planned for the wet bulb and
-the load that the row holds. These are proved of every row's plans, best and fixed, for every plant:
+the load that the row holds. These are proved of every row's plans, best, rounded and fixed, for
+every plant:
 
 - A whole number of cells runs, and the spare cells are left idle.
 - The setpoint is above the wet bulb, and no colder than `min_water_c`. So is the water that leaves
@@ -172,13 +209,21 @@ are a number that draws least at its setpoint. It may cycle or not.
   0.01 °C above it, unless the limit is 60 °C. If there's no limit, none does even at -71 °C.
 - If the best plan has chillers, no rival with chillers is at a tenth that's nearer to `--fixed` than
   the fixed plan is, or as near and warmer. None at the same tenth uses less power.
+- Of the rivals at multiples of `--step` whose chillers are on or off as the best plan's are, none is
+  nearer to the best setpoint than the rounded plan is, or as near and warmer. None at the same
+  multiple uses less power, or wins a tie. If there's any such rival, the rounded plan is at a multiple.
 
 These are proved of the comparison and the totals, before they're rounded for printing:
 
-- A fixed plan is the best plan, or else both have chillers and the fixed plan is at a tenth.
-- No fixed plan uses less power than its row's best, so the saving in total energy is never negative.
+- Without `--step`, each row shows its best plan. With it, each shows its rounded plan, unless those
+  would lose energy in total. Then a row may show a fixed plan that uses less power.
+- A rounded plan is the best plan or is at a multiple, and its chillers are on or off as the best's are.
+- With the chillers off, the fixed plan is the one that's shown. Otherwise it has chillers, is the
+  best plan or is at a tenth, and uses no less power than the best.
+- The saving in total energy is never negative.
 - Every hour is counted exactly once: as not met if its row is `NONE`, and otherwise as met.
-- On both sides, total energy is each plan's whole watts times its hours, over the rows that are met.
+- On both sides, total energy is each shown or fixed plan's whole watts times its hours, over the
+  rows that are met.
 
 Merkel's test is allowed a part in a billion for rounding, and the hot water a billionth of a degree,
 as is the water that cycling fans make.
@@ -197,12 +242,12 @@ The proofs stop there, and the rest is only tested:
 - **Water use.** It's within 0.5% of the plain model's, and it's compared with Poppe's method.
 - **The rest of the totals:** the towers' hours alone, the split between fans and chillers, the water
   and the rounding. So is the choice of loads for the notes on the towers alone.
-- **Reading the files, refusing fractions, printing the table and the exit codes.**
+- **Reading the files, refusing fractions, printing the table and its notes, and the exit codes.**
 
 The plain model shares no code with the program. On chosen and generated plants, from frost to
 desert heat and up to 5,000 m, it's asked whether each printed plan works and uses the least power,
-and whether `NONE`, `could`, the limit and the fixed plan's setpoint and power are true, all to within
-0.3% of the air flow.
+and whether `NONE`, `could`, the limit and the fixed and rounded plans' setpoints and power are true,
+all to within 0.3% of the air flow.
 
 Overflow and indexes are checked as the program runs, and it isn't proved that those checks never
 stop it. A setpoint or a fan speed between the steps may use a little less power. The handbook values
