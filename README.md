@@ -187,40 +187,45 @@ the load that the row holds. These are proved of every row's plans, best, rounde
 every plant:
 
 - A whole number of cells runs, and the spare cells are left idle.
-- The setpoint is above the wet bulb, and no colder than `min_water_c`. So is the water that leaves
-  while cycling fans run.
-- Fans cycle only at `min_fan_percent`. They then pass Merkel's test for a cooling that, times their
-  share of the time, undoes all of the water's warming.
+- The setpoint is above the wet bulb, and no colder than `min_water_c`. So is the water that cycling
+  fans have to make while they run.
+- Fans cycle only at `min_fan_percent`, and pass Merkel's test for doing all of the cooling in the
+  time that they run.
 - The chillers are off only if there's a heat exchanger, the water is cold enough at both of its
   ends, and the towers pass Merkel's test for the entire load.
 - Otherwise the running chillers have the capacity for the load, to a part in a trillion, and the
   towers pass Merkel's test for the building's heat plus all of the chillers' power.
 - The towers are said to be able to work alone only if some plan works with the chillers off.
 
-These are proved too, but only against *rivals*. A rival is a plan that works, that still works with
-every longer run and with fans that never rest at every higher speed, and whose chillers are off or
-are a number that draws least at its setpoint. It may cycle or not.
+*Merkel's test* asks whether the towers can cool the water at least as far as a plan needs. It isn't
+proved that they cool it no further, so the plant may need a bypass to keep to `min_water_c`.
+
+That nothing better was missed is proved only against *rivals*. A rival is any plan that works, and
+would still work if its fans ran for longer, or ran faster without resting. If it has chillers on,
+their number is one that draws least power at its setpoint.
 
 - No rival whose setpoint is in tenths of a degree uses less power than the best plan. In a tie,
   the towers alone win, then the warmer setpoint, then fewer cells and chillers, then a shorter run.
-- If there's a rival at any hundredth of a degree, a plan is found. If its chillers are off, the
-  towers are said to be able to work alone.
+- If there's a rival at any hundredth of a degree, a plan is found. If that rival's chillers are off,
+  the towers are said to be able to work alone.
 - The towers can work alone at the wet bulb that's given as their limit, and no rival does at
-  0.01 °C above it, unless the limit is 60 °C. If there's no limit, none does even at -71 °C.
-- If the best plan has chillers, no rival with chillers is at a tenth that's nearer to `--fixed` than
-  the fixed plan is, or as near and warmer. None at the same tenth uses less power.
-- Of the rivals at multiples of `--step` whose chillers are on or off as the best plan's are, none is
-  nearer to the best setpoint than the rounded plan is, or as near and warmer. None at the same
-  multiple uses less power, or wins a tie. If there's any such rival, the rounded plan is at a multiple.
+  0.01 °C above it, unless the limit is 60 °C. If they're said never to, no rival does even at -71 °C.
+- A fixed plan with chillers is as near to `--fixed` as any rival with chillers at a tenth.
+- A rounded plan is as near to the best setpoint as any rival at a multiple of `--step` that leaves
+  the chillers on or off as they are. If there's such a rival, the rounded plan is at a multiple too.
+- For both, the warmer wins if two are as near, and no such rival at the same setpoint uses less power.
 
 These are proved of the comparison and the totals, before they're rounded for printing:
 
-- Without `--step`, each row shows its best plan. With it, each shows its rounded plan, unless those
-  would lose energy in total. Then a row may show a fixed plan that uses less power.
-- A rounded plan is the best plan or is at a multiple, and its chillers are on or off as the best's are.
+- Without `--step`, each row shows its best plan. With it, each shows its rounded plan, unless it's
+  `Left fixed`.
+- A rounded plan is at a multiple of the step, or else is the best plan, unrounded. Its chillers are on
+  or off as the best plan's are. Nothing limits its power, which can be several times the best plan's.
 - With the chillers off, the fixed plan is the one that's shown. Otherwise it has chillers, is the
   best plan or is at a tenth, and uses no less power than the best.
-- The saving in total energy is never negative.
+- The saving in total energy is never negative. With `--step`, that's because it's checked on every
+  run: only if the rounded plans would lose in total are the rows that lose `Left fixed`. Otherwise a
+  single row may use more than its fixed plan.
 - Every hour is counted exactly once: as not met if its row is `NONE`, and otherwise as met.
 - On both sides, total energy is each shown or fixed plan's whole watts times its hours, over the
   rows that are met.
@@ -250,5 +255,6 @@ and whether `NONE`, `could`, the limit and the fixed and rounded plans' setpoint
 all to within 0.3% of the air flow.
 
 Overflow and indexes are checked as the program runs, and it isn't proved that those checks never
-stop it. A setpoint or a fan speed between the steps may use a little less power. The handbook values
-and the model's formulas were written from memory, and nothing has been compared with a real plant.
+stop it. A setpoint or a fan speed between the steps may use less power: a fifth less in one case, with
+the towers alone near their limit. The handbook values and the model's formulas were written from
+memory, and nothing has been compared with a real plant.
