@@ -150,11 +150,12 @@ test "fans run for longer if a shorter run would take the water below its limit"
   plant_json = example_with(1500, `"min_fan_percent": 100, "min_water_c": 11`)
   with_example(() => {
     expect body(run_on(plant_json, "Hard frost,-15,70\nCool,6,72\n")) == [
-      "Hard frost -15.0 70 -15.72 12.5 3 *100.0 55 off 42.6 0.0 42.6 0.92 1.23 yes",
+      "Hard frost -15.0 70 -15.72 !12.5 3 *100.0 55 off 42.6 0.0 42.6 0.92 1.23 yes",
       "Cool 6.0 72 3.92 12.5 3 *100.0 59 off 42.4 0.0 42.4 1.39 1.85 yes",
       "",
       "The towers can cool the building alone at wet bulbs up to 9.65 °C.",
       "* The fans are at their slowest. Cycle them, or bypass, to hold the setpoint.",
+      "! The fans would cool the water below min_water_c. Use a bypass, even if they cycle.",
     ]
   })
 }
@@ -721,5 +722,57 @@ test "a fixed setpoint in whole degrees can beat the rounded one too" with scena
     ran = run_with("--fixed 32 --step 1", ",hours", "Muggy,34,70,1000\n", plant_json)
     expect body(ran)[0].ends_with(" 32.0 3 *100.0 37 1 24.1 108.5 132.6 0.99 1.32 no 32.0 132.6")
     expect totals_of(ran)[5].ends_with(" 0") and totals_of(ran)[6].ends_with(" 0.0")
+  })
+}
+
+const cold_exchanger: Text = example_plant.replace(
+  `14, "return_c": 20, "approach_c": 1.5`,
+  `7, "return_c": 13, "approach_c": 2`,
+)
+
+test "a plan that would freeze the towers is marked, at its row's own load" with scenarios {
+  expected = """
+               Air  RH  Wet bulb    Load  Setpoint  Cells   Fans  Run  Chillers  Fans  Chillers  Total  Evap.  Makeup  Towers
+    Weather     °C   %        °C      kW        °C     on      %    %        on    kW        kW     kW   m³/h    m³/h   alone
+    Night    -25.0  70    -25.34  1000.0      !5.0      3  *20.0  100       off   0.6       0.0    0.6   0.44    0.58     yes
+    Day      -25.0  70    -25.34  4000.0       5.0      4   39.8  100       off   6.8       0.0    6.8   1.89    2.52     yes
+    Mild      15.0  60     10.82  1000.0      18.0      4   25.3  100         1   1.5      75.5   77.0   1.26    1.68      no
+
+    At 1000.0 kW, the towers can cool the building alone at wet bulbs up to 2.43 °C.
+    At 4000.0 kW, the towers can cool the building alone at wet bulbs up to -5.93 °C.
+    * The fans are at their slowest. Cycle them, or bypass, to hold the setpoint.
+    ! The fans would cool the water below min_water_c. Use a bypass, even if they cycle.
+    """
+  rows = "Night,-25,70,1000\nDay,-25,70,4000\nMild,15,60,1000\n"
+  with_example(() => {
+    expect run_with("", ",heat_load_kw", rows, cold_exchanger) == printed(expected)
+  })
+}
+
+test "a rounded plan with chillers may need a bypass, but the fixed plan isn't marked"
+    with scenarios {
+  expected = """
+                  Air  RH  Wet bulb    Load  Setpoint  Cells    Fans  Run  Chillers  Fans  Chillers  Total  Evap.  Makeup  Towers  Fixed  Fixed
+    Weather        °C   %        °C      kW        °C     on       %    %        on    kW        kW     kW   m³/h    m³/h   alone     °C     kW
+    Hard frost  -15.0  70    -15.72  1500.0     !20.0      3  *100.0   40         1  31.0     132.1  163.1   1.16    1.54      no   19.0  163.5
+    Summer       27.0  50     19.53   500.0      24.0      3  *100.0   31         1  21.0      72.0   93.0   0.98    1.31      no   20.3  145.3
+
+    The towers can't cool the building alone, since the plant has no heat exchanger.
+    * The fans are at their slowest. Cycle them, or bypass, to hold the setpoint.
+    ! The fans would cool the water below min_water_c. Use a bypass, even if they cycle.
+
+    Totals              Best  Fixed  Saved
+    Hours met           2.00
+    Hours not met       0.00
+    Hours towers alone  0.00
+    Fans kWh              52    124     72
+    Chillers kWh         204    184    -20
+    Total kWh            256    309     53
+    Makeup m³            2.8    4.3    1.5
+    """
+  plant_json = no_exchanger.replace(`"cells"`, `"min_fan_percent": 100, "min_water_c": 17, "cells"`)
+  rows = "Hard frost,-15,70,1500\nSummer,27,50,500\n"
+  with_example(() => {
+    expect run_with("--fixed 19 --step 1", ",heat_load_kw", rows, plant_json) == printed(expected)
   })
 }
