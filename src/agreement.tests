@@ -57,8 +57,11 @@ fn Row.word(self, column: Column) -> Str {
 }
 
 fn Row.number(self, column: Column) -> F64 {
-  @word(column).trim_prefix("*").to_float() else panic("it isn't a number")
+  mark = if column == :setpoint { "!" } else { "*" }
+  @word(column).trim_prefix(mark).to_float() else panic("it isn't a number")
 }
+
+fn Row.has_bypass_mark(self) -> Bool { @word(:setpoint).starts_with("!") }
 
 fn Row.count(self, column: Column) -> Int {
   @word(column).to_int() else panic("it isn't a whole number")
@@ -118,6 +121,12 @@ fn expect_true_plan(plain: Model, weather: Weather, row: Row) -> F64 {
 
   is_slowest = row.number(:fans) == F64(plain.towers.min_fan_percent.units) / 10.0
   expect row.word(:fans).starts_with("*") == is_slowest
+
+  if row.has_bypass_mark() {
+    expect plain.needs_bypass(choice, wet_bulb, more_air)
+  } else {
+    expect not plain.needs_bypass(choice, wet_bulb, less_air)
+  }
 
   expect (row.word(:alone) == "yes") == (choice.chillers == 0)
   if row.word(:alone) == "no" {
@@ -451,4 +460,45 @@ test "the total saving is never negative, even if the plant is held near its bes
   expect (number(energy[2]) - 1000.0 * row.best.number(:total_kw)).abs() <= 50.5
   expect (number(energy[3]) - 1000.0 * row.fixed_kw).abs() <= 50.5
   expect number(energy[4]) == number(energy[3]) - number(energy[2]) and number(energy[4]) >= 0.0
+}
+
+// Light loads in the cold, with fans that can't go slowly. Returns whether each plan is marked.
+fn expect_true_bypass_marks(seed: Int) -> List<Bool> {
+  var rng = random.new(seed)
+  drawn = generated.any_plant(edit rng)
+  towers = Towers { ..drawn.towers, min_fan_percent: Percent.units(rng.between(200, 1000)) }
+  design = Model { ..drawn, towers }
+  rows = List.filled_by(3, _ => Weather {
+    ..weather_of(F64(rng.between(-40, 15)), F64(rng.between(0, 100))),
+    heat_load_kw: design.load_kw * F64(rng.between(10, 100)) / 100.0,
+  })
+
+  file = WeatherFile { rows, has_loads: true, has_hours: true }
+  step: ControllerStep? = if rng.chance(0.5) { 1 } else { none }
+  text = Report(plant_of(design), file, Tenths.units(rng.between(100, 400)), step).text()
+
+  var marks = List<Bool>()
+  for at, weather in rows {
+    plain = Model { ..design, load_kw: weather.heat_load_kw else panic("every row has a load") }
+    row = ComparedRow.read(text.lines()[2 + at]).best
+    if row.word(:setpoint) == "NONE" { continue }
+
+    _ = expect_true_plan(plain, weather, row)
+    marks.push(row.has_bypass_mark())
+  }
+
+  expect text.count("\n! The fans would cool") == if marks.has(true) { 1 } else { 0 }
+  marks
+}
+
+test "in the cold, just the plans that the model says need a bypass are marked" (seed: Int) {
+  set_time_limit(120s)
+  _ = expect_true_bypass_marks(seed)
+}
+
+test "generated plans in the cold often need a bypass, and often don't" {
+  set_time_limit(120s)
+  var marks = List<Bool>()
+  for seed in 0..60 { marks += expect_true_bypass_marks(seed) }
+  for kind in [true, false] { expect marks.count(mark => mark == kind) >= 20 }
 }

@@ -48,6 +48,14 @@ pub fn Model.works(self, choice: Choice, wet_bulb: F64, air_factor: F64) -> Bool
   merkel(hot, colder, wet_bulb, ratio, @pressure) <= @fill_merkel(ratio)
 }
 
+// Whether the running fans would take the hot water a tenth of a degree below the towers' limit.
+pub fn Model.needs_bypass(self, choice: Choice, wet_bulb: F64, air_factor: F64) -> Bool {
+  hot = @hot_water(choice) else panic("the choice has to work")
+  too_cold = float(@towers.min_water_c - 0.1)
+  ratio = @towers.water_l_s / (air_factor * @air_kg_s(choice, wet_bulb))
+  too_cold > wet_bulb and merkel(hot, too_cold, wet_bulb, ratio, @pressure) <= @fill_merkel(ratio)
+}
+
 // The least power in kW at a setpoint in tenths, which is infinite if none meets the load.
 pub fn Model.least_power(self, wet_bulb: F64, air_factor: F64) -> F64 {
   var least = F64.infinity()
