@@ -12,7 +12,7 @@ Rounding as `--step` was asked for would sometimes break a rule below. The rule 
 ## Rules that must always hold
 1. A whole number of tower cells runs, and the required spare cells are always left idle.
 2. Water is never predicted to leave the towers at or below the air's wet-bulb temperature, or below
-   `min_water_c`, even for part of a cycle.
+   `min_water_c`, even for part of a cycle. A plan that's marked `!` takes a bypass to keep to that.
 3. The chillers are switched off only when the towers meet the entire load.
 4. A setpoint is one that the plant can hold: no chiller is overloaded, and the towers get rid of
    the building's heat and the chillers' own. Cycling fans do so in the time that they run.
@@ -28,6 +28,7 @@ Rounding as `--step` was asked for would sometimes break a rule below. The rule 
 10. Every hour is counted exactly once, as met or as not met.
 11. A row's fans, power and water are those of the setpoint that it shows, and the totals add up the
     plans that are shown. Without `--step`, those are the best plans.
+12. A row is marked `!` exactly when the plan that it shows needs a bypass.
 
 ## Other rules
 - Cells are all alike, and so are chillers. Those that run share the work equally.

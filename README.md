@@ -23,11 +23,13 @@ The towers can cool the building alone at wet bulbs up to 4.57 °C.
 
 The setpoint is the average temperature of the water that leaves the towers. Run is the share of the
 time that the fans run, and is 100 if they never rest. Makeup is all the water used, by evaporation,
-blowdown and drift. Three more marks can appear:
+blowdown and drift. Four more marks can appear:
 
 - `NONE`: the plant can't meet the load in that weather, within its limits.
 - `could`: the towers could do it alone, but running chillers takes less power.
 - `*`: the fans are at their slowest, so they may have to cycle to hold the setpoint.
+- `!`, as in `!5.0`: the fans would cool the water below `min_water_c`. Use a bypass, even if they
+  cycle, or the towers may freeze.
 
 The exit code is 1 if any row is `NONE`, 2 for bad input, and 3 if the output couldn't be written.
 
@@ -174,7 +176,11 @@ and no colder than `min_water_c`. Fan power and evaporation are those while runn
 The chillers and the exchanger are taken to get water at the setpoint, as from a basin that mixes it.
 
 Where `min_water_c` decides the share, the fans could cool the water further than they're allowed
-to. There the fan power errs high, and the plant needs a bypass to keep that limit.
+to. There the fan power errs high.
+
+A plan *needs a bypass*, and is marked `!`, if its cells, at its fan speed, pass Merkel's test for
+cooling its hot water to 0.1 °C below `min_water_c`, and that's above the wet bulb. The mark changes
+no plan or figure, and the `Fixed` columns never have it.
 
 Evaporation follows Merkel's theory too, and errs low. For the example plant, it's 3 to 6% below
 what Poppe's fuller method gives in air from 2 to 40 °C. In frost, where fog forms in the towers,

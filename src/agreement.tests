@@ -499,6 +499,6 @@ test "in the cold, just the plans that the model says need a bypass are marked" 
 test "generated plans in the cold often need a bypass, and often don't" {
   set_time_limit(120s)
   var marks = List<Bool>()
-  for seed in 0..60 { marks += expect_true_bypass_marks(seed) }
+  for seed in 0..120 { marks += expect_true_bypass_marks(seed) }
   for kind in [true, false] { expect marks.count(mark => mark == kind) >= 20 }
 }

@@ -776,3 +776,12 @@ test "a rounded plan with chillers may need a bypass, but the fixed plan isn't m
     expect run_with("--fixed 19 --step 1", ",heat_load_kw", rows, plant_json) == printed(expected)
   })
 }
+
+test "the note on the bypass is given once, between the notes on * and NONE" with scenarios {
+  rows = "Night,-25,70,1000\nSteam,35,100,1000\nDawn,-30,70,1000\n"
+  with_example(() => {
+    ran = run_with("", ",heat_load_kw", rows, cold_exchanger)
+    expect ran.exit_code == 1 and ran.stdout.count("!5.0") == 2
+    expect body(ran)[5..].map(note => "{note.first_bytes(5)}") == ["* The", "! The", "NONE:"]
+  })
+}

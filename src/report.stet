@@ -80,7 +80,7 @@ data Answer {
   stays_fixed: Bool = false,  // whether the fixed plan is shown in place of the rounded one
 }
 
-data Outcome { plan: Plan, water: WaterUse }
+data Outcome { plan: Plan, water: WaterUse, needs_bypass: Bool }
 
 pub fn Report.new(
   plant: Plant,
@@ -171,7 +171,12 @@ fn Report.totals(self) -> Totals {
 fn Outcome.new(plant: Plant, inlet: Air, chosen: Plan) -> Outcome {
   proved require chosen.works(plant, inlet.wet_bulb)
 
-  Outcome { plan: chosen, water: plant.bank.water_use(chosen.duty(plant), inlet, chosen.towers) }
+  duty = chosen.duty(plant)
+  Outcome {
+    plan: chosen,
+    water: plant.bank.water_use(duty, inlet, chosen.towers),
+    needs_bypass: plant.bank.needs_bypass(duty, inlet.wet_bulb, chosen.towers),
+  }
 }
 
 fn Outcome.rates(self, plant: Plant, wet_bulb: Celsius) -> Rates {
@@ -224,6 +229,12 @@ fn Report.notes(self) -> List<Text> {
 
   if answers.any(answer => answer.has_slowest_fans(@plant)) {
     notes.push("* The fans are at their slowest. Cycle them, or bypass, to hold the setpoint.")
+  }
+
+  if answers.any(answer => answer.shown.needs_bypass) {
+    notes.push(
+      "! The fans would cool the water below min_water_c. Use a bypass, even if they cycle."
+    )
   }
 
   unrounded = answers.count(answer => answer.is_unrounded(@step))
@@ -339,11 +350,12 @@ fn Report.cells(self, row: Row) -> List<Text> {
 
 fn Answer.cells(self, plant: Plant, wet_bulb: Celsius) -> List<Text> {
   shown = @shown.plan
-  mark = if @has_slowest_fans(plant) { "*" } else { "" }
+  bypass_mark = if @shown.needs_bypass { "!" } else { "" }
+  slowest_mark = if @has_slowest_fans(plant) { "*" } else { "" }
   cells: List<Text> = [
-    setpoint_cell(shown.setpoint),
+    "{bypass_mark}{setpoint_cell(shown.setpoint)}",
     "{shown.towers.cells}",
-    "{mark}{shown.towers.fan_speed}",
+    "{slowest_mark}{shown.towers.fan_speed}",
     "{shown.towers.run_percent}",
     if shown.chillers is some(stage) { "{stage.running}" } else { "off" },
     power_cell(plant.bank.fan_power(shown.towers, wet_bulb)),

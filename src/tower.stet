@@ -210,6 +210,14 @@ pub fn Bank.coldest_water(self, duty: Duty, run_percent: RunPercent) -> F64 {
   (hot - (hot - degrees(duty.cold_water)) * 100.0 / F64(run_percent)).round_to(9)
 }
 
+// Whether the fans, while they run, would cool the water to a tenth of a degree below its limit.
+// How long they run makes no difference to that.
+pub fn Bank.needs_bypass(self, duty: Duty, wet_bulb: Celsius, setting: Setting) -> Bool {
+  too_cold: Celsius = @towers.min_water_c - 0.1
+  too_cold > wet_bulb
+    and @has_enough_fill(Cooling(degrees(too_cold), @hot_water(duty), @pressure), wet_bulb, setting)
+}
+
 pub fn Bank.water_use(self, duty: Duty, inlet: air.Air, setting: Setting) -> WaterUse {
   proved require @meets(duty, inlet.wet_bulb, setting)
 

@@ -250,3 +250,18 @@ test "drift goes on while the fans rest" {
   water = water_on_a_warm_day(towers)
   expect (water.makeup - water.evaporation - 7.2).abs() < 1e-9
 }
+
+test "a bypass is needed from exactly a tenth of a degree below the limit, however long fans run" {
+  // The cell cools this duty's hot water, at 35 °C, to exactly its rated 29.5 °C.
+  duty = Duty { heat_kw: 60.0 * 4.186 * 2.0, cold_water: 33 }
+  setting = Setting { cells: 1, fan_speed: 100, run_percent: each(40, 100) }
+  (min_water_c, is_needed) = each((Celsius.units(2959), false), (Celsius.units(2960), true))
+  bank = at_sea_level(Towers { ..one_cell, min_fan_percent: 100, min_water_c })
+  expect bank.needs_bypass(duty, 25.5, setting) == is_needed
+}
+
+test "no bypass is needed if the wet bulb keeps the water warm enough" {
+  wet_bulb = Celsius.units(each(490, 500, 2000))
+  setting = Setting { cells: 4, fan_speed: 100 }
+  expect not at_sea_level(samples.towers).needs_bypass(ordinary, wet_bulb, setting)
+}
