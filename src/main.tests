@@ -785,3 +785,16 @@ test "the note on the bypass is given once, between the notes on * and NONE" wit
     expect body(ran)[5..].map(note => "{note.first_bytes(5)}") == ["* The", "! The", "NONE:"]
   })
 }
+
+test "a nearly right heading is refused, with its right spelling" with scenarios {
+  (heading, column) = each(
+    ("Heat_Load_kW", "heat_load_kw"),
+    ("Heat Load (kW)", "heat_load_kw"),
+    ("Hours", "hours"),
+    ("hours\u{a0}", "hours"),
+  )
+  with_example(() => {
+    expect run_with("--totals", ",{heading}", "Mild,15,60,100\n")
+      == refusal("weather: column 4's heading must be spelled exactly \"{column}\", on line 1")
+  })
+}
