@@ -1,3 +1,5 @@
+import random { Rng }
+
 fn complaint(source: Str) -> Text {
   _ = from_csv(source) catch e { return "{e}" }
   "accepted"
@@ -109,4 +111,50 @@ test "blank or bad hours are refused, with their line and column" {
   )
   expect complaint("dry_bulb_c,humidity_percent,hours\n20,50,1\n20,50,{cell}\n")
     == "hours: {problem}, on line 3"
+}
+
+fn one_of(edit rng: Rng, choices: [Str]) -> Text { choices[rng.below(choices.size)] }
+
+// The same letters, in either case, among characters that are neither A to Z nor digits.
+fn respelled(edit rng: Rng, column: Str) -> Text {
+  fillers = [" ", "\t", "_", "-", "(", ",", "\u{b}", "\u{c}", "\u{a0}", "\u{feff}", "é", "²"]
+  var heading = ""
+  for at in 0..=column.size {
+    if rng.chance(0.1) { heading += one_of(edit rng, fillers) }
+    letter = column.slice(at, at + 1) else break
+    if letter == "_" and rng.chance(0.2) { continue }
+    heading += if rng.chance(0.1) { letter.upper_ascii() } else { letter }
+  }
+
+  heading
+}
+
+test "however a load's or a time's heading is written, it's used or refused, and never ignored" (
+  seed: Int,
+) {
+  var rng = random.new(seed)
+  column = each("heat_load_kw", "hours")
+  heading = respelled(edit rng, column)
+  last = each("note", column)
+  source = "dry_bulb_c,\"{heading}\",humidity_percent,{last}\n3,7,99,8\n"
+  if heading.trim_chars(ascii_set(" \t")) != column {
+    expect complaint(source) == "column 2's heading must be spelled exactly \"{column}\", on line 1"
+  } else if last != column {
+    row = from_csv(source).rows[0]
+    expect if column == "hours" { row.hours == 7 } else { row.heat_load_kw == 7.0 }
+  } else {
+    expect complaint(source) == "two columns have the same name, on line 1"
+  }
+}
+
+test "only spaces and tabs may pad a heading, even in a file with no rows" {
+  space = each("\u{a0}", "\u{b}", "\u{c}", "\u{200b}", "\u{feff}")
+  expect complaint("\n{space}hours,dry_bulb_c,humidity_percent\n")
+    == `column 1's heading must be spelled exactly "hours", on line 2`
+}
+
+test "a heading with other letters or digits is still ignored, and so is a nearly right name" {
+  heading = each("Hour", "NAME", "hours2", "run_hours", "heat_load", "Dry Bulb (C)")
+  expect from_csv("dry_bulb_c,humidity_percent,{heading}\n3,99,7\n")
+    == from_csv("dry_bulb_c,humidity_percent\n3,99\n")
 }
