@@ -126,6 +126,11 @@ A blank load or time is refused. With loads, the note on the towers alone is giv
 and the heaviest. Other columns are ignored. On four cores, a year of hourly weather takes a second
 or two for the example plant, and ten seconds for one with 50 cells, whatever the options.
 
+A heading that's nearly `heat_load_kw` or `hours` is refused, even if the right one is there too.
+*Nearly* means that it has the same letters A to Z and digits, in either case, as `Heat Load (kW)`
+does, or `hours` beside a no-break space. Spaces and tabs around a heading are fine. No other slip is
+caught: `Hour` and `NAME` are ignored like any other column.
+
 A humidity above 0 and below 1 is refused, since some files give 60% as the fraction 0.6. Exactly 0
 and 1 are read as percents.
 

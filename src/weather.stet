@@ -29,10 +29,30 @@ RequiredLoad is csv.Csv
 
 const used_columns: List<Text> = ["name", "dry_bulb_c", "humidity_percent", "heat_load_kw", "hours"]
 
+// If one of these were ignored for a slip in its heading, a default would silently take its place.
+const defaulted_columns: List<Text> = ["heat_load_kw", "hours"]
+
+// What `trim_cells` drops. `trim` would drop form feeds too.
+const spaces_and_tabs = ascii_set(" \t")
+
+pub data MisspelledHeading { line: Size, column: Int, spelling: Text }
+
+pub MisspelledHeading is Shown {
+  fn text(self) -> Text {
+    "column {@column}'s heading must be spelled exactly \"{@spelling}\", on line {@line}"
+  }
+}
+
 // Other columns are ignored, so they may share a name.
 pub fn from_csv(source: Str) -> WeatherFile {
   var header = csv.reader(source, ',')
   _ = header.next()
+  for at, heading in header.row {
+    if nearly_named_column(heading) is some(spelling) {
+      fail MisspelledHeading { line: header.line, column: at + 1, spelling }
+    }
+  }
+
   names = header.row.map(cell => cell.trim())
   if used_columns.any(column => names.count(name => name == column) > 1) {
     fail csv.ParseError { line: header.line, kind: :duplicate_column }
@@ -43,6 +63,17 @@ pub fn from_csv(source: Str) -> WeatherFile {
   if has_loads { _ = decode<RequiredLoad>(source) }
 
   WeatherFile { rows, has_loads, has_hours: names.has("hours") }
+}
+
+// The column that a heading was meant to name, or none if it's either right or not even close.
+fn nearly_named_column(heading: Str) -> Text? {
+  key = letters_and_digits(heading)
+  column = try defaulted_columns.first_where(name => letters_and_digits(name) == key)
+  if heading.trim_chars(spaces_and_tabs) == column { none } else { column }
+}
+
+fn letters_and_digits(heading: Str) -> List<u8> {
+  heading.lower_ascii().bytes.filter(byte => byte is 'a'..='z' | '0'..='9')
 }
 
 fn decode<T: csv.Csv + Owned>(source: Str, allow_missing: [Str] = []) -> List<T> {
