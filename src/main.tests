@@ -1,5 +1,6 @@
 // These tests run the real main on a simulated machine.
 import server/scenarios { CommandResult, run_command, write_file }
+import ./units { Celsius }
 
 const example_plant: Str = embed "../example/plant.json"
 const example_weather: Str = embed "../example/weather.csv"
@@ -390,6 +391,10 @@ test "the fixed plan ends each row that's met, and gets no mark or note" with sc
   })
 }
 
+fn with_warmest_curve(water: Celsius) -> Text {
+  example_plant.replace(`"condenser_water_c": 35`, "\"condenser_water_c\": {water}")
+}
+
 test "a fixed setpoint has to be in tenths, above 0 and at most 70" with scenarios {
   with_example(() => {
     for value in ["26.55", "0", "-3", "70.1", "warm", "NaN"] {
@@ -397,9 +402,11 @@ test "a fixed setpoint has to be in tenths, above 0 and at most 70" with scenari
       expect ran.exit_code == 2 and ran.stdout == "" and ran.stderr.lines()[0].contains("--fixed")
     }
 
-    for value in ["0.1", "27.00", "70"] {
+    for value in ["0.1", "27.00", "35"] {
       expect run_with("--fixed {value}", "", "Mild,15,60\n").exit_code == 0
     }
+
+    expect run_with("--fixed 70", "", "Mild,15,60\n", with_warmest_curve(70)).exit_code == 0
   })
 }
 
@@ -796,5 +803,40 @@ test "a nearly right heading is refused, with its right spelling" with scenarios
   with_example(() => {
     expect run_with("--totals", ",{heading}", "Mild,15,60,100\n")
       == refusal("weather: column 4's heading must be spelled exactly \"{column}\", on line 1")
+  })
+}
+
+fn too_warm(limit: Celsius) -> CommandResult {
+  refusal("--fixed: must be at most {limit} °C, the chillers' warmest curve")
+}
+
+test "a fixed setpoint in Fahrenheit is refused with the chillers' limit, even above 70"
+    with scenarios {
+  with_example(() => {
+    for value in ["35.1", "65", "70", "85"] {
+      expect run_with("--fixed {value}", "", "Mild,15,60\n") == too_warm(35)
+    }
+  })
+}
+
+test "the warmest curve itself is accepted, and Hour and NAME are ignored" with scenarios {
+  expected = """
+              Air  RH  Wet bulb  Setpoint  Cells  Fans  Run  Chillers  Fans  Chillers  Total  Evap.  Makeup  Towers  Fixed  Fixed
+    Weather    °C   %        °C        °C     on     %    %        on    kW        kW     kW   m³/h    m³/h   alone     °C     kW
+    Mild     15.0  60     10.82      18.8      4  80.9  100         3  49.4     324.6  374.0   4.83    6.45      no   35.0  742.4
+
+    The towers can cool the building alone at wet bulbs up to 4.57 °C.
+
+    Totals              Best  Fixed  Saved
+    Hours met           1.00
+    Hours not met       0.00
+    Hours towers alone  0.00
+    Fans kWh              49      1    -49
+    Chillers kWh         325    742    417
+    Total kWh            374    742    368
+    Makeup m³            6.4    7.2    0.7
+    """
+  with_example(() => {
+    expect run_with("--fixed 35", ",Hour,NAME", "Mild,15,60,13,Airport\n") == printed(expected)
   })
 }
