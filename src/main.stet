@@ -23,6 +23,14 @@ Options is cli.Cli {
   plant as "PLANT", weather as "WEATHER", fixed as "--fixed CELSIUS", step as "--step CELSIUS"
 }
 
+// No saving is ever worked out over a setpoint that's too warm for the chillers.
+claim before Report.new(plant, _, fixed, _) {
+  if fixed is some(setpoint) {
+    curves = plant.chillers.curves
+    10 * setpoint.units <= curves[curves.size - 1].condenser_water_c.units
+  }
+}
+
 const exit_load_not_met: u8 = 1
 const exit_bad_input: u8 = 2
 const exit_output_lost: u8 = 3

@@ -840,3 +840,13 @@ test "the warmest curve itself is accepted, and Hour and NAME are ignored" with 
     expect run_with("--fixed 35", ",Hour,NAME", "Mild,15,60,13,Airport\n") == printed(expected)
   })
 }
+
+test "the limit on a fixed setpoint is the plant's own, to a hundredth, whatever the weather"
+    with scenarios {
+  limit = Celsius.units(each(3001, 3279, 3280, 3281, 7000))
+  rows = each("", "Winter,2,80\n", "Summer,27,50\n", "Sauna,60,100\n")
+  with_example(() => {
+    ran = run_with("--fixed 32.8", "", rows, with_warmest_curve(limit))
+    if limit < 32.8 { expect ran == too_warm(limit) } else { expect ran.stdout.contains("Saved") }
+  })
+}
