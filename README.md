@@ -63,7 +63,8 @@ Makeup m³           41929.3  41622.3   -307.0
 may not add up in the last digit.
 
 `--fixed` implies `--totals`, and compares with holding one setpoint whenever chillers run. It takes
-tenths of a degree, above 0 and at most 70. The `Fixed` columns give each row's fixed plan:
+tenths of a degree Celsius, above 0 and up to the chillers' warmest curve. A warmer one is refused,
+whatever the weather, since it may be in °F. The `Fixed` columns give each row's fixed plan:
 
 - If the best plan has the chillers off, it's that plan, so nothing is credited for the exchanger.
 - Otherwise it's the plan with chillers that uses least power at that setpoint, within the same

@@ -52,7 +52,7 @@ pub fn Chillers.best_stage(self, load_kw: F64, water: Celsius) -> Stage? {
   }
 
   if water < @curves[0].condenser_water_c { return none }
-  if water > @curves[@curves.size - 1].condenser_water_c { return none }
+  if water > @warmest_water() { return none }
 
   capacity_kw = @capacity_kw(water)
   room_for_rounding = 1.0 + 1e-12
@@ -86,6 +86,10 @@ pub fn Chillers.power(self, load_kw: F64, water: Celsius, running: Count) -> Pow
   percent = 100.0 * load_kw / (F64(running) * @capacity_kw(water))
   each_kw = @between_curves(water, curve => interpolate(@load_percent, curve.power_kw, percent))
   units.to_nearest_watt(F64(running) * each_kw)
+}
+
+pub fn Chillers.warmest_water(self) -> WaterTemperature {
+  @curves[@curves.size - 1].condenser_water_c
 }
 
 fn Chillers.capacity_kw(self, water: Celsius) -> F64 {

@@ -2,7 +2,7 @@
 import cli
 import io
 import system
-import ./plan { ControllerStep, FixedSetpoint }
+import ./plan { ControllerStep, FixedSetpoint, Tenths }
 import ./plant { Plant }
 import ./report { Report }
 import ./weather
@@ -15,9 +15,13 @@ data Options {
   // hours
   weather: cli.File,
   totals: Bool,           // add up the hours, energy and water
-  fixed: FixedSetpoint?,  // compare with one setpoint whenever chillers run (implies --totals)
+  fixed: GivenSetpoint?,  // compare with one setpoint whenever chillers run (implies --totals)
   step: ControllerStep?,  // 0.5 or 1: round each setpoint to the nearest multiple that works
 }
+
+// Its upper limit is the plant's, so that's checked later. Many setpoints in °F are above 70, and
+// those should be told the plant's limit too.
+type GivenSetpoint = Tenths where it > 0, "must be above 0"
 
 Options is cli.Cli {
   plant as "PLANT", weather as "WEATHER", fixed as "--fixed CELSIUS", step as "--step CELSIUS"
@@ -47,9 +51,20 @@ fn read_input<T: Owned, E: Shown>(file: cli.File, parse: fn(Str) -> T fails E) -
   }
 }
 
+fn within_curves(given: GivenSetpoint, plant: Plant) -> FixedSetpoint {
+  limit = plant.chillers.warmest_water()
+  if given.units > limit.units / 10 {
+    message = "--fixed: must be at most {limit} °C, the chillers' warmest curve"
+    fail Failure { exit_code: exit_bad_input, message }
+  }
+
+  given
+}
+
 fn run(options: Options) -> u8 {
   plant = read_input(options.plant, source => Plant.from_json(source))
-  report = Report(plant, read_input(options.weather, weather.from_csv), options.fixed, options.step)
+  fixed = options.fixed.map(given => within_curves(given, plant))
+  report = Report(plant, read_input(options.weather, weather.from_csv), fixed, options.step)
   var text = report.text()
   if options.totals or options.fixed is not none { text += "\n{report.totals_text()}" }
 
