@@ -850,3 +850,11 @@ test "the limit on a fixed setpoint is the plant's own, to a hundredth, whatever
     if limit < 32.8 { expect ran == too_warm(limit) } else { expect ran.stdout.contains("Saved") }
   })
 }
+
+test "ditto marks are refused, and don't swallow a row" with scenarios {
+  with_example(() => {
+    write_file("weather", "dry_bulb_c,humidity_percent,note\n15,60,est.\n20,60,\"\n25,60,\"\n")
+    expect run_command("--totals plant weather")
+      == refusal("weather: a quote isn't closed, on line 3")
+  })
+}
