@@ -158,3 +158,40 @@ test "a heading with other letters or digits is still ignored, and so is a nearl
   expect from_csv("dry_bulb_c,humidity_percent,{heading}\n3,99,7\n")
     == from_csv("dry_bulb_c,humidity_percent\n3,99\n")
 }
+
+// What someone might type in a cell, and whether that ends on the line where it begins.
+table Remark   | cell: Str         | is_closed: Bool {
+  bare         | "est."            | true
+  quoted       | `"fog, then sun"` | true
+  quoted_ditto | `""""`            | true
+  ditto        | `"`               | false
+  padded_ditto | `" `              | false
+  left_open    | `"5"" of snow`    | false
+  two_lines    | "\"fog\nsun\""    | false
+  lone_cr      | "\"fog\rsun\""    | false
+}
+
+test "each line gives one row, or else the first line with an open quote is named" (
+  remarks: List<Remark>,
+) {
+  (column, ending, has_last_ending) = (each("name", "note"), each("\n", "\r\n"), each(true, false))
+  var source = "dry_bulb_c,humidity_percent,hours,{column}"
+  for at, remark in remarks { source += "{ending}20,50,{at},{remark.cell}" }
+  if has_last_ending { source += ending }
+
+  if remarks.find_where(remark => not remark.is_closed) is some(at) {
+    expect complaint(source) == "a quote isn't closed, on line {at + 2}"
+  } else {
+    expect from_csv(source).rows.map(row => row.hours.units)
+      == List.filled_by(remarks.size, at => 100 * at)
+  }
+}
+
+test "a line break is refused in a heading, a number or an empty cell too" {
+  (source, line) = each(
+    ("dry_bulb_c,humidity_percent,\"\n20,50,\"\n", 1),
+    ("\ndry_bulb_c,humidity_percent\n\"20\n\",50\n", 3),
+    ("dry_bulb_c,humidity_percent\n\"\n\n\",\n", 2),
+  )
+  expect complaint(source) == "a quote isn't closed, on line {line}"
+}
