@@ -29,6 +29,8 @@ Rounding as `--step` was asked for would sometimes break a rule below. The rule 
 11. A row's fans, power and water are those of the setpoint that it shows, and the totals add up the
     plans that are shown. Without `--step`, those are the best plans.
 12. A row is marked `!` exactly when the plan that it shows needs a bypass.
+13. In an accepted weather file, every line below the header that isn't a blank row gives exactly one
+    row of the table.
 
 ## Other rules
 - Cells are all alike, and so are chillers. Those that run share the work equally.
@@ -54,6 +56,7 @@ Rounding as `--step` was asked for would sometimes break a rule below. The rule 
 - Power is compared in whole watts. In a tie, the towers alone win, then the warmer setpoint, then
   fewer machines.
 - A weather file that names a used column twice is refused. Other columns may share a name.
+- A carriage return inside a quoted cell counts as a line break, even with no line feed after it.
 - A blank `heat_load_kw` or `hours` is refused, but a row whose cells are all blank is skipped.
 - `hours`, `--fixed` and `--step` are judged by their value, so 1.500 hours, `--fixed 27.00` and
   `--step 0.50` are accepted.

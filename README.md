@@ -132,6 +132,9 @@ A heading that's nearly `heat_load_kw` or `hours` is refused, even if the right 
 does, or `hours` beside a no-break space. Spaces and tabs around a heading are fine. No other slip is
 caught: `Hour` and `NAME` are ignored like any other column.
 
+A cell may be quoted, but has to end on the line where it begins, even in a column that's ignored.
+A line break inside one is refused as a quote that isn't closed. So is a lone `"` as a ditto mark.
+
 A humidity above 0 and below 1 is refused, since some files give 60% as the fraction 0.6. Exactly 0
 and 1 are read as percents.
 

@@ -45,6 +45,8 @@ pub MisspelledHeading is Shown {
 
 // Other columns are ignored, so they may share a name.
 pub fn from_csv(source: Str) -> WeatherFile {
+  check_one_row_per_line(source)
+
   var header = csv.reader(source, ',')
   _ = header.next()
   for at, heading in header.row {
@@ -63,6 +65,18 @@ pub fn from_csv(source: Str) -> WeatherFile {
   if has_loads { _ = decode<RequiredLoad>(source) }
 
   WeatherFile { rows, has_loads, has_hours: names.has("hours") }
+}
+
+// CSV lets a quoted cell run over several lines, but then two ditto marks would swallow a row.
+// Other faults in a line are left for `decode` to report.
+fn check_one_row_per_line(source: Str) {
+  var reader = csv.line_reader_with(csv.Options { max_row_bytes: source.size + 1 })
+  for line in source.split('\n') {
+    is_row = reader.add_line("{line}\n") is :row
+    if reader.is_mid_row() or (is_row and reader.row.any(cell => cell.has('\r'))) {
+      fail csv.ParseError { line: reader.line, kind: :unclosed_quote }
+    }
+  }
 }
 
 // The column that a heading was meant to name, or none if it's either right or not even close.
