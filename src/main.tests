@@ -858,3 +858,29 @@ test "ditto marks are refused, and don't swallow a row" with scenarios {
       == refusal("weather: a quote isn't closed, on line 3")
   })
 }
+
+test "blank rows are skipped, above and below the header" with scenarios {
+  expected = """
+              Air  RH  Wet bulb   Time  Setpoint  Cells  Fans  Run  Chillers  Fans  Chillers  Total  Evap.  Makeup  Towers
+    Weather    °C   %        °C      h        °C     on     %    %        on    kW        kW     kW   m³/h    m³/h   alone
+    Mild     15.0  60     10.82  10.00      18.8      4  80.9  100         3  49.4     324.6  374.0   4.83    6.45      no
+    Summer   27.0  50     19.53   5.00      25.1      4  80.6  100         3  47.2     459.1  506.3   6.08    8.10      no
+
+    The towers can cool the building alone at wet bulbs up to 4.57 °C.
+
+    Totals               Best
+    Hours met           15.00
+    Hours not met        0.00
+    Hours towers alone   0.00
+    Fans kWh              730
+    Chillers kWh         5541
+    Total kWh            6271
+    Makeup m³           105.0
+    """
+  header = "name, dry_bulb_c, humidity_percent, hours"
+  rows = "Mild, 15, 60, 10\n, , , \n\t\n,\nSummer, 27, 50, 5\n,,,,,\n \n"
+  with_example(() => {
+    write_file("weather", ",,\n \n{header}\n{rows}")
+    expect run_command("--totals plant weather") == printed(expected)
+  })
+}
