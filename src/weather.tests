@@ -195,3 +195,37 @@ test "a line break is refused in a heading, a number or an empty cell too" {
   )
   expect complaint(source) == "a quote isn't closed, on line {line}"
 }
+
+table BlankCell | cell: Str {
+  empty         | ""
+  space         | " "
+  tabs          | "\t \t"
+  quoted        | `""`
+  quoted_space  | `" "`
+}
+
+test "blank rows anywhere change nothing that's read, but count as lines" (
+  blanks: List<(List<BlankCell>, Position)>,
+) {
+  (start, ending) = (each("", "\u{feff}"), each("\n", "\r\n"))
+  var lines: List<Text> = [
+    "hours,name,dry_bulb_c,humidity_percent,heat_load_kw", "2,Fog,3,99,800", "5,,20,50,900",
+  ]
+  expected = from_csv(lines.join("\n"))
+  for (cells, position) in blanks {
+    lines.insert(position % (lines.size + 1), cells.map(blank => "{blank.cell}").join(","))
+  }
+
+  source = "{start}{lines.join(ending)}"
+  expect from_csv(source) == expected
+
+  at = lines.find("5,,20,50,900") else panic("no row was removed")
+  expect complaint(source.replace("900", " "))
+    == "heat_load_kw: is empty, but must be a number, on line {at + 1}"
+}
+
+test "a row with anything but spaces and tabs in any cell isn't skipped" {
+  cell = each("x", "0", `","`, `""""`, "\u{a0}", "\u{c}", "\u{feff}")
+  expect complaint("note,dry_bulb_c,humidity_percent\n{cell},,\n")
+    == "dry_bulb_c: is empty, but must be a number, on line 2"
+}
