@@ -31,6 +31,7 @@ Rounding as `--step` was asked for would sometimes break a rule below. The rule 
 12. A row is marked `!` exactly when the plan that it shows needs a bypass.
 13. In an accepted weather file, every line below the header that isn't a blank row gives exactly one
     row of the table.
+14. Adding blank rows changes no report.
 
 ## Other rules
 - Cells are all alike, and so are chillers. Those that run share the work equally.
@@ -57,7 +58,7 @@ Rounding as `--step` was asked for would sometimes break a rule below. The rule 
   fewer machines.
 - A weather file that names a used column twice is refused. Other columns may share a name.
 - A carriage return inside a quoted cell counts as a line break, even with no line feed after it.
-- A blank `heat_load_kw` or `hours` is refused, but a row whose cells are all blank is skipped.
+- A quoted cell can be blank, as `" "` is. One with a no-break space isn't.
 - `hours`, `--fixed` and `--step` are judged by their value, so 1.500 hours, `--fixed 27.00` and
   `--step 0.50` are accepted.
 - The header decides whether `Load` and `Time` are shown, even if there are no rows.

@@ -123,9 +123,12 @@ if you like, these:
 | `heat_load_kw` | The building's heat in that row | The plant's |
 | `hours` | The time that the row stands for, from 0 to 1,000,000, with at most two decimals | 1 |
 
-A blank load or time is refused. With loads, the note on the towers alone is given for the lightest
-and the heaviest. Other columns are ignored. On four cores, a year of hourly weather takes a second
-or two for the example plant, and ten seconds for one with 50 cells, whatever the options.
+With loads, the note on the towers alone is given for the lightest and the heaviest. Other columns
+are ignored. On four cores, a year of hourly weather takes a second or two for the example plant, and
+ten seconds for one with 50 cells, whatever the options.
+
+A row whose cells are all empty, or hold only spaces and tabs, is skipped, above or below the header.
+Line numbers in messages still count it. In any other row, a blank load or time is refused.
 
 A heading that's nearly `heat_load_kw` or `hours` is refused, even if the right one is there too.
 *Nearly* means that it has the same letters A to Z and digits, in either case, as `Heat Load (kW)`

@@ -44,8 +44,8 @@ pub MisspelledHeading is Shown {
 }
 
 // Other columns are ignored, so they may share a name.
-pub fn from_csv(source: Str) -> WeatherFile {
-  check_one_row_per_line(source)
+pub fn from_csv(contents: Str) -> WeatherFile {
+  source = one_row_per_line(contents)
 
   var header = csv.reader(source, ',')
   _ = header.next()
@@ -67,16 +67,23 @@ pub fn from_csv(source: Str) -> WeatherFile {
   WeatherFile { rows, has_loads, has_hours: names.has("hours") }
 }
 
-// CSV lets a quoted cell run over several lines, but then two ditto marks would swallow a row.
-// Other faults in a line are left for `decode` to report.
-fn check_one_row_per_line(source: Str) {
-  var reader = csv.line_reader_with(csv.Options { max_row_bytes: source.size + 1 })
-  for line in source.split('\n') {
+// Returns the same lines, with each blank row emptied, so that `decode` skips it but counts its
+// line. CSV lets a quoted cell run over several lines. That's refused, since two ditto marks would
+// swallow a row. Any other fault is left for `decode` to report.
+fn one_row_per_line(contents: Str) -> Text {
+  var reader = csv.line_reader_with(csv.Options { max_row_bytes: contents.size + 1 })
+  var lines = List<Str>()
+  for line in contents.split('\n') {
     is_row = reader.add_line("{line}\n") is :row
     if reader.is_mid_row() or (is_row and reader.row.any(cell => cell.has('\r'))) {
       fail csv.ParseError { line: reader.line, kind: :unclosed_quote }
     }
+
+    is_blank = is_row and reader.row.all(cell => cell.trim_chars(spaces_and_tabs).is_empty())
+    lines.push(if is_blank { "" } else { line })
   }
+
+  lines.join("\n")
 }
 
 // The column that a heading was meant to name, or none if it's either right or not even close.
