@@ -216,7 +216,9 @@ every plant:
 - The towers are said to be able to work alone only if some plan works with the chillers off.
 
 *Merkel's test* asks whether the towers can cool the water at least as far as a plan needs. It isn't
-proved that they cool it no further, so the plant may need a bypass to keep to `min_water_c`.
+proved that they cool it no further. But a row's setpoint is proved to be marked `!` exactly when the
+test for a bypass holds for the plan that it shows, at its own load and wet bulb. That test itself,
+and the note, are only tested.
 
 That nothing better was missed is proved only against *rivals*. A rival is any plan that works, and
 would still work if its fans ran for longer, or ran faster without resting. If it has chillers on,
@@ -235,6 +237,8 @@ their number is one that draws least power at its setpoint.
 
 These are proved of the comparison and the totals, before they're rounded for printing:
 
+- No comparison is made with a `--fixed` above the chillers' warmest curve. That the others are
+  accepted is only tested.
 - Without `--step`, each row shows its best plan. With it, each shows its rounded plan, unless it's
   `Left fixed`.
 - A rounded plan is at a multiple of the step, or else is the best plan, unrounded. Its chillers are on
@@ -265,12 +269,14 @@ The proofs stop there, and the rest is only tested:
 - **Water use.** It's within 0.5% of the plain model's, and it's compared with Poppe's method.
 - **The rest of the totals:** the towers' hours alone, the split between fans and chillers, the water
   and the rounding. So is the choice of loads for the notes on the towers alone.
-- **Reading the files, refusing fractions, printing the table and its notes, and the exit codes.**
+- **Reading the files, refusing fractions, printing the table and its notes, and the exit codes.** On
+  generated weather files, each line gives one row or a refusal, blank rows change nothing, and no
+  nearly right heading is ignored.
 
 The plain model shares no code with the program. On chosen and generated plants, from frost to
 desert heat and up to 5,000 m, it's asked whether each printed plan works and uses the least power,
-and whether `NONE`, `could`, the limit and the fixed and rounded plans' setpoints and power are true,
-all to within 0.3% of the air flow.
+and whether `NONE`, `could`, `!`, the limit and the fixed and rounded plans' setpoints and power are
+true, all to within 0.3% of the air flow.
 
 Overflow and indexes are checked as the program runs, and it isn't proved that those checks never
 stop it. A setpoint or a fan speed between the steps may use less power: a fifth less in one case, with

@@ -64,6 +64,14 @@ pub type Report {
     }
   }
 
+  // A bypass is called for just when the plan that's shown needs one, at its row's own load.
+  claim every row in @rows {
+    if row.answer?.shown is some(shown) {
+      duty = shown.plan.required_duty(row.loaded(@plant))
+      shown.needs_bypass == @plant.bank.needs_bypass(duty, row.wet_bulb, shown.plan.towers)
+    }
+  }
+
   // Nobody is advised to use more energy than they do already.
   claim @rows.sum(row => row.saving(@plant)) >= 0
 
@@ -349,6 +357,8 @@ fn Report.cells(self, row: Row) -> List<Text> {
 }
 
 fn Answer.cells(self, plant: Plant, wet_bulb: Celsius) -> List<Text> {
+  claim result[0].starts_with("!") == @shown.needs_bypass
+
   shown = @shown.plan
   bypass_mark = if @shown.needs_bypass { "!" } else { "" }
   slowest_mark = if @has_slowest_fans(plant) { "*" } else { "" }
