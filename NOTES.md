@@ -1,13 +1,13 @@
 # Notes
 
 ## Open questions
-Rounding as `--step` was asked for would sometimes break a rule below. The rule is kept there.
-- What should a row show if no plan works at the nearest multiple? The example's 12.5 °C with the
-  chillers off would round to 13 °C, which doesn't cool the building (rules 2 to 4). For now it takes
-  the nearest multiple that works. If none does, it keeps its best plan, unrounded, and a note says
-  so (rule 6). Should it switch the chillers on or off instead, if that reaches a multiple?
-- May rounding make the total saving negative (rule 9)? For now it may not. Just where it would, the
-  rows that lose energy to their fixed plans show those plans instead, and a note says so.
+- Should `!` go by where the water settles? It goes by one pass of the plan's own hot water, as was
+  asked. But with no bypass, colder water comes back colder, so an unmarked row can settle well below
+  `min_water_c`. Take the example with `supply_c` 7, `return_c` 13 and `approach_c` 2, at -25 °C and
+  70%. These rows show 5.0 °C, with `*` but no `!`:
+  - At 1,450 kW, the water settles near 3.8 °C.
+  - At 310 kW, with `min_fan_percent` 5, it settles below 1 °C.
+  - At 80 kW, with `min_fan_percent` 2, it would freeze.
 
 ## Rules that must always hold
 1. A whole number of tower cells runs, and the required spare cells are always left idle.
@@ -24,7 +24,8 @@ Rounding as `--step` was asked for would sometimes break a rule below. The rule 
    fan power.
 8. Every rule about a plan holds at its row's own load. Fixed and rounded plans keep them all too,
    except for using the least power.
-9. The saving in total energy is never negative, and compares the same hours on both sides.
+9. The saving in total energy is never negative, even with rounding, and compares the same hours on
+   both sides.
 10. Every hour is counted exactly once, as met or as not met.
 11. A row's fans, power and water are those of the setpoint that it shows, and the totals add up the
     plans that are shown. Without `--step`, those are the best plans.
@@ -32,6 +33,7 @@ Rounding as `--step` was asked for would sometimes break a rule below. The rule 
 13. In an accepted weather file, every line below the header that isn't a blank row gives exactly one
     row of the table.
 14. Adding blank rows changes no report.
+15. Rounding never switches the chillers on or off.
 
 ## Other rules
 - Cells are all alike, and so are chillers. Those that run share the work equally.
