@@ -125,7 +125,7 @@ if you like, these:
 
 With loads, the note on the towers alone is given for the lightest and the heaviest. Other columns
 are ignored. On four cores, a year of hourly weather takes a second or two for the example plant, and
-ten seconds for one with 50 cells, whatever the options.
+from ten seconds to a minute for one with 50 cells, whatever the options.
 
 A row whose cells are all empty, or hold only spaces and tabs, is skipped, above or below the header.
 Line numbers in messages still count it. In any other row, a blank load or time is refused.
@@ -195,8 +195,9 @@ cooling its hot water to 0.1 °C below `min_water_c`, and that's above the wet b
 no plan or figure, and the `Fixed` columns never have it.
 
 Evaporation follows Merkel's theory too, and errs low. For the example plant, it's 3 to 6% below
-what Poppe's fuller method gives in air from 2 to 40 °C. In frost, where fog forms in the towers,
-it's about 18% below at -15 °C, and 30% below at -40 °C and 3,000 m.
+what Poppe's fuller method gives in the example's weather from 2 to 40 °C. It's further below where
+fog forms in the towers. In saturated air, that's 7% at 27 °C and 10% at 2 °C. In frost, it's about
+18% at -15 °C, and 30% at -40 °C and 3,000 m.
 
 ## What's proved, and what's tested
 

@@ -275,6 +275,8 @@ test "the printed evaporation falls short of Poppe's by a known share" {
     (40.0, 15.0, 101.325, 3.0),
     (9.0, 30.0, 101.325, 3.0),
     (2.0, 80.0, 101.325, 6.0),
+    (27.0, 100.0, 101.325, 7.0),
+    (2.0, 100.0, 101.325, 10.0),
     (-15.0, 70.0, 101.325, 18.0),
     (40.0, 15.0, 70.108, 3.0),  // at 3,000 m
     (-15.0, 70.0, 70.108, 16.0),
