@@ -192,7 +192,9 @@ to. There the fan power errs high.
 
 A plan *needs a bypass*, and is marked `!`, if its cells, at its fan speed, pass Merkel's test for
 cooling its hot water to 0.1 °C below `min_water_c`, and that's above the wet bulb. The mark changes
-no plan or figure, and the `Fixed` columns never have it.
+no plan or figure, and the `Fixed` columns never have it. It judges one pass through the towers. If
+nothing holds the setpoint, even an unmarked row's water can settle well below `min_water_c`, as
+NOTES.md shows.
 
 Evaporation follows Merkel's theory too, and errs low. For the example plant, it's 3 to 6% below
 what Poppe's fuller method gives in the example's weather from 2 to 40 °C. It's further below where

@@ -13,9 +13,10 @@ fn cells_for(plant: Plant, weather: Weather) -> List<Text> {
 
 // Checks the spec's rules on the text of a row.
 fn expect_sound_row(plant: Plant, weather: Weather) {
-  cells = cells_for(plant, weather)
+  var cells = cells_for(plant, weather)
   if cells[4] == "NONE" { return }
 
+  cells[4] = cells[4].trim_prefix("!")
   numbers = cells.map(cell => cell.to_float() else F64.nan())
   (wet_bulb, setpoint, evaporation, makeup) = (numbers[3], numbers[4], numbers[12], numbers[13])
   towers = plant.bank.towers
@@ -61,4 +62,11 @@ test "next to no water use isn't shown as minus zero" {
   plant = samples.plant_with(0.001, towers)
   weather = Weather { name: none, dry_bulb_c: F64(each(-70..10)), humidity_percent: 100.0 }
   expect cells_for(plant, weather)[12..14] == ["0.00", "0.00"]
+}
+
+test "a row that's marked for a bypass keeps the rules too" {
+  plant = samples.plant_with(1.0, Towers { ..samples.towers, min_fan_percent: 100 })
+  weather = Weather { name: none, dry_bulb_c: -70.0, humidity_percent: 0.0 }
+  expect cells_for(plant, weather)[4] == "!12.5"
+  expect_sound_row(plant, weather)
 }
