@@ -192,9 +192,12 @@ to. There the fan power errs high.
 
 A plan *needs a bypass*, and is marked `!`, if its cells, at its fan speed, pass Merkel's test for
 cooling its hot water to 0.1 °C below `min_water_c`, and that's above the wet bulb. The mark changes
-no plan or figure, and the `Fixed` columns never have it. It judges one pass through the towers. If
-nothing holds the setpoint, even an unmarked row's water can settle well below `min_water_c`, as
-NOTES.md shows.
+no plan or figure, and the `Fixed` columns never have it. It judges one pass through the towers.
+
+**A row without `!` can still freeze if nothing holds the setpoint,** because water that leaves
+colder comes back colder. Take the example plant with `supply_c` 7, `return_c` 13, `approach_c` 2
+and `min_fan_percent` 2. At -25 °C, 70% and a load of 80 kW, its row shows 5.0 °C with `*` and no `!`.
+But if those fans ran on with no bypass, the water would go on cooling until it froze.
 
 Evaporation follows Merkel's theory too, and errs low. For the example plant, it's 3 to 6% below
 what Poppe's fuller method gives in the example's weather from 2 to 40 °C. It's further below where
@@ -255,8 +258,9 @@ These are proved of the comparison and the totals, before they're rounded for pr
 - On both sides, total energy is each shown or fixed plan's whole watts times its hours, over the
   rows that are met.
 
-Merkel's test is allowed a part in a billion for rounding, and the hot water a billionth of a degree,
-as is the water that cycling fans make.
+A load may be exactly at any of the plant's limits. So Merkel's test is allowed a part in a billion
+for rounding, and the hot water a billionth of a degree, as is the water that cycling fans make.
+Power is compared in whole watts.
 
 The proofs stop there, and the rest is only tested:
 
