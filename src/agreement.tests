@@ -5,6 +5,7 @@ import ./generated
 import ./model { Choice, Model }
 import ./plan { ControllerStep, Tenths }
 import ./plant { Exchanger, Plant }
+import ./printout { Printout, Row }
 import ./report { Report }
 import ./samples
 import ./tower { Bank, Percent, Rating, Towers }
@@ -28,52 +29,19 @@ fn plant_of(plain: Model) -> Plant {
   Plant { load_kw: plain.load_kw, bank, chillers: plain.chillers, exchanger: plain.exchanger }
 }
 
-// The lines below the headings.
-fn printed_lines(plain: Model, weathers: [Weather]) -> List<Text> {
-  Report(plant_of(plain), WeatherFile { rows: weathers }).text().lines()[2..].map(line => "{line}")
+fn printout_of(report: Report) -> Printout { Printout("{report.text()}\n{report.totals_text()}") }
+
+fn best_plans(plain: Model, weathers: [Weather]) -> Printout {
+  printout_of(Report(plant_of(plain), WeatherFile { rows: weathers }))
 }
 
-// The words of a row that has no name.
-type Column =
-  | air
-  | humidity
-  | wet_bulb
-  | setpoint
-  | cells
-  | fans
-  | run
-  | chillers
-  | fan_kw
-  | chiller_kw
-  | total_kw
-  | evaporation
-  | makeup
-  | alone
-
-data Row { line: Text }
-
-fn Row.word(self, column: Column) -> Str {
-  @line.words().get(Int(column)) else panic("the row is too short")
-}
-
-fn Row.number(self, column: Column) -> F64 {
-  mark = if column == :setpoint { "!" } else { "*" }
-  @word(column).trim_prefix(mark).to_float() else panic("it isn't a number")
-}
-
-fn Row.has_bypass_mark(self) -> Bool { @word(:setpoint).starts_with("!") }
-
-fn Row.count(self, column: Column) -> Int {
-  @word(column).to_int() else panic("it isn't a whole number")
-}
-
-fn Row.choice(self) -> Choice {
+fn choice_in(row: Row) -> Choice {
   Choice {
-    setpoint: @number(:setpoint),
-    cells: @count(:cells),
-    fan_speed: (10.0 * @number(:fans)).round() / 1000.0,
-    run_percent: @count(:run),
-    chillers: if @word(:chillers) == "off" { 0 } else { @count(:chillers) },
+    setpoint: row.number(:setpoint),
+    cells: row.count(:cells),
+    fan_speed: (10.0 * row.number(:fans)).round() / 1000.0,
+    run_percent: row.count(:run),
+    chillers: if row.has_chillers() { row.count(:chillers) } else { 0 },
   }
 }
 
@@ -87,7 +55,7 @@ fn expect_true_row(plain: Model, weather: Weather, row: Row) {
   expect -0.005 < wet_bulb - plain.wet_bulb(weather) < 0.015
 
   least_kw = plain.least_power(wet_bulb, less_air)
-  if row.word(:setpoint) == "NONE" {
+  if not row.is_met() {
     expect least_kw == F64.infinity()
     for chillers in 0..=plain.chillers.count {
       expect not plain.can_meet_load_with(chillers, wet_bulb, less_air)
@@ -101,7 +69,7 @@ fn expect_true_row(plain: Model, weather: Weather, row: Row) {
 
 // Checks that the plan works, and that every column is true of it. Returns its power in kW.
 fn expect_true_plan(plain: Model, weather: Weather, row: Row) -> F64 {
-  (choice, wet_bulb) = (row.choice(), row.number(:wet_bulb))
+  (choice, wet_bulb) = (choice_in(row), row.number(:wet_bulb))
   expect plain.works(choice, wet_bulb, more_air)
   expect choice.setpoint > plain.wet_bulb(weather)
 
@@ -120,7 +88,7 @@ fn expect_true_plan(plain: Model, weather: Weather, row: Row) -> F64 {
   expect_true_water_use(plain, weather, row)
 
   is_slowest = row.number(:fans) == F64(plain.towers.min_fan_percent.units) / 10.0
-  expect row.word(:fans).starts_with("*") == is_slowest
+  expect row.has_slowest_mark() == is_slowest
 
   if row.has_bypass_mark() {
     expect plain.needs_bypass(choice, wet_bulb, more_air)
@@ -128,8 +96,8 @@ fn expect_true_plan(plain: Model, weather: Weather, row: Row) -> F64 {
     expect not plain.needs_bypass(choice, wet_bulb, less_air)
   }
 
-  expect (row.word(:alone) == "yes") == (choice.chillers == 0)
-  if row.word(:alone) == "no" {
+  expect (row.cell(:alone) == "yes") == (choice.chillers == 0)
+  if row.cell(:alone) == "no" {
     expect not plain.can_cool_alone(wet_bulb, less_air)
   } else {
     expect plain.can_cool_alone(wet_bulb, more_air)
@@ -140,7 +108,7 @@ fn expect_true_plan(plain: Model, weather: Weather, row: Row) -> F64 {
 
 // Both figures have to be within 0.5%, before they're rounded for printing.
 fn expect_true_water_use(plain: Model, weather: Weather, row: Row) {
-  evaporation = plain.evaporation(row.choice(), weather, row.number(:wet_bulb), more_air)
+  evaporation = plain.evaporation(choice_in(row), weather, row.number(:wet_bulb), more_air)
   expect (row.number(:evaporation) - evaporation).abs() <= 0.005 * evaporation + 0.005
 
   cycles = plain.towers.cycles_of_concentration
@@ -165,14 +133,14 @@ fn expect_true_limit(plain: Model, note: Str) -> F64? {
 
 // Returns the last word of each row, so that a test can show which answers it has reached.
 fn expect_true_report(plain: Model, weathers: [Weather]) -> Text {
-  lines = printed_lines(plain, weathers)
-  limit = expect_true_limit(plain, lines[weathers.size + 1])
+  printed = best_plans(plain, weathers)
+  limit = expect_true_limit(plain, printed.notes[0])
   var verdicts = List<Text>()
   for at, weather in weathers {
-    row = Row { line: lines[at] }
+    row = printed.rows[at]
     expect_true_row(plain, weather, row)
 
-    verdict = row.line.words().last() else panic("the row is empty")
+    verdict = if row.is_met() { row.cell(:alone) } else { row.cell(:setpoint) }
     is_within_limit = limit is some(highest) and row.number(:wet_bulb) <= highest
     expect (verdict is "yes" | "could") == is_within_limit
     verdicts.push(verdict)
@@ -283,34 +251,19 @@ test "the printed evaporation falls short of Poppe's by a known share" {
     (-40.0, 50.0, 70.108, 30.0),
   )
   (plain, weather) = (Model { ..example, pressure }, weather_of(dry_bulb, humidity))
-  row = Row { line: printed_lines(plain, [weather])[0] }
-  share = row.number(:evaporation) / plain.evaporation_by_poppe(row.choice(), weather)
+  row = best_plans(plain, [weather]).rows[0]
+  share = row.number(:evaporation) / plain.evaporation_by_poppe(choice_in(row), weather)
   expect (100.0 * (1.0 - share) - percent_short).abs() < 1.0
-}
-
-// A row with a load, hours and a fixed plan. `best` has the rest of its columns.
-data ComparedRow { best: Row, fixed_c: F64, fixed_kw: F64 }
-
-fn number(word: Str) -> F64 { word.to_float() else panic("it isn't a number") }
-
-fn ComparedRow.read(line: Str) -> ComparedRow {
-  words = line.words().list()
-  best = Row { line: "{words[..3].join(" ")} {words[5..].first_items(11).join(" ")}" }
-  if words[5] == "NONE" {
-    return ComparedRow { best, fixed_c: F64.nan(), fixed_kw: F64.nan() }
-  }
-
-  ComparedRow { best, fixed_c: number(words[16]), fixed_kw: number(words[17]) }
 }
 
 type Drift = as_best | held | warmer | colder
 
-fn expect_true_fixed_plan(plain: Model, fixed_tenths: Int, row: ComparedRow) -> Drift {
-  wet_bulb = row.best.number(:wet_bulb)
-  if row.best.word(:chillers) != "off" {
+fn expect_true_fixed_plan(plain: Model, fixed_tenths: Int, row: Row) -> Drift {
+  wet_bulb = row.number(:wet_bulb)
+  if row.has_chillers() {
     for at, setpoint in model.by_nearness(fixed_tenths) {
       most_kw = plain.least_power_at(setpoint, wet_bulb, less_air)
-      if setpoint != row.fixed_c {
+      if setpoint != row.number(:fixed_setpoint) {
         expect most_kw == F64.infinity()
         continue
       }
@@ -318,13 +271,14 @@ fn expect_true_fixed_plan(plain: Model, fixed_tenths: Int, row: ComparedRow) -> 
       // Power is printed to 0.1 kW, after up to ten cells and the chillers are rounded to watts.
       least_kw = plain.least_power_at(setpoint, wet_bulb, more_air)
       rounding = 0.0565 + 15e-6 * least_kw
-      expect least_kw - rounding <= row.fixed_kw <= most_kw + rounding
+      expect least_kw - rounding <= row.number(:fixed_kw) <= most_kw + rounding
       if at == 0 { return :held }
       return if setpoint > F64(fixed_tenths) / 10.0 { :warmer } else { :colder }
     }
   }
 
-  expect row.fixed_c == row.best.number(:setpoint) and row.fixed_kw == row.best.number(:total_kw)
+  expect row.number(:fixed_setpoint) == row.number(:setpoint)
+  expect row.number(:fixed_kw) == row.number(:total_kw)
   :as_best
 }
 
@@ -339,33 +293,30 @@ fn expect_true_comparison(seed: Int) -> List<Drift> {
   })
 
   file = WeatherFile { rows, has_loads: true, has_hours: true }
-  report = Report(plant_of(design), file, Tenths.units(fixed_tenths))
-  text = report.text()
+  printed = printout_of(Report(plant_of(design), file, Tenths.units(fixed_tenths)))
 
   var drifts = List<Drift>(), met: Hours = 0, not_met: Hours = 0, best_kwh = 0.0, fixed_kwh = 0.0
   for at, weather in rows {
     plain = Model { ..design, load_kw: weather.heat_load_kw else panic("every row has a load") }
-    row = ComparedRow.read(text.lines()[2 + at])
-    expect_true_row(plain, weather, row.best)
-    if row.best.word(:setpoint) == "NONE" {
+    row = printed.rows[at]
+    expect_true_row(plain, weather, row)
+    if not row.is_met() {
       not_met += weather.hours
       continue
     }
 
     drifts.push(expect_true_fixed_plan(plain, fixed_tenths, row))
     met += weather.hours
-    best_kwh += row.best.number(:total_kw) * F64(weather.hours)
-    fixed_kwh += row.fixed_kw * F64(weather.hours)
+    best_kwh += row.number(:total_kw) * F64(weather.hours)
+    fixed_kwh += row.number(:fixed_kw) * F64(weather.hours)
   }
 
-  totals_text = report.totals_text()
-  totals = totals_text.lines().map(line => line.words().list())
-  expect totals[1][2] == "{met}" and totals[2][3] == "{not_met}"
+  expect printed.total(:hours_met) == "{met}" and printed.total(:hours_not_met) == "{not_met}"
 
   rounding = 0.05 * F64(met) + 0.5
-  expect (number(totals[6][2]) - best_kwh).abs() <= rounding
-  expect (number(totals[6][3]) - fixed_kwh).abs() <= rounding
-  expect not totals[6][4].starts_with("-")
+  expect (printed.total_number(:total_kwh, :best) - best_kwh).abs() <= rounding
+  expect (printed.total_number(:total_kwh, :fixed) - fixed_kwh).abs() <= rounding
+  expect not printed.total(:total_kwh, :saved).starts_with("-")
   drifts
 }
 
@@ -390,14 +341,14 @@ fn expect_true_rounded_row(
   best: Row,
   row: Row,
 ) -> Rounding {
-  if best.word(:setpoint) == "NONE" {
-    expect row.word(:setpoint) == "NONE"
+  if not best.is_met() {
+    expect not row.is_met()
     return :not_met
   }
 
-  expect row.word(:alone) == best.word(:alone)
+  expect row.cell(:alone) == best.cell(:alone)
   power_kw = expect_true_plan(plain, weather, row)
-  has_chillers = best.word(:chillers) != "off"
+  has_chillers = best.has_chillers()
   for at, setpoint in model.multiples_near(best.number(:setpoint), step) {
     most_kw = plain.least_power_at(setpoint, row.number(:wet_bulb), less_air, has_chillers)
     if setpoint == row.number(:setpoint) {
@@ -408,7 +359,7 @@ fn expect_true_rounded_row(
     expect most_kw == F64.infinity()
   }
 
-  expect row.choice() == best.choice()
+  expect choice_in(row) == choice_in(best)
   :unrounded
 }
 
@@ -416,16 +367,16 @@ fn expect_true_rounding(seed: Int, step: ControllerStep) -> List<Rounding> {
   var rng = random.new(seed)
   plain = generated.any_plant(edit rng)
   rows = List.filled_by(3, _ => generated.any_weather(edit rng))
-  best_lines = printed_lines(plain, rows)
-  text = Report(plant_of(plain), WeatherFile { rows }, step: step).text()
+  best = best_plans(plain, rows)
+  rounded = printout_of(Report(plant_of(plain), WeatherFile { rows }, step: step))
 
   var roundings = List<Rounding>()
   for at, weather in rows {
-    (best, row) = (Row { line: best_lines[at] }, Row { line: text.lines()[2 + at] })
-    roundings.push(expect_true_rounded_row(plain, weather, F64(step), best, row))
+    rounding = expect_true_rounded_row(plain, weather, F64(step), best.rows[at], rounded.rows[at])
+    roundings.push(rounding)
   }
 
-  expect text.contains("Not rounded") == roundings.has(:unrounded)
+  expect rounded.notes.any(note => note.starts_with("Not rounded")) == roundings.has(:unrounded)
   roundings
 }
 
@@ -448,20 +399,21 @@ test "the total saving is never negative, even if the plant is held near its bes
   var rng = random.new(seed)
   plain = generated.any_plant(edit rng)
   weather = Weather { ..generated.any_weather(edit rng), hours: 1000 }
-  best = Row { line: printed_lines(plain, [weather])[0] }
-  if best.word(:setpoint) == "NONE" { return }
+  best = best_plans(plain, [weather]).rows[0]
+  if not best.is_met() { return }
 
   fixed_tenths = (10.0 * best.number(:setpoint)).to_int_clamped(4, 697) + rng.between(-3, 3)
-  file = WeatherFile { rows: [weather], has_loads: true, has_hours: true }
-  report = Report(plant_of(plain), file, Tenths.units(fixed_tenths), step: 1)
-  row = ComparedRow.read(report.text().lines()[2])
-  _ = expect_true_plan(plain, weather, row.best)
+  file = WeatherFile { rows: [weather], has_hours: true }
+  printed = printout_of(Report(plant_of(plain), file, Tenths.units(fixed_tenths), step: 1))
+  row = printed.rows[0]
+  _ = expect_true_plan(plain, weather, row)
 
-  totals_text = report.totals_text()
-  energy = totals_text.lines()[6].words().list()
-  expect (number(energy[2]) - 1000.0 * row.best.number(:total_kw)).abs() <= 50.5
-  expect (number(energy[3]) - 1000.0 * row.fixed_kw).abs() <= 50.5
-  expect number(energy[4]) == number(energy[3]) - number(energy[2]) and number(energy[4]) >= 0.0
+  best_kwh = printed.total_number(:total_kwh, :best)
+  fixed_kwh = printed.total_number(:total_kwh, :fixed)
+  saved_kwh = printed.total_number(:total_kwh, :saved)
+  expect (best_kwh - 1000.0 * row.number(:total_kw)).abs() <= 50.5
+  expect (fixed_kwh - 1000.0 * row.number(:fixed_kw)).abs() <= 50.5
+  expect saved_kwh == fixed_kwh - best_kwh and saved_kwh >= 0.0
 }
 
 // Light loads in the cold, with fans that can't go slowly. Returns whether each plan is marked.
@@ -475,21 +427,22 @@ fn expect_true_bypass_marks(seed: Int) -> List<Bool> {
     heat_load_kw: design.load_kw * F64(rng.between(10, 100)) / 100.0,
   })
 
-  file = WeatherFile { rows, has_loads: true, has_hours: true }
+  file = WeatherFile { rows, has_loads: true }
   step: ControllerStep? = if rng.chance(0.5) { 1 } else { none }
-  text = Report(plant_of(design), file, Tenths.units(rng.between(100, 400)), step).text()
+  printed = printout_of(Report(plant_of(design), file, Tenths.units(rng.between(100, 400)), step))
 
   var marks = List<Bool>()
   for at, weather in rows {
     plain = Model { ..design, load_kw: weather.heat_load_kw else panic("every row has a load") }
-    row = ComparedRow.read(text.lines()[2 + at]).best
-    if row.word(:setpoint) == "NONE" { continue }
+    row = printed.rows[at]
+    if not row.is_met() { continue }
 
     _ = expect_true_plan(plain, weather, row)
     marks.push(row.has_bypass_mark())
   }
 
-  expect text.count("\n! The fans would cool") == if marks.has(true) { 1 } else { 0 }
+  bypass_notes = printed.notes.count(note => note.starts_with("! The fans would cool"))
+  expect bypass_notes == if marks.has(true) { 1 } else { 0 }
   marks
 }
 

@@ -1,4 +1,5 @@
 import ./air { Elevation }
+import ./printout { Printout }
 import ./samples
 import ./tower { Bank, FanSpeed, FillExponent, Rating, Towers }
 import ./units { Amount }
@@ -6,25 +7,21 @@ import ./units { Amount }
 type Load = Int where 1 <= it <= 7000
 type Spares = Int where 0 <= it <= 3
 
-fn cells_for(plant: Plant, weather: Weather) -> List<Text> {
-  report = Report(plant, WeatherFile { rows: [weather] })
-  report.cells(report.rows[0])
+fn printed_row(plant: Plant, weather: Weather) -> printout.Row {
+  Printout(Report(plant, WeatherFile { rows: [weather] }).text()).rows[0]
 }
 
 // Checks the spec's rules on the text of a row.
 fn expect_sound_row(plant: Plant, weather: Weather) {
-  var cells = cells_for(plant, weather)
-  if cells[4] == "NONE" { return }
+  row = printed_row(plant, weather)
+  if not row.is_met() { return }
 
-  cells[4] = cells[4].trim_prefix("!")
-  numbers = cells.map(cell => cell.to_float() else F64.nan())
-  (wet_bulb, setpoint, evaporation, makeup) = (numbers[3], numbers[4], numbers[12], numbers[13])
   towers = plant.bank.towers
-  expect cells[5].to_int() is some(running) and 1 <= running <= towers.cells - towers.spare_cells
-  expect setpoint > wet_bulb
-  expect (cells[8] == "off") == (setpoint <= 12.5)
-  expect (cells[8] == "off") == (cells[14] == "yes")
-  expect 0.0 <= evaporation <= makeup < F64.infinity()
+  expect 1 <= row.count(:cells) <= towers.cells - towers.spare_cells
+  expect row.number(:setpoint) > row.number(:wet_bulb)
+  expect row.has_chillers() == (row.number(:setpoint) > 12.5)
+  expect row.has_chillers() == (row.cell(:alone) != "yes")
+  expect 0.0 <= row.number(:evaporation) <= row.number(:makeup) < F64.infinity()
 }
 
 test "what's printed keeps the rules, in any weather and at any load" (
@@ -53,7 +50,7 @@ test "what's printed keeps the rules, however odd the towers" (
 test "air that's just below freezing isn't shown as minus zero" {
   plant = samples.plant_with()
   weather = Weather { name: none, dry_bulb_c: -0.01, humidity_percent: 100.0 }
-  expect cells_for(plant, weather)[1] == "0.0"
+  expect printed_row(plant, weather).cell(:air) == "0.0"
 }
 
 test "next to no water use isn't shown as minus zero" {
@@ -61,12 +58,13 @@ test "next to no water use isn't shown as minus zero" {
   towers = Towers { ..samples.towers, water_l_s: 1e9, cell_rating, drift_percent: 0.0 }
   plant = samples.plant_with(0.001, towers)
   weather = Weather { name: none, dry_bulb_c: F64(each(-70..10)), humidity_percent: 100.0 }
-  expect cells_for(plant, weather)[12..14] == ["0.00", "0.00"]
+  row = printed_row(plant, weather)
+  expect row.cell(:evaporation) == "0.00" and row.cell(:makeup) == "0.00"
 }
 
 test "a row that's marked for a bypass keeps the rules too" {
   plant = samples.plant_with(1.0, Towers { ..samples.towers, min_fan_percent: 100 })
   weather = Weather { name: none, dry_bulb_c: -70.0, humidity_percent: 0.0 }
-  expect cells_for(plant, weather)[4] == "!12.5"
+  expect printed_row(plant, weather).cell(:setpoint) == "!12.5"
   expect_sound_row(plant, weather)
 }
