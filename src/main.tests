@@ -1,24 +1,31 @@
 // These tests run the real main on a simulated machine.
-import server/scenarios { CommandResult, run_command, write_file }
+import server/scenarios { CommandResult }
 import ./units { Celsius }
 
 const example_plant: Str = embed "../example/plant.json"
 const example_weather: Str = embed "../example/weather.csv"
+const example_year: Str = embed "../example/year.csv"
 const example_output: Str = embed "../test/example.out"
 
-fn with_example(scene: fn()) {
-  scenarios.run(
-    main,
-    autostart: false,
-    files: [("plant", example_plant), ("weather", example_weather)],
-    scene,
-  )
+// Runs a command line on a new machine, which has just the files "plant" and "weather".
+fn run_on_files(arguments: Str, weather: Str, plant: Str = example_plant) -> CommandResult {
+  var ran = CommandResult {}
+  scenarios.run(main, autostart: false, files: [("plant", plant), ("weather", weather)], () => {
+    ran = scenarios.run_command(arguments)
+  })
+
+  ran
 }
 
-fn run_on(plant_json: Str, weather_rows: Str) -> CommandResult {
-  write_file("plant", plant_json)
-  write_file("weather", "name,dry_bulb_c,humidity_percent\n{weather_rows}")
-  run_command("plant weather")
+// Each row has a name, a dry bulb and a humidity, and then any other `columns`.
+fn run_with(
+  rows: Str,
+  options: Str = "",
+  columns: Str = "",
+  plant: Str = example_plant,
+) -> CommandResult {
+  header = "name,dry_bulb_c,humidity_percent,{columns}".trim_suffix(",")
+  run_on_files("{options} plant weather", "{header}\n{rows}", plant)
 }
 
 // The lines below the headings, without their padding.
@@ -26,93 +33,81 @@ fn body(ran: CommandResult) -> List<Text> {
   ran.stdout.lines()[2..].map(line => line.words().list().join(" "))
 }
 
+fn printed(lines: Str, exit_code: u8 = 0) -> CommandResult {
+  CommandResult { exit_code, stdout: "{lines}\n" }
+}
+
 fn refusal(message: Str) -> CommandResult {
   CommandResult { exit_code: 2, stderr: "tower-setpoint: {message}\n" }
 }
 
 test "the example" with scenarios {
-  with_example(() => {
-    expect run_command("plant weather") == CommandResult { stdout: example_output }
-  })
+  expect run_on_files("plant weather", example_weather) == CommandResult { stdout: example_output }
 }
 
 test "weather that the plant can't cope with is marked, and the rest is still planned"
     with scenarios {
-  with_example(() => {
-    ran = run_on(example_plant, "Steam,35,100\nWinter,2,80\n")
-    expect ran.exit_code == 1
-    expect body(ran) == [
-      "Steam 35.0 100 35.00 NONE",
-      "Winter 2.0 80 0.76 12.5 4 72.0 100 off 36.2 0.0 36.2 3.33 4.44 yes",
-      "",
-      "The towers can cool the building alone at wet bulbs up to 4.57 °C.",
-      "NONE: No setpoint meets the load within the plant's limits, in 1 kind of weather.",
-    ]
-  })
+  ran = run_with("Steam,35,100\nWinter,2,80\n")
+  expect ran.exit_code == 1
+  expect body(ran) == [
+    "Steam 35.0 100 35.00 NONE",
+    "Winter 2.0 80 0.76 12.5 4 72.0 100 off 36.2 0.0 36.2 3.33 4.44 yes",
+    "",
+    "The towers can cool the building alone at wet bulbs up to 4.57 °C.",
+    "NONE: No setpoint meets the load within the plant's limits, in 1 kind of weather.",
+  ]
 }
 
 test "dense air lets the towers work alone on a cool day, and light air fails a steamy one"
     with scenarios {
-  with_example(() => {
-    ran = run_on(example_plant, "Cool,6,72\nSteamy,36,82\n")
-    expect ran.exit_code == 1
-    expect body(ran)[..2] == [
-      "Cool 6.0 72 3.92 12.5 4 93.6 100 off 78.5 0.0 78.5 3.67 4.89 yes",
-      "Steamy 36.0 82 33.11 NONE",
-    ]
-  })
+  ran = run_with("Cool,6,72\nSteamy,36,82\n")
+  expect ran.exit_code == 1
+  expect body(ran)[..2] == [
+    "Cool 6.0 72 3.92 12.5 4 93.6 100 off 78.5 0.0 78.5 3.67 4.89 yes",
+    "Steamy 36.0 82 33.11 NONE",
+  ]
 }
 
 test "the air's density goes with both the site's height and the weather" with scenarios {
-  plant_json = example_plant.replace(`"elevation_m": 0`, `"elevation_m": 1600`)
-  with_example(() => {
-    expect body(run_on(plant_json, "Winter,2,80\nDry heat,40,15\n")) == [
-      "Winter 2.0 80 0.62 12.5 4 75.1 100 off 33.8 0.0 33.8 3.60 4.80 yes",
-      "Dry heat 40.0 15 19.17 24.5 4 85.2 100 3 45.9 443.8 489.7 8.28 11.04 no",
-      "",
-      "The towers can cool the building alone at wet bulbs up to 4.15 °C.",
-    ]
-  })
+  plant = example_plant.replace(`"elevation_m": 0`, `"elevation_m": 1600`)
+  expect body(run_with("Winter,2,80\nDry heat,40,15\n", plant: plant)) == [
+    "Winter 2.0 80 0.62 12.5 4 75.1 100 off 33.8 0.0 33.8 3.60 4.80 yes",
+    "Dry heat 40.0 15 19.17 24.5 4 85.2 100 3 45.9 443.8 489.7 8.28 11.04 no",
+    "",
+    "The towers can cool the building alone at wet bulbs up to 4.15 °C.",
+  ]
 }
 
 test "even the driest air has the density of saturated air at its wet bulb" with scenarios {
-  with_example(() => {
-    expect body(run_on(example_plant, "Bone dry,40,0\nDesert,40,1\n"))[..2] == [
-      "Bone dry 40.0 0 14.55 21.6 4 79.0 100 3 45.3 381.5 426.8 8.93 11.91 no",
-      "Desert 40.0 1 14.97 21.9 4 79.0 100 3 45.2 387.7 432.9 8.88 11.84 no",
-    ]
-  })
+  expect body(run_with("Bone dry,40,0\nDesert,40,1\n"))[..2] == [
+    "Bone dry 40.0 0 14.55 21.6 4 79.0 100 3 45.3 381.5 426.8 8.93 11.91 no",
+    "Desert 40.0 1 14.97 21.9 4 79.0 100 3 45.2 387.7 432.9 8.88 11.84 no",
+  ]
 }
 
 test "three cells at their rating are shown at full speed and their rated power" with scenarios {
-  plant_json = example_plant
+  plant = example_plant
     .replace("4000", "4144.14")
     .replace(`"cells": 5`, `"cells": 4`)
     .replace(`"water_l_s": 200`, `"water_l_s": 180`)
     .replace(`14, "return_c": 20`, `31, "return_c": 37`)
-  with_example(() => {
-    expect body(run_on(plant_json, "Rated,25.5,100\n")) == [
-      "Rated 25.5 100 25.50 29.5 3 100.0 100 off 66.0 0.0 66.0 4.63 6.18 yes",
-      "",
-      "The towers can cool the building alone at wet bulbs up to 25.50 °C.",
-    ]
-  })
+  expect body(run_with("Rated,25.5,100\n", plant: plant)) == [
+    "Rated 25.5 100 25.50 29.5 3 100.0 100 off 66.0 0.0 66.0 4.63 6.18 yes",
+    "",
+    "The towers can cool the building alone at wet bulbs up to 25.50 °C.",
+  ]
 }
 
 test "weather with no name counts toward the exit code too" with scenarios {
-  with_example(() => {
-    ran = run_on(example_plant, ",35,99.6\n")
-    expect ran.exit_code == 1
-    expect body(ran)[0] == "35.0 100 34.94 NONE"
-  })
+  ran = run_with(",35,99.6\n")
+  expect ran.exit_code == 1
+  expect body(ran)[0] == "35.0 100 34.94 NONE"
 }
 
 test "fans that can go no slower are marked" with scenarios {
-  with_example(() => {
-    lines = body(run_on(example_plant.replace("4000", "500"), "Frost,-15,70\n"))
-    expect lines[0].starts_with("Frost -15.0 70 -15.72 12.5 3 *20.0 32 off 0.2 0.0 0.2 ")
-    expect lines[3].starts_with("* The fans are at their slowest.")
-  })
+  lines = body(run_with("Frost,-15,70\n", plant: example_plant.replace("4000", "500")))
+  expect lines[0].starts_with("Frost -15.0 70 -15.72 12.5 3 *20.0 32 off 0.2 0.0 0.2 ")
+  expect lines[3].starts_with("* The fans are at their slowest.")
 }
 
 fn example_with(load_kw: Int, tower_fields: Str) -> Text {
@@ -120,68 +115,59 @@ fn example_with(load_kw: Int, tower_fields: Str) -> Text {
 }
 
 test "single-speed fans cycle, and draw power only while they run" with scenarios {
-  plant_json = example_with(500, `"min_fan_percent": 100`)
-  with_example(() => {
-    expect body(run_on(plant_json, "Hard frost,-15,70\nMild,15,60\nSummer,27,50\n")) == [
-      "Hard frost -15.0 70 -15.72 12.5 3 *100.0 9 off 7.0 0.0 7.0 0.30 0.40 yes",
-      "Mild 15.0 60 10.82 12.5 3 *100.0 83 off 58.0 0.0 58.0 1.03 1.38 yes",
-      "Summer 27.0 50 19.53 24.3 3 *100.0 29 1 19.6 73.3 92.9 0.96 1.28 no",
-      "",
-      "The towers can cool the building alone at wet bulbs up to 11.57 °C.",
-      "* The fans are at their slowest. Cycle them, or bypass, to hold the setpoint.",
-    ]
-  })
+  plant = example_with(500, `"min_fan_percent": 100`)
+  expect body(run_with("Hard frost,-15,70\nMild,15,60\nSummer,27,50\n", plant: plant)) == [
+    "Hard frost -15.0 70 -15.72 12.5 3 *100.0 9 off 7.0 0.0 7.0 0.30 0.40 yes",
+    "Mild 15.0 60 10.82 12.5 3 *100.0 83 off 58.0 0.0 58.0 1.03 1.38 yes",
+    "Summer 27.0 50 19.53 24.3 3 *100.0 29 1 19.6 73.3 92.9 0.96 1.28 no",
+    "",
+    "The towers can cool the building alone at wet bulbs up to 11.57 °C.",
+    "* The fans are at their slowest. Cycle them, or bypass, to hold the setpoint.",
+  ]
 }
 
 test "fans cycle only at their slowest speed" with scenarios {
-  plant_json = example_with(1500, `"min_fan_percent": 40`)
-  with_example(() => {
-    expect body(run_on(plant_json, "Hard frost,-15,70\nWinter,2,80\nSummer,27,50\n")) == [
-      "Hard frost -15.0 70 -15.72 12.5 3 *40.0 49 off 2.4 0.0 2.4 0.94 1.25 yes",
-      "Winter 2.0 80 0.76 12.5 3 *40.0 94 off 4.4 0.0 4.4 1.23 1.64 yes",
-      "Summer 27.0 50 19.53 23.7 4 47.7 100 1 9.8 159.6 169.4 2.59 3.46 no",
-      "",
-      "The towers can cool the building alone at wet bulbs up to 9.65 °C.",
-      "* The fans are at their slowest. Cycle them, or bypass, to hold the setpoint.",
-    ]
-  })
+  plant = example_with(1500, `"min_fan_percent": 40`)
+  expect body(run_with("Hard frost,-15,70\nWinter,2,80\nSummer,27,50\n", plant: plant)) == [
+    "Hard frost -15.0 70 -15.72 12.5 3 *40.0 49 off 2.4 0.0 2.4 0.94 1.25 yes",
+    "Winter 2.0 80 0.76 12.5 3 *40.0 94 off 4.4 0.0 4.4 1.23 1.64 yes",
+    "Summer 27.0 50 19.53 23.7 4 47.7 100 1 9.8 159.6 169.4 2.59 3.46 no",
+    "",
+    "The towers can cool the building alone at wet bulbs up to 9.65 °C.",
+    "* The fans are at their slowest. Cycle them, or bypass, to hold the setpoint.",
+  ]
 }
 
 test "fans run for longer if a shorter run would take the water below its limit" with scenarios {
-  plant_json = example_with(1500, `"min_fan_percent": 100, "min_water_c": 11`)
-  with_example(() => {
-    expect body(run_on(plant_json, "Hard frost,-15,70\nCool,6,72\n")) == [
-      "Hard frost -15.0 70 -15.72 !12.5 3 *100.0 55 off 42.6 0.0 42.6 0.92 1.23 yes",
-      "Cool 6.0 72 3.92 12.5 3 *100.0 59 off 42.4 0.0 42.4 1.39 1.85 yes",
-      "",
-      "The towers can cool the building alone at wet bulbs up to 9.65 °C.",
-      "* The fans are at their slowest. Cycle them, or bypass, to hold the setpoint.",
-      "! The fans would cool the water below min_water_c. Use a bypass, even if they cycle.",
-    ]
-  })
+  plant = example_with(1500, `"min_fan_percent": 100, "min_water_c": 11`)
+  expect body(run_with("Hard frost,-15,70\nCool,6,72\n", plant: plant)) == [
+    "Hard frost -15.0 70 -15.72 !12.5 3 *100.0 55 off 42.6 0.0 42.6 0.92 1.23 yes",
+    "Cool 6.0 72 3.92 12.5 3 *100.0 59 off 42.4 0.0 42.4 1.39 1.85 yes",
+    "",
+    "The towers can cool the building alone at wet bulbs up to 9.65 °C.",
+    "* The fans are at their slowest. Cycle them, or bypass, to hold the setpoint.",
+    "! The fans would cool the water below min_water_c. Use a bypass, even if they cycle.",
+  ]
 }
 
 test "it says when the towers could work alone, but had better not" with scenarios {
-  with_example(() => {
-    lines = body(run_on(example_plant.replace(`"fan_kw": 22`, `"fan_kw": 500`), "Fog,3,100\n"))
-    expect lines[0].ends_with(" could") and not lines[0].contains(" off ")
-    expect lines[3].starts_with("could: ")
-  })
+  lines =
+    body(run_with("Fog,3,100\n", plant: example_plant.replace(`"fan_kw": 22`, `"fan_kw": 500`)))
+  expect lines[0].ends_with(" could") and not lines[0].contains(" off ")
+  expect lines[3].starts_with("could: ")
 }
 
 test "a mix of weather gets every note that it needs, and fails if any isn't met" with scenarios {
-  plant_json = example_plant
+  plant = example_plant
     .replace(`"fan_kw": 22`, `"fan_kw": 500`)
     .replace(`"cells": 5`, `"cells": 5, "min_fan_percent": 45`)
-  with_example(() => {
-    ran = run_on(plant_json, "Frost,-40,70\nSteam,35,100\nFog,3,100\nSauna,50,90\nMuggy,34,70\n")
-    expect ran.exit_code == 1
-    expect body(ran)[7..] == [
-      "could: The towers could do it alone, but running chillers takes less power.",
-      "* The fans are at their slowest. Cycle them, or bypass, to hold the setpoint.",
-      "NONE: No setpoint meets the load within the plant's limits, in 2 kinds of weather.",
-    ]
-  })
+  ran = run_with("Frost,-40,70\nSteam,35,100\nFog,3,100\nSauna,50,90\nMuggy,34,70\n", plant: plant)
+  expect ran.exit_code == 1
+  expect body(ran)[7..] == [
+    "could: The towers could do it alone, but running chillers takes less power.",
+    "* The fans are at their slowest. Cycle them, or bypass, to hold the setpoint.",
+    "NONE: No setpoint meets the load within the plant's limits, in 2 kinds of weather.",
+  ]
 }
 
 test "it says if the towers can never work alone" with scenarios {
@@ -192,63 +178,53 @@ test "it says if the towers can never work alone" with scenarios {
       "The towers can't cool the building alone in any weather.",
     ),
   )
-  plant_json =
-    example_plant.replace(`{ "supply_c": 14, "return_c": 20, "approach_c": 1.5 }`, exchanger)
-  with_example(() => { expect body(run_on(plant_json, "")) == ["", note] })
+  plant = example_plant.replace(`{ "supply_c": 14, "return_c": 20, "approach_c": 1.5 }`, exchanger)
+  expect body(run_with("", plant: plant)) == ["", note]
 }
 
 test "the towers work alone if the only setpoint for that is between two tenths" with scenarios {
   // The building needs 45 °F, the exchanger takes 5 °F, and the towers may go down to 40 °F.
-  plant_json = example_plant
+  plant = example_plant
     .replace(`"supply_c": 14`, `"supply_c": 7.22`)
     .replace(`"approach_c": 1.5`, `"approach_c": 2.78`)
     .replace(`"cells": 5`, `"cells": 5, "min_water_c": 4.44`)
-  with_example(() => {
-    lines = body(run_on(plant_json, "Frost,-15,70\n"))
-    expect lines[0].starts_with("Frost -15.0 70 -15.72 4.44 ") and lines[0].ends_with(" yes")
-    expect lines[2].starts_with("The towers can cool the building alone")
-  })
+  lines = body(run_with("Frost,-15,70\n", plant: plant))
+  expect lines[0].starts_with("Frost -15.0 70 -15.72 4.44 ") and lines[0].ends_with(" yes")
+  expect lines[2].starts_with("The towers can cool the building alone")
 }
 
 test "the load is met if the only setpoints for that are between two tenths" with scenarios {
   // The chillers take water up to 91 °F, and in this air the towers can't get it down to 32.7 °C.
-  plant_json = example_plant.replace(`"condenser_water_c": 35`, `"condenser_water_c": 32.78`)
-  with_example(() => {
-    ran = run_on(plant_json, "Monsoon,30.36,100\n")
-    expect ran.exit_code == 0
-    expect body(ran)[0].starts_with("Monsoon 30.4 100 30.36 32.7")
-  })
+  plant = example_plant.replace(`"condenser_water_c": 35`, `"condenser_water_c": 32.78`)
+  ran = run_with("Monsoon,30.36,100\n", plant: plant)
+  expect ran.exit_code == 0
+  expect body(ran)[0].starts_with("Monsoon 30.4 100 30.36 32.7")
 }
 
 test "the towers work alone if the exchanger is sized for exactly their flow" with scenarios {
   // The load warms 220 L/s by 5.6 °C, just as much as the building's water cools.
-  plant_json = example_plant
+  plant = example_plant
     .replace("4000", "5157.152")
     .replace(`"water_l_s": 200`, `"water_l_s": 220`)
     .replace(`14, "return_c": 20, "approach_c": 1.5`, `6.1, "return_c": 11.7, "approach_c": 1.1`)
-  with_example(() => {
-    row = body(run_on(plant_json, "Frost,-30,70\n"))[0]
-    expect row.starts_with("Frost -30.0 70 -30.22 5.0 ") and row.ends_with(" yes")
-  })
+  row = body(run_with("Frost,-30,70\n", plant: plant))[0]
+  expect row.starts_with("Frost -30.0 70 -30.22 5.0 ") and row.ends_with(" yes")
 }
 
 test "bad input is refused, with the name of its file" with scenarios {
-  with_example(() => {
-    expect run_command("plant").exit_code == 2
-    expect run_command("plant missing") == refusal("missing: no such file or folder")
-    expect run_on(example_plant, "Fahrenheit,95,50\n")
-      == refusal("weather: dry_bulb_c: must be from -70 to 60, on line 2")
-    expect run_on(example_plant.replace(`"air_m3_s": 42`, `"air_m3_s": 4.2`), "")
-      == refusal("plant: a cell's rated air flow is too small to carry its rated heat")
-  })
+  expect run_on_files("plant", example_weather).exit_code == 2
+  expect run_on_files("plant missing", example_weather)
+    == refusal("missing: no such file or folder")
+  expect run_with("Fahrenheit,95,50\n")
+    == refusal("weather: dry_bulb_c: must be from -70 to 60, on line 2")
+  expect run_with("", plant: example_plant.replace(`"air_m3_s": 42`, `"air_m3_s": 4.2`))
+    == refusal("plant: a cell's rated air flow is too small to carry its rated heat")
 }
 
 test "one humidity that's a fraction is enough to print no table" with scenarios {
   complaint = "looks like a fraction, but must be a percent, such as 60 for 0.6"
-  with_example(() => {
-    expect run_on(example_plant, "Summer,27,50\nMild,15,0.6\n")
-      == refusal("weather: humidity_percent: {complaint}, on line 3")
-  })
+  expect run_with("Summer,27,50\nMild,15,0.6\n")
+    == refusal("weather: humidity_percent: {complaint}, on line 3")
 }
 
 test "a damaged plant file is refused or planned for, with no panic" (
@@ -261,22 +237,6 @@ test "a damaged plant file is refused or planned for, with no panic" (
   damaged = Plant.from_json(source) catch _ { return }
   weathers = weather.from_csv("dry_bulb_c,humidity_percent\n20,50\n")
   expect Report(damaged, weathers).text().contains("The towers can")
-}
-
-// `columns` are those that follow the humidity.
-fn run_with(
-  options: Str,
-  columns: Str,
-  rows: Str,
-  plant_json: Str = example_plant,
-) -> CommandResult {
-  write_file("plant", plant_json)
-  write_file("weather", "name,dry_bulb_c,humidity_percent{columns}\n{rows}")
-  run_command("{options} plant weather")
-}
-
-fn printed(lines: Str, exit_code: u8 = 0) -> CommandResult {
-  CommandResult { exit_code, stdout: "{lines}\n" }
 }
 
 const no_exchanger: Text =
@@ -294,42 +254,35 @@ test "each row is planned at its own load" with scenarios {
     At 4000.0 kW, the towers can cool the building alone at wet bulbs up to 4.57 °C.
     """
   rows = "Night,9,70,2000\nDay,9,70,4000\nWeekend,27,50,1500\n"
-  with_example(() => {
-    expect run_with("", ",heat_load_kw", rows) == printed(expected)
-  })
+  expect run_with(rows, columns: "heat_load_kw") == printed(expected)
 }
 
 test "equal loads get one note on the towers alone, and a load that isn't met gets one too"
     with scenarios {
   light = "At 1500.0 kW, the towers can cool the building alone at wet bulbs up to 9.65 °C."
-  with_example(() => {
-    expect body(run_with("", ",heat_load_kw", "A,27,50,1500\nB,27,50,1500.0\n"))[3..] == [light]
+  expect body(run_with("A,27,50,1500\nB,27,50,1500.0\n", columns: "heat_load_kw"))[3..] == [light]
 
-    lines = body(run_with("", ",heat_load_kw", "A,27,50,20000\nB,27,50,1500\n"))
-    expect lines[0] == "A 27.0 50 19.53 20000.0 NONE"
-    expect lines[3..5]
-      == [light, "At 20000.0 kW, the towers can't cool the building alone in any weather."]
-  })
+  lines = body(run_with("A,27,50,20000\nB,27,50,1500\n", columns: "heat_load_kw"))
+  expect lines[0] == "A 27.0 50 19.53 20000.0 NONE"
+  expect lines[3..5]
+    == [light, "At 20000.0 kW, the towers can't cool the building alone in any weather."]
 }
 
 test "with no rows or no exchanger, the note names no load" with scenarios {
-  with_example(() => {
-    empty = run_with("", ",heat_load_kw", "")
-    expect empty.stdout.contains("Wet bulb  Load  Setpoint")
-    expect body(empty) == ["", "The towers can cool the building alone at wet bulbs up to 4.57 °C."]
-    expect body(run_with("", ",heat_load_kw", "A,27,50,1500\nB,27,50,3000\n", no_exchanger))[3..]
-      == ["The towers can't cool the building alone, since the plant has no heat exchanger."]
-  })
+  empty = run_with("", columns: "heat_load_kw")
+  expect empty.stdout.contains("Wet bulb  Load  Setpoint")
+  expect body(empty) == ["", "The towers can cool the building alone at wet bulbs up to 4.57 °C."]
+  expect body(
+    run_with("A,27,50,1500\nB,27,50,3000\n", columns: "heat_load_kw", plant: no_exchanger)
+  )[3..] == ["The towers can't cool the building alone, since the plant has no heat exchanger."]
 }
 
 test "hours follow the load, in every row and whatever the file's order" with scenarios {
-  with_example(() => {
-    ran = run_with("", ",hours,heat_load_kw", "Full,27,50,10,5800\nOver,27,50,0.5,7000\n")
-    expect ran.stdout.contains("Wet bulb    Load   Time  Setpoint")
-    expect body(ran)[0].starts_with("Full 27.0 50 19.53 5800.0 10.00 25.9 ")
-    expect body(ran)[1] == "Over 27.0 50 19.53 7000.0 0.50 NONE"
-    expect run_with("", ",hours", "").stdout.contains("Wet bulb  Time  Setpoint")
-  })
+  ran = run_with("Full,27,50,10,5800\nOver,27,50,0.5,7000\n", columns: "hours,heat_load_kw")
+  expect ran.stdout.contains("Wet bulb    Load   Time  Setpoint")
+  expect body(ran)[0].starts_with("Full 27.0 50 19.53 5800.0 10.00 25.9 ")
+  expect body(ran)[1] == "Over 27.0 50 19.53 7000.0 0.50 NONE"
+  expect run_with("", columns: "hours").stdout.contains("Wet bulb  Time  Setpoint")
 }
 
 // The lines of the totals below their headings, without their padding.
@@ -359,36 +312,36 @@ test "totals go by each row's hours, and a row that isn't met adds only to those
     """
   rows =
     "Winter,2,80,3000\nMild,15,60,4200.5\nSummer,27,50,1557.25\nMuggy,34,70,0\nSteamy,36,82,2.25\n"
-  with_example(() => {
-    expect run_with("--totals", ",hours", rows) == printed(expected, exit_code: 1)
-  })
+  expect run_with(rows, options: "--totals", columns: "hours") == printed(expected, exit_code: 1)
 }
 
 test "hours when the towers only could work alone aren't counted as theirs" with scenarios {
-  plant_json = example_plant.replace(`"fan_kw": 22`, `"fan_kw": 500`)
-  with_example(() => {
-    ran = run_with("--totals", "", "Frost,-40,70\nFog,3,100\n", plant_json)
-    expect body(ran)[0].ends_with(" yes") and body(ran)[1].ends_with(" could")
-    expect totals_of(ran)[..3]
-      == ["Hours met 2.00", "Hours not met 0.00", "Hours towers alone 1.00"]
-  })
+  plant = example_plant.replace(`"fan_kw": 22`, `"fan_kw": 500`)
+  ran = run_with("Frost,-40,70\nFog,3,100\n", options: "--totals", plant: plant)
+  expect body(ran)[0].ends_with(" yes") and body(ran)[1].ends_with(" could")
+  expect totals_of(ran)[..3] == ["Hours met 2.00", "Hours not met 0.00", "Hours towers alone 1.00"]
 }
 
 test "one blank load is enough to print no totals" with scenarios {
-  with_example(() => {
-    expect run_with("--totals", ",heat_load_kw,hours", "Winter,2,80,2800,10\nMild,15,60,,10\n")
-      == refusal("weather: heat_load_kw: is empty, but must be a number, on line 3")
-  })
+  expect run_with(
+    "Winter,2,80,2800,10\nMild,15,60,,10\n",
+    options: "--totals",
+    columns: "heat_load_kw,hours",
+  ) == refusal("weather: heat_load_kw: is empty, but must be a number, on line 3")
 }
 
 test "the fixed plan ends each row that's met, and gets no mark or note" with scenarios {
-  with_example(() => {
-    // At 35 °C, one chiller draws 278.9 kW, and the fans cycle at their slowest.
-    lines = body(run_with("--fixed 35", ",heat_load_kw", "Light,27,50,1500\nSteam,35,100,1500\n"))
-    expect lines[0].ends_with(" 169.4 2.59 3.46 no 35.0 279.3")
-    expect lines[1] == "Steam 35.0 100 35.00 1500.0 NONE"
-    expect not lines.any(line => line.contains("*"))
-  })
+  // At 35 °C, one chiller draws 278.9 kW, and the fans cycle at their slowest.
+  lines = body(
+    run_with(
+      "Light,27,50,1500\nSteam,35,100,1500\n",
+      options: "--fixed 35",
+      columns: "heat_load_kw",
+    )
+  )
+  expect lines[0].ends_with(" 169.4 2.59 3.46 no 35.0 279.3")
+  expect lines[1] == "Steam 35.0 100 35.00 1500.0 NONE"
+  expect not lines.any(line => line.contains("*"))
 }
 
 fn with_warmest_curve(water: Celsius) -> Text {
@@ -396,18 +349,17 @@ fn with_warmest_curve(water: Celsius) -> Text {
 }
 
 test "a fixed setpoint has to be in tenths, above 0 and at most 70" with scenarios {
-  with_example(() => {
-    for value in ["26.55", "0", "-3", "70.1", "warm", "NaN"] {
-      ran = run_with("--fixed {value}", "", "Mild,15,60\n")
-      expect ran.exit_code == 2 and ran.stdout == "" and ran.stderr.lines()[0].contains("--fixed")
-    }
+  for value in ["26.55", "0", "-3", "70.1", "warm", "NaN"] {
+    ran = run_with("Mild,15,60\n", options: "--fixed {value}")
+    expect ran.exit_code == 2 and ran.stdout == "" and ran.stderr.lines()[0].contains("--fixed")
+  }
 
-    for value in ["0.1", "27.00", "35"] {
-      expect run_with("--fixed {value}", "", "Mild,15,60\n").exit_code == 0
-    }
+  for value in ["0.1", "27.00", "35"] {
+    expect run_with("Mild,15,60\n", options: "--fixed {value}").exit_code == 0
+  }
 
-    expect run_with("--fixed 70", "", "Mild,15,60\n", with_warmest_curve(70)).exit_code == 0
-  })
+  expect run_with("Mild,15,60\n", options: "--fixed 70", plant: with_warmest_curve(70)).exit_code
+    == 0
 }
 
 test "a year is compared with a fixed setpoint, which drifts up in muggy weather" with scenarios {
@@ -431,11 +383,7 @@ test "a year is compared with a fixed setpoint, which drifts up in muggy weather
     Total kWh           1885429  2412533   527104
     Makeup m³           41929.3  41622.3   -307.0
     """
-  rows =
-    "Winter,2,80,2800,3000\nMild,15,60,3000,4000\nSummer,27,50,3600,1700\nMuggy,34,70,4000,60\n"
-  with_example(() => {
-    expect run_with("--fixed 27", ",heat_load_kw,hours", rows) == printed(expected)
-  })
+  expect run_on_files("--fixed 27 plant weather", example_year) == printed(expected)
 }
 
 test "a fixed setpoint that's too cold for the chillers or the towers drifts up" with scenarios {
@@ -457,9 +405,7 @@ test "a fixed setpoint that's too cold for the chillers or the towers drifts up"
     Makeup m³           13.2   13.4    0.3
     """
   rows = "Winter,2,80\nSummer,27,50\n"
-  with_example(() => {
-    expect run_with("--fixed 15", "", rows, no_exchanger) == printed(expected)
-  })
+  expect run_with(rows, options: "--fixed 15", plant: no_exchanger) == printed(expected)
 }
 
 test "a fixed setpoint that would overload the chillers drifts down" with scenarios {
@@ -483,9 +429,8 @@ test "a fixed setpoint that would overload the chillers drifts down" with scenar
     Makeup m³           114.1  112.0   -2.2
     """
   rows = "Full,27,50,5800,10\nOver,27,50,7000,0.5\n"
-  with_example(() => {
-    expect run_with("--fixed 34.5", ",heat_load_kw,hours", rows) == printed(expected, exit_code: 1)
-  })
+  expect run_with(rows, options: "--fixed 34.5", columns: "heat_load_kw,hours")
+    == printed(expected, exit_code: 1)
 }
 
 test "fans cycle at a fixed setpoint too" with scenarios {
@@ -507,25 +452,22 @@ test "fans cycle at a fixed setpoint too" with scenarios {
     Total kWh            151    164     13
     Makeup m³            2.7    2.5   -0.2
     """
-  plant_json = example_with(4000, `"min_fan_percent": 100`)
+  plant = example_with(4000, `"min_fan_percent": 100`)
   rows = "Mild,15,60,500\nSummer,27,50,500\n"
-  with_example(() => {
-    expect run_with("--totals --fixed 29.4", ",heat_load_kw", rows, plant_json) == printed(expected)
-  })
+  expect run_with(rows, options: "--totals --fixed 29.4", columns: "heat_load_kw", plant: plant)
+    == printed(expected)
 }
 
 test "with no rows, every total is zero" with scenarios {
-  with_example(() => {
-    expect totals_of(run_with("--fixed 27", "", "")) == [
-      "Hours met 0.00",
-      "Hours not met 0.00",
-      "Hours towers alone 0.00",
-      "Fans kWh 0 0 0",
-      "Chillers kWh 0 0 0",
-      "Total kWh 0 0 0",
-      "Makeup m³ 0.0 0.0 0.0",
-    ]
-  })
+  expect totals_of(run_with("", options: "--fixed 27")) == [
+    "Hours met 0.00",
+    "Hours not met 0.00",
+    "Hours towers alone 0.00",
+    "Fans kWh 0 0 0",
+    "Chillers kWh 0 0 0",
+    "Total kWh 0 0 0",
+    "Makeup m³ 0.0 0.0 0.0",
+  ]
 }
 
 const wider_approach: Text = example_plant.replace(`"approach_c": 1.5`, `"approach_c": 1.7`)
@@ -543,7 +485,7 @@ test "setpoints are rounded to half degrees, and the rest of each row follows" w
     The towers can cool the building alone at wet bulbs up to 4.57 °C.
     """
   rows = "Winter,2,80\nMild,15,60\nSummer,27,50\nDry heat,40,15\nMuggy,34,70\n"
-  with_example(() => { expect run_with("--step 0.5", "", rows) == printed(expected) })
+  expect run_with(rows, options: "--step 0.5") == printed(expected)
 }
 
 test "setpoints are rounded to whole degrees, and a half goes up" with scenarios {
@@ -558,7 +500,7 @@ test "setpoints are rounded to whole degrees, and a half goes up" with scenarios
     The towers can cool the building alone at wet bulbs up to 4.57 °C.
     """
   rows = "Mild,15,60\nWarm,24,60\nHalfway,26,51\nSticky,34,71\n"
-  with_example(() => { expect run_with("--step 1", "", rows) == printed(expected) })
+  expect run_with(rows, options: "--step 1") == printed(expected)
 }
 
 test "the towers' setpoint alone is rounded, but their limit is as it was" with scenarios {
@@ -571,9 +513,7 @@ test "the towers' setpoint alone is rounded, but their limit is as it was" with 
     The towers can cool the building alone at wet bulbs up to 4.29 °C.
     """
   rows = "Hard frost,-15,70\nWinter,2,80\n"
-  with_example(() => {
-    expect run_with("--step 1", "", rows, wider_approach) == printed(expected)
-  })
+  expect run_with(rows, options: "--step 1", plant: wider_approach) == printed(expected)
 }
 
 test "cycling fans take the share of time that the rounded setpoint needs" with scenarios {
@@ -586,11 +526,10 @@ test "cycling fans take the share of time that the rounded setpoint needs" with 
     At 500.0 kW, the towers can cool the building alone at wet bulbs up to 11.57 °C.
     * The fans are at their slowest. Cycle them, or bypass, to hold the setpoint.
     """
-  plant_json = example_with(4000, `"min_fan_percent": 100`)
+  plant = example_with(4000, `"min_fan_percent": 100`)
   rows = "Summer,27,50,500\nMuggy,34,70,500\n"
-  with_example(() => {
-    expect run_with("--step 1", ",heat_load_kw", rows, plant_json) == printed(expected)
-  })
+  expect run_with(rows, options: "--step 1", columns: "heat_load_kw", plant: plant)
+    == printed(expected)
 }
 
 test "totals add up the rounded plans, and a row that isn't met stays so" with scenarios {
@@ -614,10 +553,8 @@ test "totals add up the rounded plans, and a row that isn't met stays so" with s
     Makeup m³           12515.7
     """
   rows = "Summer,27,50,3600,1700\nOver,27,50,7000,0.5\n"
-  with_example(() => {
-    expect run_with("--totals --step 0.5", ",heat_load_kw,hours", rows)
-      == printed(expected, exit_code: 1)
-  })
+  expect run_with(rows, options: "--totals --step 0.5", columns: "heat_load_kw,hours")
+    == printed(expected, exit_code: 1)
 }
 
 test "the saving is that of the rounded plans, and fixed plans with chillers aren't rounded"
@@ -644,92 +581,84 @@ test "the saving is that of the rounded plans, and fixed plans with chillers are
     """
   rows =
     "Winter,2,80,2800,3000\nMild,15,60,3000,4000\nSummer,27,50,3600,1700\nSticky,34,71,4000,60\n"
-  with_example(() => {
-    expect run_with("--fixed 27 --step 1", ",heat_load_kw,hours", rows, wider_approach)
-      == printed(expected)
-  })
+  expect run_with(
+    rows,
+    options: "--fixed 27 --step 1",
+    columns: "heat_load_kw,hours",
+    plant: wider_approach,
+  ) == printed(expected)
 }
 
 test "a step has to be 0.5 or 1, however it's spelled" with scenarios {
-  with_example(() => {
-    for value in ["0.3", "0.1", "0", "-1", "1.5", "2", "0.51", "0.999", "half", "NaN"] {
-      ran = run_with("--step {value}", "", "Mild,15,60\n")
-      expect ran.exit_code == 2 and ran.stdout == "" and ran.stderr.lines()[0].contains("--step")
-    }
+  for value in ["0.3", "0.1", "0", "-1", "1.5", "2", "0.51", "0.999", "half", "NaN"] {
+    ran = run_with("Mild,15,60\n", options: "--step {value}")
+    expect ran.exit_code == 2 and ran.stdout == "" and ran.stderr.lines()[0].contains("--step")
+  }
 
-    for (value, setpoint) in [
-      ("1.0", "33.0"),
-      ("1.000", "33.0"),
-      ("0.50", "32.5"),
-      (".5", "32.5"),
-    ] {
-      expect body(run_with("--step {value}", "", "Muggy,34,70\n"))[0].contains("29.15 {setpoint} ")
-    }
+  for (value, setpoint) in [("1.0", "33.0"), ("1.000", "33.0"), ("0.50", "32.5"), (".5", "32.5")] {
+    expect body(run_with("Muggy,34,70\n", options: "--step {value}"))[0]
+      .contains("29.15 {setpoint} ")
+  }
 
-    expect run_command("--help").stdout.contains("--step CELSIUS")
-  })
+  expect run_on_files("--help", example_weather).stdout.contains("--step CELSIUS")
 }
 
 test "the mark for the slowest fans speaks of the rounded plan" with scenarios {
-  plant_json = example_with(4000, `"min_fan_percent": 35.5`)
-  with_example(() => {
-    expect run_with("", "", "Frost,-15,70\n", plant_json).stdout.count("*") == 2
-    expect run_with("--step 1", "", "Frost,-15,70\n", plant_json).stdout.count("*") == 0
-  })
+  plant = example_with(4000, `"min_fan_percent": 35.5`)
+  expect run_with("Frost,-15,70\n", plant: plant).stdout.count("*") == 2
+  expect run_with("Frost,-15,70\n", options: "--step 1", plant: plant).stdout.count("*") == 0
 }
 
 test "a setpoint is only rounded to one that works, and a note says if there's none"
     with scenarios {
-  with_example(() => {
-    // The exchanger needs 12.5 °C or less, and in the fog the towers can't get down to 12 °C.
-    ran = run_with("--step 1", "", "Winter,2,80\nFog,4.5,100\n")
-    expect ran.exit_code == 0
-    expect body(ran) == [
-      "Winter 2.0 80 0.76 12.0 4 76.1 100 off 42.7 0.0 42.7 3.32 4.42 yes",
-      body(run_with("", "", "Fog,4.5,100\n"))[0],
-      "",
-      "The towers can cool the building alone at wet bulbs up to 4.57 °C.",
-      "Not rounded: No multiple of the step works without switching the chillers, in 1 kind of weather.",
-    ]
-  })
+  // The exchanger needs 12.5 °C or less, and in the fog the towers can't get down to 12 °C.
+  ran = run_with("Winter,2,80\nFog,4.5,100\n", options: "--step 1")
+  expect ran.exit_code == 0
+  expect body(ran) == [
+    "Winter 2.0 80 0.76 12.0 4 76.1 100 off 42.7 0.0 42.7 3.32 4.42 yes",
+    body(run_with("Fog,4.5,100\n"))[0],
+    "",
+    "The towers can cool the building alone at wet bulbs up to 4.57 °C.",
+    "Not rounded: No multiple of the step works without switching the chillers, in 1 kind of weather.",
+  ]
 }
 
 test "a rounded plan may lose to its fixed plan, if the total doesn't" with scenarios {
   rows = each("Summer,27,50,1000\nMild,15,60,1000\n", "Summer,27,50,0\nWinter,2,80,1000\n")
-  with_example(() => {
-    ran = run_with("--fixed 25.1 --step 1", ",hours", rows)
-    expect body(ran)[0].ends_with(" 25.0 4 82.1 100 3 49.9 456.5 506.4 6.09 8.12 no 25.1 506.3")
-    expect not ran.stdout.contains("Left fixed") and not totals_of(ran)[5].contains("-")
-  })
+  ran = run_with(rows, options: "--fixed 25.1 --step 1", columns: "hours")
+  expect body(ran)[0].ends_with(" 25.0 4 82.1 100 3 49.9 456.5 506.4 6.09 8.12 no 25.1 506.3")
+  expect not ran.stdout.contains("Left fixed") and not totals_of(ran)[5].contains("-")
 }
 
 test "if rounding would make the total saving negative, just the rows that lose are left fixed"
     with scenarios {
   rows = "Summer,27,50,1000\nMild,15,60,0.01\nWinter,2,80,10\n"
-  with_example(() => {
-    ran = run_with("--fixed 25.1 --step 1", ",hours", rows)
-    expect ran.exit_code == 0
-    expect body(ran)[..7] == [
-      "Summer 27.0 50 19.53 1000.00 25.1 4 80.6 100 3 47.2 459.1 506.3 6.08 8.10 no 25.1 506.3",
-      "Mild 15.0 60 10.82 0.01 19.0 4 78.7 100 3 45.4 328.6 374.1 4.83 6.44 no 25.1 465.1",
-      "Winter 2.0 80 0.76 10.00 12.0 4 76.1 100 off 42.7 0.0 42.7 3.32 4.42 yes 12.0 42.7",
-      "",
-      "The towers can cool the building alone at wet bulbs up to 4.57 °C.",
-      "Left fixed: The fixed plan takes less power than the rounded one, in 1 kind of weather.",
-      "",
-    ]
-    expect totals_of(ran)[5].ends_with(" 1")
-  })
+  ran = run_with(rows, options: "--fixed 25.1 --step 1", columns: "hours")
+  expect ran.exit_code == 0
+  expect body(ran)[..7] == [
+    "Summer 27.0 50 19.53 1000.00 25.1 4 80.6 100 3 47.2 459.1 506.3 6.08 8.10 no 25.1 506.3",
+    "Mild 15.0 60 10.82 0.01 19.0 4 78.7 100 3 45.4 328.6 374.1 4.83 6.44 no 25.1 465.1",
+    "Winter 2.0 80 0.76 10.00 12.0 4 76.1 100 off 42.7 0.0 42.7 3.32 4.42 yes 12.0 42.7",
+    "",
+    "The towers can cool the building alone at wet bulbs up to 4.57 °C.",
+    "Left fixed: The fixed plan takes less power than the rounded one, in 1 kind of weather.",
+    "",
+  ]
+  expect totals_of(ran)[5].ends_with(" 1")
 }
 
 test "a fixed setpoint in whole degrees can beat the rounded one too" with scenarios {
-  plant_json = example_with(500, `"min_fan_percent": 100`)
-  with_example(() => {
-    // Its rounded plan is at 33 °C, and takes 132.8 kW.
-    ran = run_with("--fixed 32 --step 1", ",hours", "Muggy,34,70,1000\n", plant_json)
-    expect body(ran)[0].ends_with(" 32.0 3 *100.0 37 1 24.1 108.5 132.6 0.99 1.32 no 32.0 132.6")
-    expect totals_of(ran)[5].ends_with(" 0") and totals_of(ran)[6].ends_with(" 0.0")
-  })
+  plant = example_with(500, `"min_fan_percent": 100`)
+
+  // Its rounded plan is at 33 °C, and takes 132.8 kW.
+  ran = run_with(
+    "Muggy,34,70,1000\n",
+    options: "--fixed 32 --step 1",
+    columns: "hours",
+    plant: plant,
+  )
+  expect body(ran)[0].ends_with(" 32.0 3 *100.0 37 1 24.1 108.5 132.6 0.99 1.32 no 32.0 132.6")
+  expect totals_of(ran)[5].ends_with(" 0") and totals_of(ran)[6].ends_with(" 0.0")
 }
 
 const cold_exchanger: Text = example_plant.replace(
@@ -751,9 +680,7 @@ test "a plan that would freeze the towers is marked, at its row's own load" with
     ! The fans would cool the water below min_water_c. Use a bypass, even if they cycle.
     """
   rows = "Night,-25,70,1000\nDay,-25,70,4000\nMild,15,60,1000\n"
-  with_example(() => {
-    expect run_with("", ",heat_load_kw", rows, cold_exchanger) == printed(expected)
-  })
+  expect run_with(rows, columns: "heat_load_kw", plant: cold_exchanger) == printed(expected)
 }
 
 test "a rounded plan with chillers may need a bypass, but the fixed plan isn't marked"
@@ -777,20 +704,17 @@ test "a rounded plan with chillers may need a bypass, but the fixed plan isn't m
     Total kWh            256    309     53
     Makeup m³            2.8    4.3    1.5
     """
-  plant_json = no_exchanger.replace(`"cells"`, `"min_fan_percent": 100, "min_water_c": 17, "cells"`)
+  plant = no_exchanger.replace(`"cells"`, `"min_fan_percent": 100, "min_water_c": 17, "cells"`)
   rows = "Hard frost,-15,70,1500\nSummer,27,50,500\n"
-  with_example(() => {
-    expect run_with("--fixed 19 --step 1", ",heat_load_kw", rows, plant_json) == printed(expected)
-  })
+  expect run_with(rows, options: "--fixed 19 --step 1", columns: "heat_load_kw", plant: plant)
+    == printed(expected)
 }
 
 test "the note on the bypass is given once, between the notes on * and NONE" with scenarios {
   rows = "Night,-25,70,1000\nSteam,35,100,1000\nDawn,-30,70,1000\n"
-  with_example(() => {
-    ran = run_with("", ",heat_load_kw", rows, cold_exchanger)
-    expect ran.exit_code == 1 and ran.stdout.count("!5.0") == 2
-    expect body(ran)[5..].map(note => "{note.first_bytes(5)}") == ["* The", "! The", "NONE:"]
-  })
+  ran = run_with(rows, columns: "heat_load_kw", plant: cold_exchanger)
+  expect ran.exit_code == 1 and ran.stdout.count("!5.0") == 2
+  expect body(ran)[5..].map(note => "{note.first_bytes(5)}") == ["* The", "! The", "NONE:"]
 }
 
 test "a nearly right heading is refused, with its right spelling" with scenarios {
@@ -800,10 +724,8 @@ test "a nearly right heading is refused, with its right spelling" with scenarios
     ("Hours", "hours"),
     ("hours\u{a0}", "hours"),
   )
-  with_example(() => {
-    expect run_with("--totals", ",{heading}", "Mild,15,60,100\n")
-      == refusal("weather: column 4's heading must be spelled exactly \"{column}\", on line 1")
-  })
+  expect run_with("Mild,15,60,100\n", options: "--totals", columns: "{heading}")
+    == refusal("weather: column 4's heading must be spelled exactly \"{column}\", on line 1")
 }
 
 fn too_warm(limit: Celsius) -> CommandResult {
@@ -812,11 +734,9 @@ fn too_warm(limit: Celsius) -> CommandResult {
 
 test "a fixed setpoint in Fahrenheit is refused with the chillers' limit, even above 70"
     with scenarios {
-  with_example(() => {
-    for value in ["35.1", "65", "70", "85"] {
-      expect run_with("--fixed {value}", "", "Mild,15,60\n") == too_warm(35)
-    }
-  })
+  for value in ["35.1", "65", "70", "85"] {
+    expect run_with("Mild,15,60\n", options: "--fixed {value}") == too_warm(35)
+  }
 }
 
 test "the warmest curve itself is accepted, and Hour and NAME are ignored" with scenarios {
@@ -836,27 +756,22 @@ test "the warmest curve itself is accepted, and Hour and NAME are ignored" with 
     Total kWh            374    742    368
     Makeup m³            6.4    7.2    0.7
     """
-  with_example(() => {
-    expect run_with("--fixed 35", ",Hour,NAME", "Mild,15,60,13,Airport\n") == printed(expected)
-  })
+  expect run_with("Mild,15,60,13,Airport\n", options: "--fixed 35", columns: "Hour,NAME")
+    == printed(expected)
 }
 
 test "the limit on a fixed setpoint is the plant's own, to a hundredth, whatever the weather"
     with scenarios {
   limit = Celsius.units(each(3001, 3279, 3280, 3281, 7000))
   rows = each("", "Winter,2,80\n", "Summer,27,50\n", "Sauna,60,100\n")
-  with_example(() => {
-    ran = run_with("--fixed 32.8", "", rows, with_warmest_curve(limit))
-    if limit < 32.8 { expect ran == too_warm(limit) } else { expect ran.stdout.contains("Saved") }
-  })
+  ran = run_with(rows, options: "--fixed 32.8", plant: with_warmest_curve(limit))
+  if limit < 32.8 { expect ran == too_warm(limit) } else { expect ran.stdout.contains("Saved") }
 }
 
 test "ditto marks are refused, and don't swallow a row" with scenarios {
-  with_example(() => {
-    write_file("weather", "dry_bulb_c,humidity_percent,note\n15,60,est.\n20,60,\"\n25,60,\"\n")
-    expect run_command("--totals plant weather")
-      == refusal("weather: a quote isn't closed, on line 3")
-  })
+  file = "dry_bulb_c,humidity_percent,note\n15,60,est.\n20,60,\"\n25,60,\"\n"
+  expect run_on_files("--totals plant weather", file)
+    == refusal("weather: a quote isn't closed, on line 3")
 }
 
 test "blank rows are skipped, above and below the header" with scenarios {
@@ -879,8 +794,5 @@ test "blank rows are skipped, above and below the header" with scenarios {
     """
   header = "name, dry_bulb_c, humidity_percent, hours"
   rows = "Mild, 15, 60, 10\n, , , \n\t\n,\nSummer, 27, 50, 5\n,,,,,\n \n"
-  with_example(() => {
-    write_file("weather", ",,\n \n{header}\n{rows}")
-    expect run_command("--totals plant weather") == printed(expected)
-  })
+  expect run_on_files("--totals plant weather", ",,\n \n{header}\n{rows}") == printed(expected)
 }
