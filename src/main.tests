@@ -1,4 +1,5 @@
 // These tests run the real main on a simulated machine.
+import json
 import server/scenarios { CommandResult }
 import ./units { Celsius }
 
@@ -26,6 +27,19 @@ fn run_with(
 ) -> CommandResult {
   header = "name,dry_bulb_c,humidity_percent,{columns}".trim_suffix(",")
   run_on_files("{options} plant weather", "{header}\n{rows}", plant)
+}
+
+// The example plant, with each field set to some JSON. A field's path has dots, as in
+// "chillers.curves.0.capacity_kw". A slip in one can't leave the example as it was, since the
+// command refuses a name that it doesn't know.
+fn example_with(fields: [(Str, Str)]) -> Text {
+  var plant = json.Tree.read_json(example_plant) else panic("the example is JSON")
+  for (path, value) in fields {
+    tree = json.Tree.read_json(value) else panic("the value isn't JSON")
+    if not plant.put_at(path.split('.').list(), tree) { panic("the path leads nowhere") }
+  }
+
+  plant.json()
 }
 
 // The lines below the headings, without their padding.
@@ -69,7 +83,7 @@ test "dense air lets the towers work alone on a cool day, and light air fails a 
 }
 
 test "the air's density goes with both the site's height and the weather" with scenarios {
-  plant = example_plant.replace(`"elevation_m": 0`, `"elevation_m": 1600`)
+  plant = example_with([("elevation_m", "1600")])
   expect body(run_with("Winter,2,80\nDry heat,40,15\n", plant: plant)) == [
     "Winter 2.0 80 0.62 12.5 4 75.1 100 off 33.8 0.0 33.8 3.60 4.80 yes",
     "Dry heat 40.0 15 19.17 24.5 4 85.2 100 3 45.9 443.8 489.7 8.28 11.04 no",
@@ -86,11 +100,13 @@ test "even the driest air has the density of saturated air at its wet bulb" with
 }
 
 test "three cells at their rating are shown at full speed and their rated power" with scenarios {
-  plant = example_plant
-    .replace("4000", "4144.14")
-    .replace(`"cells": 5`, `"cells": 4`)
-    .replace(`"water_l_s": 200`, `"water_l_s": 180`)
-    .replace(`14, "return_c": 20`, `31, "return_c": 37`)
+  plant = example_with([
+    ("heat_load_kw", "4144.14"),
+    ("towers.cells", "4"),
+    ("towers.water_l_s", "180"),
+    ("heat_exchanger.supply_c", "31"),
+    ("heat_exchanger.return_c", "37"),
+  ])
   expect body(run_with("Rated,25.5,100\n", plant: plant)) == [
     "Rated 25.5 100 25.50 29.5 3 100.0 100 off 66.0 0.0 66.0 4.63 6.18 yes",
     "",
@@ -105,17 +121,14 @@ test "weather with no name counts toward the exit code too" with scenarios {
 }
 
 test "fans that can go no slower are marked" with scenarios {
-  lines = body(run_with("Frost,-15,70\n", plant: example_plant.replace("4000", "500")))
+  plant = example_with([("heat_load_kw", "500")])
+  lines = body(run_with("Frost,-15,70\n", plant: plant))
   expect lines[0].starts_with("Frost -15.0 70 -15.72 12.5 3 *20.0 32 off 0.2 0.0 0.2 ")
   expect lines[3].starts_with("* The fans are at their slowest.")
 }
 
-fn example_with(load_kw: Int, tower_fields: Str) -> Text {
-  example_plant.replace("4000", "{load_kw}").replace(`"cells"`, "{tower_fields}, \"cells\"")
-}
-
 test "single-speed fans cycle, and draw power only while they run" with scenarios {
-  plant = example_with(500, `"min_fan_percent": 100`)
+  plant = example_with([("heat_load_kw", "500"), ("towers.min_fan_percent", "100")])
   expect body(run_with("Hard frost,-15,70\nMild,15,60\nSummer,27,50\n", plant: plant)) == [
     "Hard frost -15.0 70 -15.72 12.5 3 *100.0 9 off 7.0 0.0 7.0 0.30 0.40 yes",
     "Mild 15.0 60 10.82 12.5 3 *100.0 83 off 58.0 0.0 58.0 1.03 1.38 yes",
@@ -127,7 +140,7 @@ test "single-speed fans cycle, and draw power only while they run" with scenario
 }
 
 test "fans cycle only at their slowest speed" with scenarios {
-  plant = example_with(1500, `"min_fan_percent": 40`)
+  plant = example_with([("heat_load_kw", "1500"), ("towers.min_fan_percent", "40")])
   expect body(run_with("Hard frost,-15,70\nWinter,2,80\nSummer,27,50\n", plant: plant)) == [
     "Hard frost -15.0 70 -15.72 12.5 3 *40.0 49 off 2.4 0.0 2.4 0.94 1.25 yes",
     "Winter 2.0 80 0.76 12.5 3 *40.0 94 off 4.4 0.0 4.4 1.23 1.64 yes",
@@ -139,7 +152,11 @@ test "fans cycle only at their slowest speed" with scenarios {
 }
 
 test "fans run for longer if a shorter run would take the water below its limit" with scenarios {
-  plant = example_with(1500, `"min_fan_percent": 100, "min_water_c": 11`)
+  plant = example_with([
+    ("heat_load_kw", "1500"),
+    ("towers.min_fan_percent", "100"),
+    ("towers.min_water_c", "11"),
+  ])
   expect body(run_with("Hard frost,-15,70\nCool,6,72\n", plant: plant)) == [
     "Hard frost -15.0 70 -15.72 !12.5 3 *100.0 55 off 42.6 0.0 42.6 0.92 1.23 yes",
     "Cool 6.0 72 3.92 12.5 3 *100.0 59 off 42.4 0.0 42.4 1.39 1.85 yes",
@@ -151,16 +168,14 @@ test "fans run for longer if a shorter run would take the water below its limit"
 }
 
 test "it says when the towers could work alone, but had better not" with scenarios {
-  lines =
-    body(run_with("Fog,3,100\n", plant: example_plant.replace(`"fan_kw": 22`, `"fan_kw": 500`)))
+  plant = example_with([("towers.cell_rating.fan_kw", "500")])
+  lines = body(run_with("Fog,3,100\n", plant: plant))
   expect lines[0].ends_with(" could") and not lines[0].contains(" off ")
   expect lines[3].starts_with("could: ")
 }
 
 test "a mix of weather gets every note that it needs, and fails if any isn't met" with scenarios {
-  plant = example_plant
-    .replace(`"fan_kw": 22`, `"fan_kw": 500`)
-    .replace(`"cells": 5`, `"cells": 5, "min_fan_percent": 45`)
+  plant = example_with([("towers.cell_rating.fan_kw", "500"), ("towers.min_fan_percent", "45")])
   ran = run_with("Frost,-40,70\nSteam,35,100\nFog,3,100\nSauna,50,90\nMuggy,34,70\n", plant: plant)
   expect ran.exit_code == 1
   expect body(ran)[7..] == [
@@ -178,16 +193,17 @@ test "it says if the towers can never work alone" with scenarios {
       "The towers can't cool the building alone in any weather.",
     ),
   )
-  plant = example_plant.replace(`{ "supply_c": 14, "return_c": 20, "approach_c": 1.5 }`, exchanger)
+  plant = example_with([("heat_exchanger", exchanger)])
   expect body(run_with("", plant: plant)) == ["", note]
 }
 
 test "the towers work alone if the only setpoint for that is between two tenths" with scenarios {
   // The building needs 45 °F, the exchanger takes 5 °F, and the towers may go down to 40 °F.
-  plant = example_plant
-    .replace(`"supply_c": 14`, `"supply_c": 7.22`)
-    .replace(`"approach_c": 1.5`, `"approach_c": 2.78`)
-    .replace(`"cells": 5`, `"cells": 5, "min_water_c": 4.44`)
+  plant = example_with([
+    ("heat_exchanger.supply_c", "7.22"),
+    ("heat_exchanger.approach_c", "2.78"),
+    ("towers.min_water_c", "4.44"),
+  ])
   lines = body(run_with("Frost,-15,70\n", plant: plant))
   expect lines[0].starts_with("Frost -15.0 70 -15.72 4.44 ") and lines[0].ends_with(" yes")
   expect lines[2].starts_with("The towers can cool the building alone")
@@ -195,7 +211,7 @@ test "the towers work alone if the only setpoint for that is between two tenths"
 
 test "the load is met if the only setpoints for that are between two tenths" with scenarios {
   // The chillers take water up to 91 °F, and in this air the towers can't get it down to 32.7 °C.
-  plant = example_plant.replace(`"condenser_water_c": 35`, `"condenser_water_c": 32.78`)
+  plant = example_with([("chillers.curves.3.condenser_water_c", "32.78")])
   ran = run_with("Monsoon,30.36,100\n", plant: plant)
   expect ran.exit_code == 0
   expect body(ran)[0].starts_with("Monsoon 30.4 100 30.36 32.7")
@@ -203,10 +219,11 @@ test "the load is met if the only setpoints for that are between two tenths" wit
 
 test "the towers work alone if the exchanger is sized for exactly their flow" with scenarios {
   // The load warms 220 L/s by 5.6 °C, just as much as the building's water cools.
-  plant = example_plant
-    .replace("4000", "5157.152")
-    .replace(`"water_l_s": 200`, `"water_l_s": 220`)
-    .replace(`14, "return_c": 20, "approach_c": 1.5`, `6.1, "return_c": 11.7, "approach_c": 1.1`)
+  plant = example_with([
+    ("heat_load_kw", "5157.152"),
+    ("towers.water_l_s", "220"),
+    ("heat_exchanger", `{ "supply_c": 6.1, "return_c": 11.7, "approach_c": 1.1 }`),
+  ])
   row = body(run_with("Frost,-30,70\n", plant: plant))[0]
   expect row.starts_with("Frost -30.0 70 -30.22 5.0 ") and row.ends_with(" yes")
 }
@@ -217,7 +234,8 @@ test "bad input is refused, with the name of its file" with scenarios {
     == refusal("missing: no such file or folder")
   expect run_with("Fahrenheit,95,50\n")
     == refusal("weather: dry_bulb_c: must be from -70 to 60, on line 2")
-  expect run_with("", plant: example_plant.replace(`"air_m3_s": 42`, `"air_m3_s": 4.2`))
+  plant = example_with([("towers.cell_rating.air_m3_s", "4.2")])
+  expect run_with("", plant: plant)
     == refusal("plant: a cell's rated air flow is too small to carry its rated heat")
 }
 
@@ -238,9 +256,6 @@ test "a damaged plant file is refused or planned for, with no panic" (
   weathers = weather.from_csv("dry_bulb_c,humidity_percent\n20,50\n")
   expect Report(damaged, weathers).text().contains("The towers can")
 }
-
-const no_exchanger: Text =
-  example_plant.replace(`{ "supply_c": 14, "return_c": 20, "approach_c": 1.5 }`, "null")
 
 test "each row is planned at its own load" with scenarios {
   expected = """
@@ -272,9 +287,9 @@ test "with no rows or no exchanger, the note names no load" with scenarios {
   empty = run_with("", columns: "heat_load_kw")
   expect empty.stdout.contains("Wet bulb  Load  Setpoint")
   expect body(empty) == ["", "The towers can cool the building alone at wet bulbs up to 4.57 °C."]
-  expect body(
-    run_with("A,27,50,1500\nB,27,50,3000\n", columns: "heat_load_kw", plant: no_exchanger)
-  )[3..] == ["The towers can't cool the building alone, since the plant has no heat exchanger."]
+  plant = example_with([("heat_exchanger", "null")])
+  expect body(run_with("A,27,50,1500\nB,27,50,3000\n", columns: "heat_load_kw", plant: plant))[3..]
+    == ["The towers can't cool the building alone, since the plant has no heat exchanger."]
 }
 
 test "hours follow the load, in every row and whatever the file's order" with scenarios {
@@ -316,7 +331,7 @@ test "totals go by each row's hours, and a row that isn't met adds only to those
 }
 
 test "hours when the towers only could work alone aren't counted as theirs" with scenarios {
-  plant = example_plant.replace(`"fan_kw": 22`, `"fan_kw": 500`)
+  plant = example_with([("towers.cell_rating.fan_kw", "500")])
   ran = run_with("Frost,-40,70\nFog,3,100\n", options: "--totals", plant: plant)
   expect body(ran)[0].ends_with(" yes") and body(ran)[1].ends_with(" could")
   expect totals_of(ran)[..3] == ["Hours met 2.00", "Hours not met 0.00", "Hours towers alone 1.00"]
@@ -344,10 +359,6 @@ test "the fixed plan ends each row that's met, and gets no mark or note" with sc
   expect not lines.any(line => line.contains("*"))
 }
 
-fn with_warmest_curve(water: Celsius) -> Text {
-  example_plant.replace(`"condenser_water_c": 35`, "\"condenser_water_c\": {water}")
-}
-
 test "a fixed setpoint has to be in tenths, above 0 and at most 70" with scenarios {
   for value in ["26.55", "0", "-3", "70.1", "warm", "NaN"] {
     ran = run_with("Mild,15,60\n", options: "--fixed {value}")
@@ -358,8 +369,8 @@ test "a fixed setpoint has to be in tenths, above 0 and at most 70" with scenari
     expect run_with("Mild,15,60\n", options: "--fixed {value}").exit_code == 0
   }
 
-  expect run_with("Mild,15,60\n", options: "--fixed 70", plant: with_warmest_curve(70)).exit_code
-    == 0
+  plant = example_with([("chillers.curves.3.condenser_water_c", "70")])
+  expect run_with("Mild,15,60\n", options: "--fixed 70", plant: plant).exit_code == 0
 }
 
 test "a year is compared with a fixed setpoint, which drifts up in muggy weather" with scenarios {
@@ -405,7 +416,8 @@ test "a fixed setpoint that's too cold for the chillers or the towers drifts up"
     Makeup m³           13.2   13.4    0.3
     """
   rows = "Winter,2,80\nSummer,27,50\n"
-  expect run_with(rows, options: "--fixed 15", plant: no_exchanger) == printed(expected)
+  plant = example_with([("heat_exchanger", "null")])
+  expect run_with(rows, options: "--fixed 15", plant: plant) == printed(expected)
 }
 
 test "a fixed setpoint that would overload the chillers drifts down" with scenarios {
@@ -452,7 +464,7 @@ test "fans cycle at a fixed setpoint too" with scenarios {
     Total kWh            151    164     13
     Makeup m³            2.7    2.5   -0.2
     """
-  plant = example_with(4000, `"min_fan_percent": 100`)
+  plant = example_with([("towers.min_fan_percent", "100")])
   rows = "Mild,15,60,500\nSummer,27,50,500\n"
   expect run_with(rows, options: "--totals --fixed 29.4", columns: "heat_load_kw", plant: plant)
     == printed(expected)
@@ -469,8 +481,6 @@ test "with no rows, every total is zero" with scenarios {
     "Makeup m³ 0.0 0.0 0.0",
   ]
 }
-
-const wider_approach: Text = example_plant.replace(`"approach_c": 1.5`, `"approach_c": 1.7`)
 
 test "setpoints are rounded to half degrees, and the rest of each row follows" with scenarios {
   expected = """
@@ -513,7 +523,8 @@ test "the towers' setpoint alone is rounded, but their limit is as it was" with 
     The towers can cool the building alone at wet bulbs up to 4.29 °C.
     """
   rows = "Hard frost,-15,70\nWinter,2,80\n"
-  expect run_with(rows, options: "--step 1", plant: wider_approach) == printed(expected)
+  plant = example_with([("heat_exchanger.approach_c", "1.7")])
+  expect run_with(rows, options: "--step 1", plant: plant) == printed(expected)
 }
 
 test "cycling fans take the share of time that the rounded setpoint needs" with scenarios {
@@ -526,7 +537,7 @@ test "cycling fans take the share of time that the rounded setpoint needs" with 
     At 500.0 kW, the towers can cool the building alone at wet bulbs up to 11.57 °C.
     * The fans are at their slowest. Cycle them, or bypass, to hold the setpoint.
     """
-  plant = example_with(4000, `"min_fan_percent": 100`)
+  plant = example_with([("towers.min_fan_percent", "100")])
   rows = "Summer,27,50,500\nMuggy,34,70,500\n"
   expect run_with(rows, options: "--step 1", columns: "heat_load_kw", plant: plant)
     == printed(expected)
@@ -581,12 +592,9 @@ test "the saving is that of the rounded plans, and fixed plans with chillers are
     """
   rows =
     "Winter,2,80,2800,3000\nMild,15,60,3000,4000\nSummer,27,50,3600,1700\nSticky,34,71,4000,60\n"
-  expect run_with(
-    rows,
-    options: "--fixed 27 --step 1",
-    columns: "heat_load_kw,hours",
-    plant: wider_approach,
-  ) == printed(expected)
+  plant = example_with([("heat_exchanger.approach_c", "1.7")])
+  expect run_with(rows, options: "--fixed 27 --step 1", columns: "heat_load_kw,hours", plant: plant)
+    == printed(expected)
 }
 
 test "a step has to be 0.5 or 1, however it's spelled" with scenarios {
@@ -604,7 +612,7 @@ test "a step has to be 0.5 or 1, however it's spelled" with scenarios {
 }
 
 test "the mark for the slowest fans speaks of the rounded plan" with scenarios {
-  plant = example_with(4000, `"min_fan_percent": 35.5`)
+  plant = example_with([("towers.min_fan_percent", "35.5")])
   expect run_with("Frost,-15,70\n", plant: plant).stdout.count("*") == 2
   expect run_with("Frost,-15,70\n", options: "--step 1", plant: plant).stdout.count("*") == 0
 }
@@ -648,7 +656,7 @@ test "if rounding would make the total saving negative, just the rows that lose 
 }
 
 test "a fixed setpoint in whole degrees can beat the rounded one too" with scenarios {
-  plant = example_with(500, `"min_fan_percent": 100`)
+  plant = example_with([("heat_load_kw", "500"), ("towers.min_fan_percent", "100")])
 
   // Its rounded plan is at 33 °C, and takes 132.8 kW.
   ran = run_with(
@@ -660,11 +668,6 @@ test "a fixed setpoint in whole degrees can beat the rounded one too" with scena
   expect body(ran)[0].ends_with(" 32.0 3 *100.0 37 1 24.1 108.5 132.6 0.99 1.32 no 32.0 132.6")
   expect totals_of(ran)[5].ends_with(" 0") and totals_of(ran)[6].ends_with(" 0.0")
 }
-
-const cold_exchanger: Text = example_plant.replace(
-  `14, "return_c": 20, "approach_c": 1.5`,
-  `7, "return_c": 13, "approach_c": 2`,
-)
 
 test "a plan that would freeze the towers is marked, at its row's own load" with scenarios {
   expected = """
@@ -680,7 +683,8 @@ test "a plan that would freeze the towers is marked, at its row's own load" with
     ! The fans would cool the water below min_water_c. Use a bypass, even if they cycle.
     """
   rows = "Night,-25,70,1000\nDay,-25,70,4000\nMild,15,60,1000\n"
-  expect run_with(rows, columns: "heat_load_kw", plant: cold_exchanger) == printed(expected)
+  plant = example_with([("heat_exchanger", `{ "supply_c": 7, "return_c": 13, "approach_c": 2 }`)])
+  expect run_with(rows, columns: "heat_load_kw", plant: plant) == printed(expected)
 }
 
 test "a rounded plan with chillers may need a bypass, but the fixed plan isn't marked"
@@ -704,7 +708,11 @@ test "a rounded plan with chillers may need a bypass, but the fixed plan isn't m
     Total kWh            256    309     53
     Makeup m³            2.8    4.3    1.5
     """
-  plant = no_exchanger.replace(`"cells"`, `"min_fan_percent": 100, "min_water_c": 17, "cells"`)
+  plant = example_with([
+    ("heat_exchanger", "null"),
+    ("towers.min_fan_percent", "100"),
+    ("towers.min_water_c", "17"),
+  ])
   rows = "Hard frost,-15,70,1500\nSummer,27,50,500\n"
   expect run_with(rows, options: "--fixed 19 --step 1", columns: "heat_load_kw", plant: plant)
     == printed(expected)
@@ -712,7 +720,8 @@ test "a rounded plan with chillers may need a bypass, but the fixed plan isn't m
 
 test "the note on the bypass is given once, between the notes on * and NONE" with scenarios {
   rows = "Night,-25,70,1000\nSteam,35,100,1000\nDawn,-30,70,1000\n"
-  ran = run_with(rows, columns: "heat_load_kw", plant: cold_exchanger)
+  plant = example_with([("heat_exchanger", `{ "supply_c": 7, "return_c": 13, "approach_c": 2 }`)])
+  ran = run_with(rows, columns: "heat_load_kw", plant: plant)
   expect ran.exit_code == 1 and ran.stdout.count("!5.0") == 2
   expect body(ran)[5..].map(note => "{note.first_bytes(5)}") == ["* The", "! The", "NONE:"]
 }
@@ -764,7 +773,8 @@ test "the limit on a fixed setpoint is the plant's own, to a hundredth, whatever
     with scenarios {
   limit = Celsius.units(each(3001, 3279, 3280, 3281, 7000))
   rows = each("", "Winter,2,80\n", "Summer,27,50\n", "Sauna,60,100\n")
-  ran = run_with(rows, options: "--fixed 32.8", plant: with_warmest_curve(limit))
+  plant = example_with([("chillers.curves.3.condenser_water_c", "{limit}")])
+  ran = run_with(rows, options: "--fixed 32.8", plant: plant)
   if limit < 32.8 { expect ran == too_warm(limit) } else { expect ran.stdout.contains("Saved") }
 }
 
