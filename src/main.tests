@@ -1,6 +1,7 @@
 // These tests run the real main on a simulated machine.
 import json
 import server/scenarios { CommandResult }
+import ./printout { Printout }
 import ./units { Celsius }
 
 const example_plant: Str = embed "../example/plant.json"
@@ -42,7 +43,7 @@ fn example_with(fields: [(Str, Str)]) -> Text {
   plant.json()
 }
 
-// The lines below the headings, without their padding.
+// All of the lines below the headings, without their padding. A Printout picks out a part.
 fn body(ran: CommandResult) -> List<Text> {
   ran.stdout.lines()[2..].map(line => line.words().list().join(" "))
 }
@@ -76,7 +77,7 @@ test "dense air lets the towers work alone on a cool day, and light air fails a 
     with scenarios {
   ran = run_with("Cool,6,72\nSteamy,36,82\n")
   expect ran.exit_code == 1
-  expect body(ran)[..2] == [
+  expect Printout(ran.stdout).row_texts() == [
     "Cool 6.0 72 3.92 12.5 4 93.6 100 off 78.5 0.0 78.5 3.67 4.89 yes",
     "Steamy 36.0 82 33.11 NONE",
   ]
@@ -93,7 +94,8 @@ test "the air's density goes with both the site's height and the weather" with s
 }
 
 test "even the driest air has the density of saturated air at its wet bulb" with scenarios {
-  expect body(run_with("Bone dry,40,0\nDesert,40,1\n"))[..2] == [
+  ran = run_with("Bone dry,40,0\nDesert,40,1\n")
+  expect Printout(ran.stdout).row_texts() == [
     "Bone dry 40.0 0 14.55 21.6 4 79.0 100 3 45.3 381.5 426.8 8.93 11.91 no",
     "Desert 40.0 1 14.97 21.9 4 79.0 100 3 45.2 387.7 432.9 8.88 11.84 no",
   ]
@@ -117,14 +119,17 @@ test "three cells at their rating are shown at full speed and their rated power"
 test "weather with no name counts toward the exit code too" with scenarios {
   ran = run_with(",35,99.6\n")
   expect ran.exit_code == 1
-  expect body(ran)[0] == "35.0 100 34.94 NONE"
+  expect Printout(ran.stdout).row_texts() == ["35.0 100 34.94 NONE"]
 }
 
 test "fans that can go no slower are marked" with scenarios {
   plant = example_with([("heat_load_kw", "500")])
-  lines = body(run_with("Frost,-15,70\n", plant: plant))
-  expect lines[0].starts_with("Frost -15.0 70 -15.72 12.5 3 *20.0 32 off 0.2 0.0 0.2 ")
-  expect lines[3].starts_with("* The fans are at their slowest.")
+  shown = Printout(run_with("Frost,-15,70\n", plant: plant).stdout)
+  row = shown.rows[0]
+  expect row.text.starts_with("Frost -15.0 70 -15.72 12.5 ")
+  expect row.cells_in([:cells, :fans, :run, :chillers]) == ["3", "*20.0", "32", "off"]
+  expect row.cells_in([:fan_kw, :chiller_kw, :total_kw]) == ["0.2", "0.0", "0.2"]
+  expect shown.notes[1].starts_with("* The fans are at their slowest.")
 }
 
 test "single-speed fans cycle, and draw power only while they run" with scenarios {
@@ -169,16 +174,16 @@ test "fans run for longer if a shorter run would take the water below its limit"
 
 test "it says when the towers could work alone, but had better not" with scenarios {
   plant = example_with([("towers.cell_rating.fan_kw", "500")])
-  lines = body(run_with("Fog,3,100\n", plant: plant))
-  expect lines[0].ends_with(" could") and not lines[0].contains(" off ")
-  expect lines[3].starts_with("could: ")
+  shown = Printout(run_with("Fog,3,100\n", plant: plant).stdout)
+  expect shown.rows[0].cell(:alone) == "could" and shown.rows[0].has_chillers()
+  expect shown.notes[1].starts_with("could: ")
 }
 
 test "a mix of weather gets every note that it needs, and fails if any isn't met" with scenarios {
   plant = example_with([("towers.cell_rating.fan_kw", "500"), ("towers.min_fan_percent", "45")])
   ran = run_with("Frost,-40,70\nSteam,35,100\nFog,3,100\nSauna,50,90\nMuggy,34,70\n", plant: plant)
   expect ran.exit_code == 1
-  expect body(ran)[7..] == [
+  expect Printout(ran.stdout).notes[1..] == [
     "could: The towers could do it alone, but running chillers takes less power.",
     "* The fans are at their slowest. Cycle them, or bypass, to hold the setpoint.",
     "NONE: No setpoint meets the load within the plant's limits, in 2 kinds of weather.",
@@ -204,9 +209,10 @@ test "the towers work alone if the only setpoint for that is between two tenths"
     ("heat_exchanger.approach_c", "2.78"),
     ("towers.min_water_c", "4.44"),
   ])
-  lines = body(run_with("Frost,-15,70\n", plant: plant))
-  expect lines[0].starts_with("Frost -15.0 70 -15.72 4.44 ") and lines[0].ends_with(" yes")
-  expect lines[2].starts_with("The towers can cool the building alone")
+  shown = Printout(run_with("Frost,-15,70\n", plant: plant).stdout)
+  expect shown.row_texts()
+    == ["Frost -15.0 70 -15.72 4.44 4 58.7 100 off 20.9 0.0 20.9 2.22 2.96 yes"]
+  expect shown.notes == ["The towers can cool the building alone at wet bulbs up to -6.72 °C."]
 }
 
 test "the load is met if the only setpoints for that are between two tenths" with scenarios {
@@ -214,7 +220,9 @@ test "the load is met if the only setpoints for that are between two tenths" wit
   plant = example_with([("chillers.curves.3.condenser_water_c", "32.78")])
   ran = run_with("Monsoon,30.36,100\n", plant: plant)
   expect ran.exit_code == 0
-  expect body(ran)[0].starts_with("Monsoon 30.4 100 30.36 32.7")
+  row = Printout(ran.stdout).rows[0]
+  expect row.cells_in([:air, :humidity, :wet_bulb]) == ["30.4", "100", "30.36"]
+  expect 32.7 < row.number(:setpoint) < 32.8
 }
 
 test "the towers work alone if the exchanger is sized for exactly their flow" with scenarios {
@@ -224,8 +232,9 @@ test "the towers work alone if the exchanger is sized for exactly their flow" wi
     ("towers.water_l_s", "220"),
     ("heat_exchanger", `{ "supply_c": 6.1, "return_c": 11.7, "approach_c": 1.1 }`),
   ])
-  row = body(run_with("Frost,-30,70\n", plant: plant))[0]
-  expect row.starts_with("Frost -30.0 70 -30.22 5.0 ") and row.ends_with(" yes")
+  row = Printout(run_with("Frost,-30,70\n", plant: plant).stdout).rows[0]
+  expect row.cells_in([:air, :humidity, :wet_bulb]) == ["-30.0", "70", "-30.22"]
+  expect row.cells_in([:setpoint, :alone]) == ["5.0", "yes"]
 }
 
 test "bad input is refused, with the name of its file" with scenarios {
@@ -275,11 +284,12 @@ test "each row is planned at its own load" with scenarios {
 test "equal loads get one note on the towers alone, and a load that isn't met gets one too"
     with scenarios {
   light = "At 1500.0 kW, the towers can cool the building alone at wet bulbs up to 9.65 °C."
-  expect body(run_with("A,27,50,1500\nB,27,50,1500.0\n", columns: "heat_load_kw"))[3..] == [light]
+  equal = Printout(run_with("A,27,50,1500\nB,27,50,1500.0\n", columns: "heat_load_kw").stdout)
+  expect equal.notes == [light]
 
-  lines = body(run_with("A,27,50,20000\nB,27,50,1500\n", columns: "heat_load_kw"))
-  expect lines[0] == "A 27.0 50 19.53 20000.0 NONE"
-  expect lines[3..5]
+  unmet = Printout(run_with("A,27,50,20000\nB,27,50,1500\n", columns: "heat_load_kw").stdout)
+  expect unmet.rows[0].text == "A 27.0 50 19.53 20000.0 NONE"
+  expect unmet.notes[..2]
     == [light, "At 20000.0 kW, the towers can't cool the building alone in any weather."]
 }
 
@@ -287,21 +297,22 @@ test "with no rows or no exchanger, the note names no load" with scenarios {
   empty = run_with("", columns: "heat_load_kw")
   expect empty.stdout.contains("Wet bulb  Load  Setpoint")
   expect body(empty) == ["", "The towers can cool the building alone at wet bulbs up to 4.57 °C."]
+
   plant = example_with([("heat_exchanger", "null")])
-  expect body(run_with("A,27,50,1500\nB,27,50,3000\n", columns: "heat_load_kw", plant: plant))[3..]
+  ran = run_with("A,27,50,1500\nB,27,50,3000\n", columns: "heat_load_kw", plant: plant)
+  expect Printout(ran.stdout).notes
     == ["The towers can't cool the building alone, since the plant has no heat exchanger."]
 }
 
 test "hours follow the load, in every row and whatever the file's order" with scenarios {
   ran = run_with("Full,27,50,10,5800\nOver,27,50,0.5,7000\n", columns: "hours,heat_load_kw")
   expect ran.stdout.contains("Wet bulb    Load   Time  Setpoint")
-  expect body(ran)[0].starts_with("Full 27.0 50 19.53 5800.0 10.00 25.9 ")
-  expect body(ran)[1] == "Over 27.0 50 19.53 7000.0 0.50 NONE"
+  expect Printout(ran.stdout).row_texts() == [
+    "Full 27.0 50 19.53 5800.0 10.00 25.9 4 93.0 100 3 72.5 747.4 819.9 8.56 11.41 no",
+    "Over 27.0 50 19.53 7000.0 0.50 NONE",
+  ]
   expect run_with("", columns: "hours").stdout.contains("Wet bulb  Time  Setpoint")
 }
-
-// The lines of the totals below their headings, without their padding.
-fn totals_of(ran: CommandResult) -> List<Text> { body(ran).last_items(7) }
 
 test "totals go by each row's hours, and a row that isn't met adds only to those" with scenarios {
   expected = """
@@ -332,31 +343,27 @@ test "totals go by each row's hours, and a row that isn't met adds only to those
 
 test "hours when the towers only could work alone aren't counted as theirs" with scenarios {
   plant = example_with([("towers.cell_rating.fan_kw", "500")])
-  ran = run_with("Frost,-40,70\nFog,3,100\n", options: "--totals", plant: plant)
-  expect body(ran)[0].ends_with(" yes") and body(ran)[1].ends_with(" could")
-  expect totals_of(ran)[..3] == ["Hours met 2.00", "Hours not met 0.00", "Hours towers alone 1.00"]
+  shown = Printout(run_with("Frost,-40,70\nFog,3,100\n", options: "--totals", plant: plant).stdout)
+  expect shown.rows.map(row => row.cell(:alone)) == ["yes", "could"]
+  expect shown.total(:hours_met) == "2.00" and shown.total(:hours_not_met) == "0.00"
+  expect shown.total(:hours_towers_alone) == "1.00"
 }
 
 test "one blank load is enough to print no totals" with scenarios {
-  expect run_with(
-    "Winter,2,80,2800,10\nMild,15,60,,10\n",
-    options: "--totals",
-    columns: "heat_load_kw,hours",
-  ) == refusal("weather: heat_load_kw: is empty, but must be a number, on line 3")
+  rows = "Winter,2,80,2800,10\nMild,15,60,,10\n"
+  expect run_with(rows, options: "--totals", columns: "heat_load_kw,hours")
+    == refusal("weather: heat_load_kw: is empty, but must be a number, on line 3")
 }
 
 test "the fixed plan ends each row that's met, and gets no mark or note" with scenarios {
   // At 35 °C, one chiller draws 278.9 kW, and the fans cycle at their slowest.
-  lines = body(
-    run_with(
-      "Light,27,50,1500\nSteam,35,100,1500\n",
-      options: "--fixed 35",
-      columns: "heat_load_kw",
-    )
-  )
-  expect lines[0].ends_with(" 169.4 2.59 3.46 no 35.0 279.3")
-  expect lines[1] == "Steam 35.0 100 35.00 1500.0 NONE"
-  expect not lines.any(line => line.contains("*"))
+  rows = "Light,27,50,1500\nSteam,35,100,1500\n"
+  ran = run_with(rows, options: "--fixed 35", columns: "heat_load_kw")
+  expect Printout(ran.stdout).row_texts() == [
+    "Light 27.0 50 19.53 1500.0 23.7 4 47.7 100 1 9.8 159.6 169.4 2.59 3.46 no 35.0 279.3",
+    "Steam 35.0 100 35.00 1500.0 NONE",
+  ]
+  expect not ran.stdout.contains("*")
 }
 
 test "a fixed setpoint has to be in tenths, above 0 and at most 70" with scenarios {
@@ -471,7 +478,11 @@ test "fans cycle at a fixed setpoint too" with scenarios {
 }
 
 test "with no rows, every total is zero" with scenarios {
-  expect totals_of(run_with("", options: "--fixed 27")) == [
+  expect body(run_with("", options: "--fixed 27")) == [
+    "",
+    "The towers can cool the building alone at wet bulbs up to 4.57 °C.",
+    "",
+    "Totals Best Fixed Saved",
     "Hours met 0.00",
     "Hours not met 0.00",
     "Hours towers alone 0.00",
@@ -604,8 +615,8 @@ test "a step has to be 0.5 or 1, however it's spelled" with scenarios {
   }
 
   for (value, setpoint) in [("1.0", "33.0"), ("1.000", "33.0"), ("0.50", "32.5"), (".5", "32.5")] {
-    expect body(run_with("Muggy,34,70\n", options: "--step {value}"))[0]
-      .contains("29.15 {setpoint} ")
+    row = Printout(run_with("Muggy,34,70\n", options: "--step {value}").stdout).rows[0]
+    expect row.cells_in([:wet_bulb, :setpoint]) == ["29.15", setpoint]
   }
 
   expect run_on_files("--help", example_weather).stdout.contains("--step CELSIUS")
@@ -624,7 +635,7 @@ test "a setpoint is only rounded to one that works, and a note says if there's n
   expect ran.exit_code == 0
   expect body(ran) == [
     "Winter 2.0 80 0.76 12.0 4 76.1 100 off 42.7 0.0 42.7 3.32 4.42 yes",
-    body(run_with("Fog,4.5,100\n"))[0],
+    Printout(run_with("Fog,4.5,100\n").stdout).rows[0].text,
     "",
     "The towers can cool the building alone at wet bulbs up to 4.57 °C.",
     "Not rounded: No multiple of the step works without switching the chillers, in 1 kind of weather.",
@@ -634,8 +645,11 @@ test "a setpoint is only rounded to one that works, and a note says if there's n
 test "a rounded plan may lose to its fixed plan, if the total doesn't" with scenarios {
   rows = each("Summer,27,50,1000\nMild,15,60,1000\n", "Summer,27,50,0\nWinter,2,80,1000\n")
   ran = run_with(rows, options: "--fixed 25.1 --step 1", columns: "hours")
-  expect body(ran)[0].ends_with(" 25.0 4 82.1 100 3 49.9 456.5 506.4 6.09 8.12 no 25.1 506.3")
-  expect not ran.stdout.contains("Left fixed") and not totals_of(ran)[5].contains("-")
+  shown = Printout(ran.stdout)
+  hours = shown.rows[0].cell(:time)
+  expect shown.rows[0].text
+    == "Summer 27.0 50 19.53 {hours} 25.0 4 82.1 100 3 49.9 456.5 506.4 6.09 8.12 no 25.1 506.3"
+  expect not ran.stdout.contains("Left fixed") and not shown.total(:total_kwh, :saved).contains("-")
 }
 
 test "if rounding would make the total saving negative, just the rows that lose are left fixed"
@@ -643,30 +657,30 @@ test "if rounding would make the total saving negative, just the rows that lose 
   rows = "Summer,27,50,1000\nMild,15,60,0.01\nWinter,2,80,10\n"
   ran = run_with(rows, options: "--fixed 25.1 --step 1", columns: "hours")
   expect ran.exit_code == 0
-  expect body(ran)[..7] == [
+
+  shown = Printout(ran.stdout)
+  expect shown.row_texts() == [
     "Summer 27.0 50 19.53 1000.00 25.1 4 80.6 100 3 47.2 459.1 506.3 6.08 8.10 no 25.1 506.3",
     "Mild 15.0 60 10.82 0.01 19.0 4 78.7 100 3 45.4 328.6 374.1 4.83 6.44 no 25.1 465.1",
     "Winter 2.0 80 0.76 10.00 12.0 4 76.1 100 off 42.7 0.0 42.7 3.32 4.42 yes 12.0 42.7",
-    "",
+  ]
+  expect shown.notes == [
     "The towers can cool the building alone at wet bulbs up to 4.57 °C.",
     "Left fixed: The fixed plan takes less power than the rounded one, in 1 kind of weather.",
-    "",
   ]
-  expect totals_of(ran)[5].ends_with(" 1")
+  expect shown.total(:total_kwh, :saved) == "1"
 }
 
 test "a fixed setpoint in whole degrees can beat the rounded one too" with scenarios {
   plant = example_with([("heat_load_kw", "500"), ("towers.min_fan_percent", "100")])
 
   // Its rounded plan is at 33 °C, and takes 132.8 kW.
-  ran = run_with(
-    "Muggy,34,70,1000\n",
-    options: "--fixed 32 --step 1",
-    columns: "hours",
-    plant: plant,
-  )
-  expect body(ran)[0].ends_with(" 32.0 3 *100.0 37 1 24.1 108.5 132.6 0.99 1.32 no 32.0 132.6")
-  expect totals_of(ran)[5].ends_with(" 0") and totals_of(ran)[6].ends_with(" 0.0")
+  rows = "Muggy,34,70,1000\n"
+  ran = run_with(rows, options: "--fixed 32 --step 1", columns: "hours", plant: plant)
+  shown = Printout(ran.stdout)
+  expect shown.rows[0].text
+    == "Muggy 34.0 70 29.15 1000.00 32.0 3 *100.0 37 1 24.1 108.5 132.6 0.99 1.32 no 32.0 132.6"
+  expect shown.total(:total_kwh, :saved) == "0" and shown.total(:makeup_m3, :saved) == "0.0"
 }
 
 test "a plan that would freeze the towers is marked, at its row's own load" with scenarios {
@@ -723,7 +737,8 @@ test "the note on the bypass is given once, between the notes on * and NONE" wit
   plant = example_with([("heat_exchanger", `{ "supply_c": 7, "return_c": 13, "approach_c": 2 }`)])
   ran = run_with(rows, columns: "heat_load_kw", plant: plant)
   expect ran.exit_code == 1 and ran.stdout.count("!5.0") == 2
-  expect body(ran)[5..].map(note => "{note.first_bytes(5)}") == ["* The", "! The", "NONE:"]
+  expect Printout(ran.stdout).notes[1..].map(note => "{note.first_bytes(5)}")
+    == ["* The", "! The", "NONE:"]
 }
 
 test "a nearly right heading is refused, with its right spelling" with scenarios {
@@ -733,7 +748,7 @@ test "a nearly right heading is refused, with its right spelling" with scenarios
     ("Hours", "hours"),
     ("hours\u{a0}", "hours"),
   )
-  expect run_with("Mild,15,60,100\n", options: "--totals", columns: "{heading}")
+  expect run_with("Mild,15,60,100\n", options: "--totals", columns: heading)
     == refusal("weather: column 4's heading must be spelled exactly \"{column}\", on line 1")
 }
 

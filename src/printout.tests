@@ -56,6 +56,8 @@ pub fn Printout.new(text: Str) -> Printout {
   }
 }
 
+pub fn Printout.row_texts(self) -> List<Text> { @rows.map(row => row.text) }
+
 pub fn Printout.total(self, line: Total, side: Side = :best) -> Text {
   @totals.get((line, side)) else panic("that total isn't printed")
 }
@@ -68,6 +70,8 @@ pub fn Row.is_met(self) -> Bool { @cell(:setpoint) != "NONE" }
 pub fn Row.cell(self, column: Column) -> Text {
   @cells.get(column) else panic("the row has nothing in that column")
 }
+
+pub fn Row.cells_in(self, columns: [Column]) -> List<Text> { columns.map(column => @cell(column)) }
 
 // Only the setpoint and the fan speed may have a mark, and each has its own.
 pub fn Row.number(self, column: Column) -> F64 {
