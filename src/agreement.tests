@@ -446,6 +446,19 @@ fn expect_true_bypass_marks(seed: Int) -> List<Bool> {
   marks
 }
 
+// README.md gives this example. The mark judges one pass, but colder water comes back colder.
+test "a row without the mark can still freeze if nothing holds its setpoint" {
+  towers = Towers { ..samples.towers, min_fan_percent: 2 }
+  exchanger = Exchanger { supply_c: 7, return_c: 13, approach_c: 2 }
+  plain = Model { ..example, load_kw: 80.0, towers, exchanger }
+  row = best_plans(plain, [weather_of(-25.0, 70.0)]).rows[0]
+  expect row.cell(:setpoint) == "5.0" and row.has_slowest_mark()
+
+  unlimited = Model { ..plain, towers: Towers { ..towers, min_water_c: 0.01 } }
+  freezing = Choice { ..choice_in(row), setpoint: 0.01 }
+  expect unlimited.works(freezing, row.number(:wet_bulb), less_air)
+}
+
 test "in the cold, just the plans that the model says need a bypass are marked" (seed: Int) {
   set_time_limit(120s)
   _ = expect_true_bypass_marks(seed)

@@ -41,6 +41,12 @@ test "a column that's used can't be given twice" {
   expect complaint(source) == "two columns have the same name, on line 1"
 }
 
+test "a heading that's padded with a form feed names no column, but counts as a repeat" {
+  expect from_csv("name\u{c},dry_bulb_c,humidity_percent\nFog,3,99\n").rows[0].name is none
+  expect complaint("name\u{c},name,dry_bulb_c,humidity_percent\n")
+    == "two columns have the same name, on line 1"
+}
+
 test "the weather needn't be named" {
   expect from_csv("dry_bulb_c, humidity_percent\n20, 50\n").rows
     == [Weather { name: none, dry_bulb_c: 20.0, humidity_percent: 50.0 }]
@@ -228,4 +234,21 @@ test "a row with anything but spaces and tabs in any cell isn't skipped" {
   cell = each("x", "0", `","`, `""""`, "\u{a0}", "\u{c}", "\u{feff}")
   expect complaint("note,dry_bulb_c,humidity_percent\n{cell},,\n")
     == "dry_bulb_c: is empty, but must be a number, on line 2"
+}
+
+test "of several faults, an open quote is told first, then the header's, and a blank load last" {
+  rows = "20,50,,1\n95,50,900,1\n"
+  (last_heading, last_line, message) = each(
+    ("Hours", `"`, "a quote isn't closed, on line 4"),
+    ("Hours,name,name", "", `column 4's heading must be spelled exactly "hours", on line 1`),
+    ("name,name", "", "two columns have the same name, on line 1"),
+    ("hours", "20", "dry_bulb_c: must be from -70 to 60, on line 3"),
+  )
+  expect complaint("dry_bulb_c,humidity_percent,heat_load_kw,{last_heading}\n{rows}{last_line}")
+    == message
+}
+
+test "a row may be longer than the CSV reader's usual limit of a mebibyte" {
+  name = "x".repeat(1_100_000)
+  expect from_csv("name,dry_bulb_c,humidity_percent\n{name},3,99").rows[0].name == name
 }

@@ -86,6 +86,30 @@ test "a fixed setpoint that would overload the chillers drifts down" with scenar
     == printed(expected, exit_code: 1)
 }
 
+test "a row whose towers only could work alone is compared with chillers" with scenarios {
+  expected = """
+                 Air   RH  Wet bulb   Load     Time  Setpoint  Cells   Fans  Run  Chillers  Fans  Chillers  Total  Evap.  Makeup  Towers  Fixed  Fixed
+    Weather       °C    %        °C     kW        h        °C     on      %    %        on    kW        kW     kW   m³/h    m³/h   alone     °C     kW
+    Fog         11.3  100     11.30  500.0  1000.00      12.5      4   78.9  100       off  45.7       0.0   45.7   0.42    0.56     yes   12.5   45.7
+    Warmer fog  11.4  100     11.40  500.0  1000.00      18.0      3  *20.0   95         1   0.5      52.0   52.5   0.50    0.66   could   27.0   85.2
+
+    At 500.0 kW, the towers can cool the building alone at wet bulbs up to 11.57 °C.
+    could: The towers could do it alone, but running chillers takes less power.
+    * The fans are at their slowest. Cycle them, or bypass, to hold the setpoint.
+
+    Totals                 Best   Fixed  Saved
+    Hours met           2000.00
+    Hours not met          0.00
+    Hours towers alone  1000.00
+    Fans kWh              46242   45918   -324
+    Chillers kWh          52000   85000  33000
+    Total kWh             98242  130918  32676
+    Makeup m³            1228.7  1334.2  105.5
+    """
+  rows = "Fog,11.3,100,500,1000\nWarmer fog,11.4,100,500,1000\n"
+  expect run_with(rows, options: "--fixed 27", columns: "heat_load_kw,hours") == printed(expected)
+}
+
 test "fans cycle at a fixed setpoint too" with scenarios {
   expected = """
               Air  RH  Wet bulb   Load  Setpoint  Cells    Fans  Run  Chillers  Fans  Chillers  Total  Evap.  Makeup  Towers  Fixed  Fixed
@@ -146,4 +170,26 @@ test "with no rows, every total is zero" with scenarios {
     "Total kWh 0 0 0",
     "Makeup m³ 0.0 0.0 0.0",
   ]
+}
+
+test "with no rows, the headings and the note on the towers alone are still printed"
+    with scenarios {
+  expected = """
+             Air  RH  Wet bulb  Setpoint  Cells  Fans  Run  Chillers  Fans  Chillers  Total  Evap.  Makeup  Towers  Fixed  Fixed
+    Weather   °C   %        °C        °C     on     %    %        on    kW        kW     kW   m³/h    m³/h   alone     °C     kW
+
+    The towers can't cool the building alone in any weather.
+
+    Totals              Best  Fixed  Saved
+    Hours met           0.00
+    Hours not met       0.00
+    Hours towers alone  0.00
+    Fans kWh               0      0      0
+    Chillers kWh           0      0      0
+    Total kWh              0      0      0
+    Makeup m³            0.0    0.0    0.0
+    """
+  plant = example_with([("heat_exchanger.supply_c", "6"), ("heat_exchanger.return_c", "12")])
+  expect run_on_files("--fixed 27 plant weather", "dry_bulb_c,humidity_percent\n", plant)
+    == printed(expected)
 }

@@ -1,6 +1,6 @@
 // Fans that cycle, and the marks and notes that a row can get.
 import server/scenarios
-import ../main { body, example_with, printed, run_with }
+import ../main { body, example_with, printed, run_on_files, run_with }
 import ../printout { Printout }
 
 test "fans that can go no slower are marked" with scenarios {
@@ -69,6 +69,25 @@ test "a plan that would freeze the towers is marked, at its row's own load" with
   rows = "Night,-25,70,1000\nDay,-25,70,4000\nMild,15,60,1000\n"
   plant = example_with([("heat_exchanger", `{ "supply_c": 7, "return_c": 13, "approach_c": 2 }`)])
   expect run_with(rows, columns: "heat_load_kw", plant: plant) == printed(expected)
+}
+
+test "a little more load takes the mark for a bypass away, in a file from a spreadsheet"
+    with scenarios {
+  expected = """
+                    Air  RH  Wet bulb    Load  Setpoint  Cells   Fans  Run  Chillers  Fans  Chillers  Total  Evap.  Makeup  Towers
+    Weather          °C   %        °C      kW        °C     on      %    %        on    kW        kW     kW   m³/h    m³/h   alone
+    Night, light  -25.0  70    -25.34  1300.0      !5.0      3  *20.0  100       off   0.6       0.0    0.6   0.57    0.76     yes
+    Night, busy   -25.0  70    -25.34  1450.0       5.0      3  *20.0  100       off   0.6       0.0    0.6   0.64    0.86     yes
+
+    At 1300.0 kW, the towers can cool the building alone at wet bulbs up to 1.64 °C.
+    At 1450.0 kW, the towers can cool the building alone at wet bulbs up to 1.24 °C.
+    * The fans are at their slowest. Cycle them, or bypass, to hold the setpoint.
+    ! The fans would cool the water below min_water_c. Use a bypass, even if they cycle.
+    """
+  header = "\u{feff}heat_load_kw,humidity_percent,dry_bulb_c,name\r\n"
+  rows = "1300,70,-25,\"Night, light\"\r\n1450,70,-25,\"Night, busy\"\r\n"
+  plant = example_with([("heat_exchanger", `{ "supply_c": 7, "return_c": 13, "approach_c": 2 }`)])
+  expect run_on_files("plant weather", header + rows, plant) == printed(expected)
 }
 
 test "the note on the bypass is given once, between the notes on * and NONE" with scenarios {

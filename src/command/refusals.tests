@@ -23,6 +23,11 @@ test "bad input is refused, with the name of its file" with scenarios {
     == refusal("plant: a cell's rated air flow is too small to carry its rated heat")
 }
 
+test "an unknown name in the plant file is refused" with scenarios {
+  ran = run_with("Mild,15,60\n", plant: example_with([("towers.min_water", "10")]))
+  expect ran.exit_code == 2 and ran.stdout == "" and ran.stderr.contains("min_water")
+}
+
 test "one humidity that's a fraction is enough to print no table" with scenarios {
   complaint = "looks like a fraction, but must be a percent, such as 60 for 0.6"
   expect run_with("Summer,27,50\nMild,15,0.6\n")
@@ -44,6 +49,11 @@ test "a nearly right heading is refused, with its right spelling" with scenarios
   )
   expect run_with("Mild,15,60,100\n", options: "--totals", columns: heading)
     == refusal("weather: column 4's heading must be spelled exactly \"{column}\", on line 1")
+}
+
+test "a column that's given twice is refused, however it's padded" with scenarios {
+  expect run_on_files("plant weather", "dry_bulb_c,humidity_percent,hours, hours\n15,60,1,2\n")
+    == refusal("weather: two columns have the same name, on line 1")
 }
 
 test "ditto marks are refused, and don't swallow a row" with scenarios {

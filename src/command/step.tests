@@ -84,6 +84,20 @@ test "a setpoint is only rounded to one that works, and a note says if there's n
   ]
 }
 
+test "a row that isn't rounded keeps its tenths, among rows that are" with scenarios {
+  expected = """
+              Air  RH  Wet bulb  Setpoint  Cells  Fans  Run  Chillers  Fans  Chillers  Total  Evap.  Makeup  Towers
+    Weather    °C   %        °C        °C     on     %    %        on    kW        kW     kW   m³/h    m³/h   alone
+    Winter    2.0  80      0.76      12.0      4  76.1  100       off  42.7       0.0   42.7   3.32    4.42     yes
+    Cool      6.0  75      4.15      12.5      4  95.8  100       off  84.1       0.0   84.1   3.64    4.85     yes
+    Mild     15.0  60     10.82      19.0      4  78.7  100         3  45.4     328.6  374.1   4.83    6.44      no
+
+    The towers can cool the building alone at wet bulbs up to 4.57 °C.
+    Not rounded: No multiple of the step works without switching the chillers, in 1 kind of weather.
+    """
+  expect run_with("Winter,2,80\nCool,6,75\nMild,15,60\n", options: "--step 1") == printed(expected)
+}
+
 test "totals add up the rounded plans, and a row that isn't met stays so" with scenarios {
   expected = """
               Air  RH  Wet bulb    Load     Time  Setpoint  Cells  Fans  Run  Chillers  Fans  Chillers  Total  Evap.  Makeup  Towers
@@ -181,21 +195,27 @@ test "a rounded plan may lose to its fixed plan, if the total doesn't" with scen
 
 test "if rounding would make the total saving negative, just the rows that lose are left fixed"
     with scenarios {
-  rows = "Summer,27,50,1000\nMild,15,60,0.01\nWinter,2,80,10\n"
-  ran = run_with(rows, options: "--fixed 25.1 --step 1", columns: "hours")
-  expect ran.exit_code == 0
+  expected = """
+              Air  RH  Wet bulb     Time  Setpoint  Cells  Fans  Run  Chillers  Fans  Chillers  Total  Evap.  Makeup  Towers  Fixed  Fixed
+    Weather    °C   %        °C        h        °C     on     %    %        on    kW        kW     kW   m³/h    m³/h   alone     °C     kW
+    Summer   27.0  50     19.53  1000.00      25.1      4  80.6  100         3  47.2     459.1  506.3   6.08    8.10      no   25.1  506.3
+    Mild     15.0  60     10.82     0.01      19.0      4  78.7  100         3  45.4     328.6  374.1   4.83    6.44      no   25.1  465.1
+    Winter    2.0  80      0.76    10.00      12.0      4  76.1  100       off  42.7       0.0   42.7   3.32    4.42     yes   12.0   42.7
 
-  shown = Printout(ran.stdout)
-  expect shown.row_texts() == [
-    "Summer 27.0 50 19.53 1000.00 25.1 4 80.6 100 3 47.2 459.1 506.3 6.08 8.10 no 25.1 506.3",
-    "Mild 15.0 60 10.82 0.01 19.0 4 78.7 100 3 45.4 328.6 374.1 4.83 6.44 no 25.1 465.1",
-    "Winter 2.0 80 0.76 10.00 12.0 4 76.1 100 off 42.7 0.0 42.7 3.32 4.42 yes 12.0 42.7",
-  ]
-  expect shown.notes == [
-    "The towers can cool the building alone at wet bulbs up to 4.57 °C.",
-    "Left fixed: The fixed plan takes less power than the rounded one, in 1 kind of weather.",
-  ]
-  expect shown.total(:total_kwh, :saved) == "1"
+    The towers can cool the building alone at wet bulbs up to 4.57 °C.
+    Left fixed: The fixed plan takes less power than the rounded one, in 1 kind of weather.
+
+    Totals                 Best   Fixed  Saved
+    Hours met           1010.01
+    Hours not met          0.00
+    Hours towers alone    10.00
+    Fans kWh              47620   47620      0
+    Chillers kWh         459087  459089      1
+    Total kWh            506708  506709      1
+    Makeup m³            8146.1  8146.1    0.0
+    """
+  rows = "Summer,27,50,1000\nMild,15,60,0.01\nWinter,2,80,10\n"
+  expect run_with(rows, options: "--fixed 25.1 --step 1", columns: "hours") == printed(expected)
 }
 
 test "a fixed setpoint in whole degrees can beat the rounded one too" with scenarios {
