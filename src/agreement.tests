@@ -2,6 +2,7 @@
 import random
 import ./chiller { Chillers, Curve }
 import ./generated
+import ./layout
 import ./model { Choice, Model }
 import ./plan { ControllerStep, Tenths }
 import ./plant { Exchanger, Plant }
@@ -29,7 +30,7 @@ fn plant_of(plain: Model) -> Plant {
   Plant { load_kw: plain.load_kw, bank, chillers: plain.chillers, exchanger: plain.exchanger }
 }
 
-fn printout_of(report: Report) -> Printout { Printout("{report.text()}\n{report.totals_text()}") }
+fn printout_of(report: Report) -> Printout { Printout(layout.text(report, shows_totals: true)) }
 
 fn best_plans(plain: Model, weathers: [Weather]) -> Printout {
   printout_of(Report(plant_of(plain), WeatherFile { rows: weathers }))

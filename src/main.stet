@@ -2,6 +2,7 @@
 import cli
 import io
 import system
+import ./layout
 import ./plan { ControllerStep, FixedSetpoint, Tenths }
 import ./plant { Plant }
 import ./report { Report }
@@ -65,9 +66,7 @@ fn run(options: Options) -> u8 {
   plant = read_input(options.plant, source => Plant.from_json(source))
   fixed = options.fixed.map(given => within_curves(given, plant))
   report = Report(plant, read_input(options.weather, weather.from_csv), fixed, options.step)
-  var text = report.text()
-  if options.totals or options.fixed is not none { text += "\n{report.totals_text()}" }
-
+  text = layout.text(report, shows_totals: options.totals or fixed is not none)
   io.with_stdout(print => print(text)) catch e {
     fail Failure { exit_code: exit_output_lost, message: "the output is incomplete: {e}" }
   }

@@ -64,5 +64,5 @@ test "a damaged plant file is refused or planned for, with no panic" (
   if new_byte is some(byte) { source[index] = byte } else { _ = source.remove(index) }
   damaged = Plant.from_json(source) catch _ { return }
   weathers = weather.from_csv("dry_bulb_c,humidity_percent\n20,50\n")
-  expect Report(damaged, weathers).text().contains("The towers can")
+  expect layout.text(Report(damaged, weathers)).contains("The towers can")
 }

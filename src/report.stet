@@ -1,21 +1,20 @@
-// Plans for each kind of weather, and lays the answers out as a table.
+// Plans for each kind of weather.
 import parallel
-import unicode
 import ./air { Air }
 import ./plan { Advice, ControllerStep, FixedSetpoint, Plan }
 import ./plant { Plant }
 import ./totals { Energy, Rates, Totals }
 import ./tower { WaterUse }
-import ./units { Amount, Celsius, Kilowatts }
+import ./units { Celsius }
 import ./weather { Weather, WeatherFile }
 
 pub type Report {
-  plant: Plant,
-  rows: List<Row>,
-  has_loads: Bool,
-  has_hours: Bool,
-  fixed: FixedSetpoint?,
-  step: ControllerStep?,
+  pub readonly plant: Plant,
+  pub readonly rows: List<Row>,
+  pub readonly has_loads: Bool,
+  pub readonly has_hours: Bool,
+  pub readonly fixed: FixedSetpoint?,
+  pub readonly step: ControllerStep?,
 }
   // So all that's proved of `advise` holds for each row, at the wet bulb and load that it shows.
   claim every row in @rows {
@@ -75,20 +74,20 @@ pub type Report {
   // Nobody is advised to use more energy than they do already.
   claim @rows.sum(row => row.saving(@plant)) >= 0
 
-data Row {
+pub data Row {
   weather: Weather,
   wet_bulb: Celsius,
   answer: Answer?,  // none if the plant can't meet its load
 }
 
-data Answer {
+pub data Answer {
   advice: Advice,
   shown: Outcome,             // the best plan, or the one that a step puts in its place
   fixed: Outcome?,            // none if there's no fixed setpoint to compare with
   stays_fixed: Bool = false,  // whether the fixed plan is shown in place of the rounded one
 }
 
-data Outcome { plan: Plan, water: WaterUse, needs_bypass: Bool }
+pub data Outcome { plan: Plan, water: WaterUse, needs_bypass: Bool }
 
 pub fn Report.new(
   plant: Plant,
@@ -120,20 +119,8 @@ pub fn Report.new(
 
 pub fn Report.shortfalls(self) -> Size { @rows.count(row => row.answer is none) }
 
-pub fn Report.text(self) -> Text {
-  headings = @headings()
-  lines = [headings.map(heading => heading.0), headings.map(heading => heading.1)]
-    + @rows.map(row => @cells(row))
-  "{format_table(lines)}\n{@notes().join("\n")}\n"
-}
-
-pub fn Report.totals_text(self) -> Text {
-  sums = @totals()
-  format_table(sums.lines(shows_fixed: @fixed is not none))
-}
-
 // With no fixed setpoint, the plan that's shown is on both sides.
-fn Report.totals(self) -> Totals {
+pub fn Report.totals(self) -> Totals {
   // Every hour is counted exactly once.
   claim result.hours_met.units + result.hours_not_met.units
     == @rows.sum(row => row.weather.hours.units)
@@ -195,100 +182,6 @@ fn Outcome.rates(self, plant: Plant, wet_bulb: Celsius) -> Rates {
   }
 }
 
-// The first line has a cell in every column.
-fn format_table(lines: [List<Text>]) -> Text {
-  alignments = [unicode.Align.left] + List.filled(lines[0].size - 1, unicode.Align.right)
-  unicode.format_table(lines, alignments)
-}
-
-// Each heading takes two lines.
-type Heading = (Text, Text)
-
-fn Report.headings(self) -> List<Heading> {
-  var headings: List<Heading> = [("", "Weather"), ("Air", "°C"), ("RH", "%"), ("Wet bulb", "°C")]
-  if @has_loads { headings.push(("Load", "kW")) }
-  if @has_hours { headings.push(("Time", "h")) }
-  headings += answer_headings
-  if @fixed is not none { headings += [("Fixed", "°C"), ("Fixed", "kW")] }
-
-  headings
-}
-
-const answer_headings: List<Heading> = [
-  ("Setpoint", "°C"),
-  ("Cells", "on"),
-  ("Fans", "%"),
-  ("Run", "%"),
-  ("Chillers", "on"),
-  ("Fans", "kW"),
-  ("Chillers", "kW"),
-  ("Total", "kW"),
-  ("Evap.", "m³/h"),
-  ("Makeup", "m³/h"),
-  ("Towers", "alone"),
-]
-
-fn Report.notes(self) -> List<Text> {
-  var notes = @towers_alone_notes()
-  answers = @rows.filter_map(row => row.answer)
-  if answers.any(answer => answer.towers_alone() == :could) {
-    notes.push("could: The towers could do it alone, but running chillers takes less power.")
-  }
-
-  if answers.any(answer => answer.has_slowest_fans(@plant)) {
-    notes.push("* The fans are at their slowest. Cycle them, or bypass, to hold the setpoint.")
-  }
-
-  if answers.any(answer => answer.shown.needs_bypass) {
-    notes.push(
-      "! The fans would cool the water below min_water_c. Use a bypass, even if they cycle."
-    )
-  }
-
-  unrounded = answers.count(answer => answer.is_unrounded(@step))
-  if unrounded > 0 {
-    kinds = unrounded.with_noun("kind", "kinds")
-    notes.push(
-      "Not rounded: No multiple of the step works without switching the chillers, in {kinds} of weather."
-    )
-  }
-
-  left_fixed = answers.count(answer => answer.stays_fixed)
-  if left_fixed > 0 {
-    kinds = left_fixed.with_noun("kind", "kinds")
-    notes.push(
-      "Left fixed: The fixed plan takes less power than the rounded one, in {kinds} of weather."
-    )
-  }
-
-  if @shortfalls() > 0 {
-    kinds = @shortfalls().with_noun("kind", "kinds")
-    notes.push("NONE: No setpoint meets the load within the plant's limits, in {kinds} of weather.")
-  }
-
-  notes
-}
-
-fn Report.towers_alone_notes(self) -> List<Text> {
-  if @plant.exchanger is none {
-    return ["The towers can't cool the building alone, since the plant has no heat exchanger."]
-  }
-
-  loads = @rows.filter_map(row => row.weather.heat_load_kw)
-  (some(lightest), some(heaviest)) =
-    (loads.min(), loads.max()) else return ["The {towers_alone_clause(@plant)}."]
-  extremes: List<Amount> = if lightest == heaviest { [lightest] } else { [lightest, heaviest] }
-  extremes.map(load => "At {load.to_fixed(1)} kW, the {towers_alone_clause(@plant.at_load(load))}.")
-}
-
-fn towers_alone_clause(plant: Plant) -> Text {
-  if plan.towers_alone_limit(plant) is some(limit) {
-    "towers can cool the building alone at wet bulbs up to {limit} °C"
-  } else {
-    "towers can't cool the building alone in any weather"
-  }
-}
-
 fn Row.new(
   design: Plant,
   weather: Weather,
@@ -336,64 +229,21 @@ spec fn Row.loaded(self, design: Plant) -> Plant {
 }
 
 // The plan's whole watts times this row's hundredths of an hour, or 0 if there's no plan.
-spec fn Row.energy(self, plant: Plant, chosen: Plan?) -> Int {
+pub spec fn Row.energy(self, plant: Plant, chosen: Plan?) -> Int {
   running = chosen else return 0
   running.total_power(plant, @wet_bulb).units * @weather.hours.units
 }
 
-fn Report.cells(self, row: Row) -> List<Text> {
-  var given: List<Text> = [
-    row.weather.name else "",
-    row.weather.dry_bulb_c.round_to(1).to_fixed(1),
-    row.weather.humidity_percent.to_fixed(0),
-    "{row.wet_bulb}",
-  ]
-  plant = @plant.at_load(row.weather.heat_load_kw)
-  if @has_loads { given.push(plant.load_kw.to_fixed(1)) }
-  if @has_hours { given.push("{row.weather.hours}") }
+pub type TowersAlone = yes | could | no
 
-  answer = row.answer else return given + ["NONE"]
-  given + answer.cells(plant, row.wet_bulb)
-}
-
-fn Answer.cells(self, plant: Plant, wet_bulb: Celsius) -> List<Text> {
-  claim result[0].starts_with("!") == @shown.needs_bypass
-
-  shown = @shown.plan
-  bypass_mark = if @shown.needs_bypass { "!" } else { "" }
-  slowest_mark = if @has_slowest_fans(plant) { "*" } else { "" }
-  cells: List<Text> = [
-    "{bypass_mark}{setpoint_cell(shown.setpoint)}",
-    "{shown.towers.cells}",
-    "{slowest_mark}{shown.towers.fan_speed}",
-    "{shown.towers.run_percent}",
-    if shown.chillers is some(stage) { "{stage.running}" } else { "off" },
-    power_cell(plant.bank.fan_power(shown.towers, wet_bulb)),
-    power_cell(shown.chiller_power()),
-    power_cell(shown.total_power(plant, wet_bulb)),
-    @shown.water.evaporation.to_fixed(2),
-    @shown.water.makeup.to_fixed(2),
-    @towers_alone().name,
-  ]
-  fixed = @fixed?.plan else return cells
-  cells + [setpoint_cell(fixed.setpoint), power_cell(fixed.total_power(plant, wet_bulb))]
-}
-
-type TowersAlone = yes | could | no
-
-fn Answer.towers_alone(self) -> TowersAlone {
+pub fn Answer.towers_alone(self) -> TowersAlone {
   if @shown.plan.chillers is none { :yes } else if @advice.can_cool_alone { :could } else { :no }
 }
 
-fn Answer.has_slowest_fans(self, plant: Plant) -> Bool {
+pub fn Answer.has_slowest_fans(self, plant: Plant) -> Bool {
   @shown.plan.towers.fan_speed == plant.bank.towers.min_fan_percent
 }
 
-fn Answer.is_unrounded(self, step: ControllerStep?) -> Bool {
+pub fn Answer.is_unrounded(self, step: ControllerStep?) -> Bool {
   step is some(size) and not @shown.plan.is_on_step(size) and not @stays_fixed
 }
-
-// The hundredths are only shown if there are any.
-fn setpoint_cell(setpoint: Celsius) -> Text { setpoint.text().trim_suffix("0") }
-
-fn power_cell(power: Kilowatts) -> Text { units.kilowatts(power).to_fixed(1) }

@@ -1,4 +1,5 @@
 import ./air { Elevation }
+import ./layout
 import ./printout { Printout }
 import ./samples
 import ./tower { Bank, FanSpeed, FillExponent, Rating, Towers }
@@ -8,7 +9,7 @@ type Load = Int where 1 <= it <= 7000
 type Spares = Int where 0 <= it <= 3
 
 fn printed_row(plant: Plant, weather: Weather) -> printout.Row {
-  Printout(Report(plant, WeatherFile { rows: [weather] }).text()).rows[0]
+  Printout(layout.text(Report(plant, WeatherFile { rows: [weather] }))).rows[0]
 }
 
 // Checks the spec's rules on the text of a row.

@@ -18,7 +18,7 @@ pub data Consumption { fans: Energy = 0, chillers: Energy = 0, makeup: F64 = 0.0
 
 // Watts times hundredths of an hour. One row of the largest plant's would overflow an Int.
 pub type Energy = i128
-const energy_per_kwh = 100_000
+pub const energy_per_kwh = 100_000
 
 pub fn Totals.new() -> Totals { Totals {} }
 
@@ -56,44 +56,10 @@ pub fn Totals.saved(self) -> Consumption {
   }
 }
 
-// The cells of a table, with its headings.
-pub fn Totals.lines(self, shows_fixed: Bool) -> List<List<Text>> {
-  proved require @loses_no_energy()
-
-  var columns: List<Column> = [Column { heading: "Best", used: @best }]
-  if shows_fixed {
-    columns.push(Column { heading: "Fixed", used: @fixed })
-    columns.push(Column { heading: "Saved", used: @saved() })
-  }
-
-  [
-    ["Totals"] + columns.map(column => column.heading),
-    ["Hours met", "{@hours_met}"],
-    ["Hours not met", "{@hours_not_met}"],
-    ["Hours towers alone", "{@hours_towers_alone}"],
-    ["Fans kWh"] + columns.map(column => energy_cell(column.used.fans)),
-    ["Chillers kWh"] + columns.map(column => energy_cell(column.used.chillers)),
-    ["Total kWh"] + columns.map(column => energy_cell(column.used.energy())),
-    ["Makeup m³"] + columns.map(column => water_cell(column.used.makeup)),
-  ]
-}
-
-data Column { heading: Text, used: Consumption }
-
 pub fn Consumption.energy(self) -> Energy { @fans + @chillers }
 
 fn Consumption.add(edit self, rates: Rates, hours: RowHours) {
   @fans += i128(rates.fans.units) * hours.units
   @chillers += i128(rates.chillers.units) * hours.units
   @makeup += rates.makeup * F64(hours)
-}
-
-fn energy_cell(energy: Energy) -> Text {
-  kwh = energy.div_round(energy_per_kwh, :half_up) else never
-  kwh.text()
-}
-
-fn water_cell(volume: F64) -> Text {
-  cell = volume.to_fixed(1)
-  if cell == "-0.0" { "0.0" } else { cell }
 }

@@ -1,11 +1,16 @@
+import ./totals { Rates }
+import ./weather { RowHours }
+
 // The lines of energy and water, for so many like rows.
 fn figures(rows: Int, hours: RowHours, best: Rates, fixed: Rates? = none) -> List<Text> {
-  var totals = Totals()
+  var sums = Totals()
   for _ in 0..rows {
-    totals.add_met(hours, best, fixed else best, is_towers_alone: false)
+    sums.add_met(hours, best, fixed else best, is_towers_alone: false)
   }
 
-  totals.lines(shows_fixed: fixed is not none)[4..].map(line => line.join(" "))
+  totals_lines(sums, shows_fixed: fixed is not none)
+    .map(line => line.join(" "))
+    .filter(line => line.contains("kWh") or line.contains("m³"))
 }
 
 test "each figure is rounded once, at the end, and a half goes up" {
@@ -15,7 +20,7 @@ test "each figure is rounded once, at the end, and a half goes up" {
 
 test "every watt counts, even in the largest plant's longest rows" {
   largest = Rates { fans: 3_000_000_000_000, chillers: 1_999_999_999_999.999, makeup: 0.0 }
-  expect figures(1000, 1_000_000, largest)[2] == "Total kWh 4999999999999999000000"
+  expect figures(1000, 1_000_000, largest).has("Total kWh 4999999999999999000000")
 }
 
 test "a saving is taken before rounding, and its halves go away from zero" {
