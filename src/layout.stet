@@ -2,15 +2,16 @@
 import unicode
 import ./notes
 import ./plant { Plant }
-import ./report { Answer, Report, Row }
-import ./totals { Consumption, Energy, Totals, energy_per_kwh }
-import ./units { Celsius, Kilowatts }
+import ./report { Report }
+import ./row { Answer, Row }
+import ./totals { Consumption, Totals }
+import ./units { Celsius, Energy, Kilowatts, energy_per_kwh }
 
 pub fn text(report: Report, shows_totals: Bool = false) -> Text {
   plans = "{format_table(plan_lines(report))}\n{notes.lines(report).join("\n")}\n"
   if not shows_totals { return plans }
 
-  sums = report.totals()
+  sums = Totals.of(report)
   "{plans}\n{format_table(totals_lines(sums, shows_fixed: report.fixed is not none))}"
 }
 
@@ -97,11 +98,12 @@ fn setpoint_cell(setpoint: Celsius) -> Text { setpoint.text().trim_suffix("0") }
 
 fn power_cell(power: Kilowatts) -> Text { units.kilowatts(power).to_fixed(1) }
 
-// The cells of the table of totals, with its headings.
+// The cells of the table of totals, with its headings. The plans that are shown go under Best, even
+// if they're rounded.
 fn totals_lines(sums: Totals, shows_fixed: Bool) -> List<List<Text>> {
   proved require sums.loses_no_energy()
 
-  var columns: List<Column> = [Column { heading: "Best", used: sums.best }]
+  var columns: List<Column> = [Column { heading: "Best", used: sums.shown }]
   if shows_fixed {
     columns.push(Column { heading: "Fixed", used: sums.fixed })
     columns.push(Column { heading: "Saved", used: sums.saved() })

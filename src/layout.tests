@@ -2,10 +2,10 @@ import ./totals { Rates }
 import ./weather { RowHours }
 
 // The lines of energy and water, for so many like rows.
-fn figures(rows: Int, hours: RowHours, best: Rates, fixed: Rates? = none) -> List<Text> {
+fn figures(rows: Int, hours: RowHours, shown: Rates, fixed: Rates? = none) -> List<Text> {
   var sums = Totals()
   for _ in 0..rows {
-    sums.add_met(hours, best, fixed else best, is_towers_alone: false)
+    sums.add_met(hours, shown, fixed else shown, is_towers_alone: false)
   }
 
   totals_lines(sums, shows_fixed: fixed is not none)
@@ -24,15 +24,15 @@ test "every watt counts, even in the largest plant's longest rows" {
 }
 
 test "a saving is taken before rounding, and its halves go away from zero" {
-  best = Rates { fans: 3.4, chillers: 0.5, makeup: 1.25 }
+  shown = Rates { fans: 3.4, chillers: 0.5, makeup: 1.25 }
   fixed = Rates { fans: 0.9, chillers: 3.4, makeup: 1.0 }
-  expect figures(1, 1, best, fixed)
+  expect figures(1, 1, shown, fixed)
     == ["Fans kWh 3 1 -3", "Chillers kWh 1 3 3", "Total kWh 4 4 0", "Makeup m³ 1.3 1.0 -0.3"]
 }
 
 test "a tiny loss isn't shown as minus zero" {
-  best = Rates { fans: 1.499, chillers: 1, makeup: 1.049 }
+  shown = Rates { fans: 1.499, chillers: 1, makeup: 1.049 }
   fixed = Rates { fans: 1, chillers: 2, makeup: 1.0 }
-  expect figures(1, 1, best, fixed)
+  expect figures(1, 1, shown, fixed)
     == ["Fans kWh 1 1 0", "Chillers kWh 1 2 1", "Total kWh 2 3 1", "Makeup m³ 1.0 1.0 0.0"]
 }

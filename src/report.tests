@@ -4,6 +4,7 @@ import ./printout { Printout }
 import ./samples
 import ./tower { Bank, FanSpeed, FillExponent, Rating, Towers }
 import ./units { Amount }
+import ./weather { Weather }
 
 type Load = Int where 1 <= it <= 7000
 type Spares = Int where 0 <= it <= 3

@@ -10,6 +10,10 @@ pub type Kilowatts = Decimal(3)
 // A length of time. It's exact, so none is lost in a sum.
 pub type Hours = Decimal(2)
 
+// Watts times hundredths of an hour. One row of the largest plant's would overflow an Int.
+pub type Energy = i128
+pub const energy_per_kwh = 100_000
+
 pub type WaterTemperature = Celsius where 0 < it <= 70, "must be above 0 and at most 70"
 
 // A flow, a power or a heat, and a number of machines. The ranges are far wider than any plant's,
