@@ -185,20 +185,17 @@ pub fn advise(plant: Plant, wet_bulb: Celsius) -> Advice? {
   Advice { best: alone.unless_beaten_by(chilled, plant, wet_bulb), can_cool_alone: true }
 }
 
-// How a plant that's held at one setpoint would run, in weather whose best plan is given. If it
+// How a plant that's held at one setpoint would run, in weather whose best plan has chillers. If it
 // can't hold that setpoint, it drifts to the nearest tenth that it can, and the warmer of two.
 pub fn fixed_plan(plant: Plant, wet_bulb: Celsius, best: Plan, fixed: FixedSetpoint) -> Plan {
-  proved require advise(plant, wet_bulb)?.best == best
+  proved require advise(plant, wet_bulb)?.best == best and best.chillers is not none
 
-  claim result.works(plant, wet_bulb) and result.mode() == best.mode()
-  claim result == best or (result.chillers is not none and result.is_round())
+  claim result.works(plant, wet_bulb) and result.chillers is not none
+  claim result == best or result.is_round()
 
   // No rival with chillers is at a nearer tenth, and none does better at the same one.
   claim every rival: Plan {
-    if best.chillers is not none
-        and rival.chillers is not none
-        and rival.is_round()
-        and rival.is_rival(plant, wet_bulb) {
+    if rival.chillers is not none and rival.is_round() and rival.is_rival(plant, wet_bulb) {
       result.is_round()
         and if rival.setpoint == result.setpoint {
           result.matches_or_beats(rival, plant, wet_bulb)
@@ -214,9 +211,6 @@ pub fn fixed_plan(plant: Plant, wet_bulb: Celsius, best: Plan, fixed: FixedSetpo
   // However far it drifts, the spare is idle, and the water is neither impossible nor too cold.
   claim plant.bank.towers.cells - result.towers.cells >= plant.bank.towers.spare_cells
   claim result.setpoint > wet_bulb and result.setpoint >= plant.bank.towers.min_water_c
-
-  // A setpoint deserves no credit for the exchanger.
-  if best.chillers is none { return best }
 
   nearest_plan(plant, wet_bulb, :with_chillers, Celsius.units(10 * fixed.units), :tenth) else best
 }

@@ -207,14 +207,6 @@ test "if no tenth works, the fixed plan is the best plan" {
   expect held_at(plant, 8, 20) == best(plant, 8)
 }
 
-test "the towers work alone at a fixed setpoint if that's best, but not if they only could" {
-  expect held_at(plant_with(), 3, 27) == best(plant_with(), 3)
-
-  cell_rating = Rating { ..samples.cell_rating, fan_kw: 500.0 }
-  held = held_at(plant_with(installed: Towers { ..samples.towers, cell_rating }), 3, 12.5)
-  expect held.setpoint == 18 and held.chillers is not none
-}
-
 // The best setpoint, and what it's rounded to.
 fn rounding(plant: Plant, wet_bulb: Celsius, step: ControllerStep) -> Text {
   exact = best(plant, wet_bulb)

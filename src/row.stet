@@ -41,8 +41,13 @@ pub fn Row.new(
   shown = Outcome(plant, inlet, chosen)
   var fixed: Outcome? = none
   if fixed_setpoint is some(setpoint) {
-    held = plan.fixed_plan(plant, inlet.wet_bulb, advice.best, setpoint)
-    fixed = if held.chillers is none { shown } else { Outcome(plant, inlet, held) }
+    // A fixed setpoint is only held while chillers run, and deserves no credit or blame for the
+    // exchanger. So with them off, the plan that's shown is on both sides, even if it's rounded.
+    fixed = if advice.best.chillers is none {
+      shown
+    } else {
+      Outcome(plant, inlet, plan.fixed_plan(plant, inlet.wet_bulb, advice.best, setpoint))
+    }
   }
 
   Row { weather, wet_bulb: inlet.wet_bulb, answer: Answer { advice, shown, fixed } }
