@@ -4,13 +4,13 @@ import ./chiller { Chillers, Curve }
 import ./generated
 import ./layout
 import ./model { Choice, Model }
-import ./plan { ControllerStep, Tenths }
+import ./plan { Setpoint, Step }
 import ./plant { Exchanger, Plant }
 import ./printout { Printout, Row }
 import ./report { Report }
 import ./samples
 import ./tower { Bank, Percent, Rating, Towers }
-import ./units { Hours }
+import ./units { Celsius, Hours }
 import ./weather { Weather, WeatherFile }
 
 // The model has other formulas, so the two only agree to within 0.3% of the air flow.
@@ -45,6 +45,8 @@ fn choice_in(row: Row) -> Choice {
     chillers: if row.has_chillers() { row.count(:chillers) } else { 0 },
   }
 }
+
+fn setpoint_of(tenths: Int) -> Setpoint { Celsius.units(10 * tenths) }
 
 fn weather_of(dry_bulb_c: F64, humidity_percent: F64) -> Weather {
   Weather { name: none, dry_bulb_c, humidity_percent }
@@ -294,7 +296,7 @@ fn expect_true_comparison(seed: Int) -> List<Drift> {
   })
 
   file = WeatherFile { rows, has_loads: true, has_hours: true }
-  printed = printout_of(Report(plant_of(design), file, Tenths.units(fixed_tenths)))
+  printed = printout_of(Report(plant_of(design), file, setpoint_of(fixed_tenths)))
 
   var drifts = List<Drift>(), met: Hours = 0, not_met: Hours = 0, best_kwh = 0.0, fixed_kwh = 0.0
   for at, weather in rows {
@@ -364,7 +366,7 @@ fn expect_true_rounded_row(
   :unrounded
 }
 
-fn expect_true_rounding(seed: Int, step: ControllerStep) -> List<Rounding> {
+fn expect_true_rounding(seed: Int, step: Step) -> List<Rounding> {
   var rng = random.new(seed)
   plain = generated.any_plant(edit rng)
   rows = List.filled_by(3, _ => generated.any_weather(edit rng))
@@ -383,7 +385,7 @@ fn expect_true_rounding(seed: Int, step: ControllerStep) -> List<Rounding> {
 
 test "the model agrees with the rounded plans of any generated plant" (seed: Int) {
   set_time_limit(120s)
-  _ = expect_true_rounding(seed, Tenths.units(each(5, 10)))
+  _ = expect_true_rounding(seed, each(0.5, 1))
 }
 
 test "generated plants reach every kind of rounding" {
@@ -405,7 +407,7 @@ test "the total saving is never negative, even if the plant is held near its bes
 
   fixed_tenths = (10.0 * best.number(:setpoint)).to_int_clamped(4, 697) + rng.between(-3, 3)
   file = WeatherFile { rows: [weather], has_hours: true }
-  printed = printout_of(Report(plant_of(plain), file, Tenths.units(fixed_tenths), step: 1))
+  printed = printout_of(Report(plant_of(plain), file, setpoint_of(fixed_tenths), step: 1))
   row = printed.rows[0]
   _ = expect_true_plan(plain, weather, row)
 
@@ -429,8 +431,8 @@ fn expect_true_bypass_marks(seed: Int) -> List<Bool> {
   })
 
   file = WeatherFile { rows, has_loads: true }
-  step: ControllerStep? = if rng.chance(0.5) { 1 } else { none }
-  printed = printout_of(Report(plant_of(design), file, Tenths.units(rng.between(100, 400)), step))
+  step: Step? = if rng.chance(0.5) { 1 } else { none }
+  printed = printout_of(Report(plant_of(design), file, setpoint_of(rng.between(100, 400)), step))
 
   var marks = List<Bool>()
   for at, weather in rows {

@@ -3,9 +3,10 @@ import cli
 import io
 import system
 import ./layout
-import ./plan { ControllerStep, FixedSetpoint, Tenths }
+import ./plan { Setpoint, Step }
 import ./plant { Plant }
 import ./report { Report }
+import ./units { Tenths }
 import ./weather
 
 // Finds the cooling water temperature at which tower fans and chillers together use the least
@@ -15,14 +16,15 @@ data Options {
   // CSV with the columns dry_bulb_c, humidity_percent and, if you like, name, heat_load_kw and
   // hours
   weather: cli.File,
-  totals: Bool,           // add up the hours, energy and water
-  fixed: GivenSetpoint?,  // compare with one setpoint whenever chillers run (implies --totals)
-  step: ControllerStep?,  // 0.5 or 1: round each setpoint to the nearest multiple that works
+  totals: Bool,         // add up the hours, energy and water
+  fixed: FixedOption?,  // compare with one setpoint whenever chillers run (implies --totals)
+  step: StepOption?,    // 0.5 or 1: round each setpoint to the nearest multiple that works
 }
 
 // Its upper limit is the plant's, so that's checked later. Many setpoints in °F are above 70, and
 // those should be told the plant's limit too.
-type GivenSetpoint = Tenths where it > 0, "must be above 0"
+type FixedOption = Tenths where it > 0, "must be above 0"
+type StepOption = Tenths where it == 0.5 or it == 1, "must be 0.5 or 1"
 
 Options is cli.Cli {
   plant as "PLANT", weather as "WEATHER", fixed as "--fixed CELSIUS", step as "--step CELSIUS"
@@ -32,7 +34,7 @@ Options is cli.Cli {
 claim before Report.new(plant, _, fixed, _) {
   if fixed is some(setpoint) {
     curves = plant.chillers.curves
-    10 * setpoint.units <= curves[curves.size - 1].condenser_water_c.units
+    setpoint <= curves[curves.size - 1].condenser_water_c
   }
 }
 
@@ -52,20 +54,23 @@ fn read_input<T: Owned, E: Shown>(file: cli.File, parse: fn(Str) -> T fails E) -
   }
 }
 
-fn within_curves(given: GivenSetpoint, plant: Plant) -> FixedSetpoint {
+fn within_curves(given: FixedOption, plant: Plant) -> Setpoint {
   limit = plant.chillers.warmest_water()
-  if given.units > limit.units / 10 {
-    message = "--fixed: must be at most {limit} °C, the chillers' warmest curve"
-    fail Failure { exit_code: exit_bad_input, message }
-  }
+  if units.from_tenths(given) is some(setpoint) and setpoint <= limit { return setpoint }
 
-  given
+  message = "--fixed: must be at most {limit} °C, the chillers' warmest curve"
+  fail Failure { exit_code: exit_bad_input, message }
+}
+
+fn to_step(given: StepOption) -> Step {
+  units.from_tenths(given) else panic("a step is at most a degree")
 }
 
 fn run(options: Options) -> u8 {
   plant = read_input(options.plant, source => Plant.from_json(source))
   fixed = options.fixed.map(given => within_curves(given, plant))
-  report = Report(plant, read_input(options.weather, weather.from_csv), fixed, options.step)
+  step = options.step.map(to_step)
+  report = Report(plant, read_input(options.weather, weather.from_csv), fixed, step)
   text = layout.text(report, shows_totals: options.totals or fixed is not none)
   io.with_stdout(print => print(text)) catch e {
     fail Failure { exit_code: exit_output_lost, message: "the output is incomplete: {e}" }

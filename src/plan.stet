@@ -11,12 +11,11 @@ import ./units { Celsius, Kilowatts, WaterTemperature }
 pub type Setpoint = WaterTemperature
 const highest_setpoint: Celsius = 70
 
-// The one setpoint at which a plant is usually held whenever its chillers run.
-pub type FixedSetpoint = Tenths where 0 < it <= 70, "must be above 0 and at most 70"
-pub type Tenths = Decimal(1)
-
-// Some controllers take only half or whole degrees.
-pub type ControllerStep = Tenths where it == 0.5 or it == 1, "must be 0.5 or 1"
+// The gap between one setpoint and the next. The planner goes by tenths or hundredths of a degree,
+// but some controllers take only halves or whole degrees.
+pub type Step = Celsius where it == 0.01 or it == 0.1 or it == 0.5 or it == 1
+const tenth: Step = 0.1
+const hundredth: Step = 0.01
 
 pub type Mode = towers_alone | with_chillers
 
@@ -46,17 +45,15 @@ pub fn Plan.total_power(self, plant: Plant, wet_bulb: Celsius) -> Kilowatts {
   @chiller_power() + plant.bank.fan_power(@towers, wet_bulb)
 }
 
-// Whether a controller with this step takes the plan's setpoint.
-pub fn Plan.is_on_step(self, step: ControllerStep) -> Bool {
-  @setpoint.units % (10 * step.units) == 0
-}
+// Whether a controller with this step takes the plan's setpoint. The claims judge the search by
+// this, so the search has a test of its own, `is_multiple`.
+pub fn Plan.is_on_step(self, step: Step) -> Bool { @setpoint.units % step.units == 0 }
 
 pub spec fn Plan.mode(self) -> Mode {
   if @chillers is none { :towers_alone } else { :with_chillers }
 }
 
-// Whether the setpoint is a whole number of tenths of a degree.
-pub spec fn Plan.is_round(self) -> Bool { @setpoint.units % 10 == 0 }
+pub spec fn Plan.is_in_tenths(self) -> Bool { @setpoint.units % 10 == 0 }
 
 // What the towers have to do for a plan to hold: get rid of the building's heat and of every watt
 // that the chillers draw, with the water leaving at the setpoint. It calls none of the planner's
@@ -124,7 +121,7 @@ pub spec fn towers_suffice(plant: Plant, wet_bulb: Celsius) -> Bool {
 pub fn advise(plant: Plant, wet_bulb: Celsius) -> Advice? {
   claim if result is some(advice) { advice.best.works(plant, wet_bulb) }
   claim every rival: Plan {
-    if rival.is_rival(plant, wet_bulb) and rival.is_round() {
+    if rival.is_rival(plant, wet_bulb) and rival.is_in_tenths() {
       result is some(advice) and advice.best.matches_or_beats(rival, plant, wet_bulb)
     }
   }
@@ -187,20 +184,20 @@ pub fn advise(plant: Plant, wet_bulb: Celsius) -> Advice? {
 
 // How a plant that's held at one setpoint would run, in weather whose best plan has chillers. If it
 // can't hold that setpoint, it drifts to the nearest tenth that it can, and the warmer of two.
-pub fn fixed_plan(plant: Plant, wet_bulb: Celsius, best: Plan, fixed: FixedSetpoint) -> Plan {
+pub fn fixed_plan(plant: Plant, wet_bulb: Celsius, best: Plan, fixed: Setpoint) -> Plan {
   proved require advise(plant, wet_bulb)?.best == best and best.chillers is not none
 
   claim result.works(plant, wet_bulb) and result.chillers is not none
-  claim result == best or result.is_round()
+  claim result == best or result.is_in_tenths()
 
   // No rival with chillers is at a nearer tenth, and none does better at the same one.
   claim every rival: Plan {
-    if rival.chillers is not none and rival.is_round() and rival.is_rival(plant, wet_bulb) {
-      result.is_round()
+    if rival.chillers is not none and rival.is_in_tenths() and rival.is_rival(plant, wet_bulb) {
+      result.is_in_tenths()
         and if rival.setpoint == result.setpoint {
           result.matches_or_beats(rival, plant, wet_bulb)
         } else {
-          result.drifts_less_than(rival, Celsius.units(10 * fixed.units))
+          result.drifts_less_than(rival, fixed)
         }
     }
   }
@@ -212,13 +209,13 @@ pub fn fixed_plan(plant: Plant, wet_bulb: Celsius, best: Plan, fixed: FixedSetpo
   claim plant.bank.towers.cells - result.towers.cells >= plant.bank.towers.spare_cells
   claim result.setpoint > wet_bulb and result.setpoint >= plant.bank.towers.min_water_c
 
-  nearest_plan(plant, wet_bulb, :with_chillers, Celsius.units(10 * fixed.units), :tenth) else best
+  nearest_plan(plant, wet_bulb, :with_chillers, fixed, tenth) else best
 }
 
 // The plan at the multiple of the step that's nearest to the best plan's setpoint, and the warmer
 // of two. The best plan is often at one of the plant's limits, so multiples that don't work are
 // passed over. If none works, the load still has to be met, so the best plan is kept.
-pub fn rounded_plan(plant: Plant, wet_bulb: Celsius, best: Plan, step: ControllerStep) -> Plan {
+pub fn rounded_plan(plant: Plant, wet_bulb: Celsius, best: Plan, step: Step) -> Plan {
   proved require advise(plant, wet_bulb)?.best == best
 
   claim result.works(plant, wet_bulb) and result.mode() == best.mode()
@@ -244,8 +241,7 @@ pub fn rounded_plan(plant: Plant, wet_bulb: Celsius, best: Plan, step: Controlle
   claim if result.chillers is none { plant.is_cooled_by(result.setpoint) }
 
   mode: Mode = if best.chillers is none { :towers_alone } else { :with_chillers }
-  size: Step = if step == 1 { :whole } else { :half }
-  nearest_plan(plant, wet_bulb, mode, best.setpoint, size) else best
+  nearest_plan(plant, wet_bulb, mode, best.setpoint, step) else best
 }
 
 // The highest wet bulb at which the towers can cool the building alone, or none if they never can.
@@ -280,28 +276,19 @@ fn best_plan(plant: Plant, wet_bulb: Celsius, mode: Mode) -> Plan? {
   claim every rival: Plan {
     if rival.mode() == mode and rival.is_rival(plant, wet_bulb) {
       result is some(best)
-        and (best.matches_or_beats(rival, plant, wet_bulb) or not rival.is_round())
+        and (best.matches_or_beats(rival, plant, wet_bulb) or not rival.is_in_tenths())
     }
   }
 
-  best_in_steps(plant, wet_bulb, mode, :tenth) else best_in_steps(plant, wet_bulb, mode, :hundredth)
+  best_in_steps(plant, wet_bulb, mode, tenth) else best_in_steps(plant, wet_bulb, mode, hundredth)
 }
 
-type Step = whole | half | tenth | hundredth
+fn is_multiple(setpoint: Setpoint, step: Step) -> Bool { setpoint % step == 0 }
 
-fn Step.lands_on(self, setpoint: Setpoint) -> Bool {
-  match self {
-    :whole => setpoint.units % 100 == 0
-    :half => setpoint.units % 50 == 0
-    :tenth => setpoint.units % 10 == 0
-    :hundredth => true
-  }
-}
-
-// Returns none if so many hundredths are out of range, or between two steps.
-fn Step.setpoint_at(self, hundredths: Int) -> Setpoint? {
-  setpoint = try Setpoint.of(Celsius.units(hundredths))
-  if @lands_on(setpoint) { setpoint } else { none }
+// Returns none if the temperature is out of range, or between two steps.
+fn setpoint_on_step(temperature: Celsius, step: Step) -> Setpoint? {
+  setpoint = try Setpoint.of(temperature)
+  if is_multiple(setpoint, step) { setpoint } else { none }
 }
 
 // Total power jumps wherever a cell or a chiller starts, so it can have several dips, and every
@@ -309,7 +296,9 @@ fn Step.setpoint_at(self, hundredths: Int) -> Setpoint? {
 fn best_in_steps(plant: Plant, wet_bulb: Celsius, mode: Mode, step: Step) -> Plan? {
   claim if result is some(best) { best.works(plant, wet_bulb) and best.mode() == mode }
   claim every rival: Plan {
-    if step.lands_on(rival.setpoint) and rival.mode() == mode and rival.is_rival(plant, wet_bulb) {
+    if is_multiple(rival.setpoint, step)
+        and rival.mode() == mode
+        and rival.is_rival(plant, wet_bulb) {
       result is some(best) and best.matches_or_beats(rival, plant, wet_bulb)
     }
   }
@@ -317,17 +306,20 @@ fn best_in_steps(plant: Plant, wet_bulb: Celsius, mode: Mode, step: Step) -> Pla
   // Nor does the plan for any one step do better, even if it isn't a rival. A fixed plan is such a
   // one.
   claim every setpoint: Setpoint {
-    if step.lands_on(setpoint) and plan_at(plant, wet_bulb, mode, setpoint) is some(other) {
+    if is_multiple(setpoint, step) and plan_at(plant, wet_bulb, mode, setpoint) is some(other) {
       result is some(best)
         and best.total_power(plant, wet_bulb) <= other.total_power(plant, wet_bulb)
     }
   }
 
   var best: Plan? = none
-  for hundredths in 1..highest_setpoint.units + 1 {
+  var next: Celsius = step
+  while next <= highest_setpoint {
+    invariant next >= step and next % step == 0
+
     invariant every tried: Setpoint {
-      if tried.units < hundredths
-          and step.lands_on(tried)
+      if tried < next
+          and is_multiple(tried, step)
           and plan_at(plant, wet_bulb, mode, tried) is some(other) {
         best is some(plan)
           and plan.total_power(plant, wet_bulb) <= other.total_power(plant, wet_bulb)
@@ -335,16 +327,16 @@ fn best_in_steps(plant: Plant, wet_bulb: Celsius, mode: Mode, step: Step) -> Pla
     }
 
     invariant every rival: Plan {
-      if rival.setpoint.units < hundredths
-          and step.lands_on(rival.setpoint)
+      if rival.setpoint < next
+          and is_multiple(rival.setpoint, step)
           and rival.mode() == mode
           and rival.is_rival(plant, wet_bulb) {
         best is some(plan) and plan.matches_or_beats(rival, plant, wet_bulb)
       }
     }
 
-    setpoint: Setpoint = Celsius.units(hundredths)
-    if not step.lands_on(setpoint) { continue }
+    setpoint: Setpoint = next
+    next += step
 
     plan = plan_at(plant, wet_bulb, mode, setpoint, to_beat: best) else continue
     best = plan.unless_beaten_by(best, plant, wet_bulb)
@@ -363,19 +355,19 @@ fn nearest_plan(
 ) -> Plan? {
   for drift in 0..highest_setpoint.units {
     invariant every rival: Plan {
-      if step.lands_on(rival.setpoint)
+      if is_multiple(rival.setpoint, step)
           and rival.mode() == mode
           and rival.is_rival(plant, wet_bulb) {
         (rival.setpoint.units - target.units).abs() >= drift
       }
     }
 
-    if step.setpoint_at(target.units + drift) is some(warmer)
+    if setpoint_on_step(target + Celsius.units(drift), step) is some(warmer)
         and plan_at(plant, wet_bulb, mode, warmer) is some(plan) {
       return plan
     }
 
-    if step.setpoint_at(target.units - drift) is some(colder)
+    if setpoint_on_step(target - Celsius.units(drift), step) is some(colder)
         and plan_at(plant, wet_bulb, mode, colder) is some(plan) {
       return plan
     }

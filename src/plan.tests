@@ -174,7 +174,7 @@ test "the least power is what a plain model finds, to within 0.3% of the air flo
   expect power <= plain.least_power(F64(wet_bulb), air_factor: 0.997) + rounding
 }
 
-fn held_at(plant: Plant, wet_bulb: Celsius, fixed: FixedSetpoint) -> Plan {
+fn held_at(plant: Plant, wet_bulb: Celsius, fixed: Setpoint) -> Plan {
   fixed_plan(plant, wet_bulb, best(plant, wet_bulb), fixed)
 }
 
@@ -208,7 +208,7 @@ test "if no tenth works, the fixed plan is the best plan" {
 }
 
 // The best setpoint, and what it's rounded to.
-fn rounding(plant: Plant, wet_bulb: Celsius, step: ControllerStep) -> Text {
+fn rounding(plant: Plant, wet_bulb: Celsius, step: Step) -> Text {
   exact = best(plant, wet_bulb)
   rounded = rounded_plan(plant, wet_bulb, exact, step)
   expect (rounded.chillers is none) == (exact.chillers is none)

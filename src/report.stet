@@ -1,7 +1,7 @@
 // A row for each kind of weather, which together never lose energy to a fixed setpoint.
 import parallel
 import ./air { Air }
-import ./plan { ControllerStep, FixedSetpoint }
+import ./plan { Setpoint, Step }
 import ./plant { Plant }
 import ./row { Row }
 import ./weather { WeatherFile }
@@ -11,8 +11,8 @@ pub type Report {
   pub readonly rows: List<Row>,
   pub readonly has_loads: Bool,
   pub readonly has_hours: Bool,
-  pub readonly fixed: FixedSetpoint?,
-  pub readonly step: ControllerStep?,
+  pub readonly fixed: Setpoint?,
+  pub readonly step: Step?,
 }
   // So all that's proved of `advise` holds for each row, at the wet bulb and load that it shows.
   claim every row in @rows {
@@ -75,8 +75,8 @@ pub type Report {
 pub fn Report.new(
   plant: Plant,
   file: WeatherFile,
-  fixed: FixedSetpoint? = none,
-  step: ControllerStep? = none,
+  fixed: Setpoint? = none,
+  step: Step? = none,
 ) -> Report {
   claim identical(result.plant, plant) and result.rows.size == file.rows.size
   claim result.fixed == fixed and result.step == step

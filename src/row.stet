@@ -1,6 +1,6 @@
 // Chooses the plans for one kind of weather: the one that's shown, and the fixed one.
 import ./air { Air }
-import ./plan { Advice, ControllerStep, FixedSetpoint, Plan }
+import ./plan { Advice, Plan, Setpoint, Step }
 import ./plant { Plant }
 import ./tower { WaterUse }
 import ./units { Celsius, Energy }
@@ -23,12 +23,7 @@ pub data Outcome { plan: Plan, water: WaterUse, needs_bypass: Bool }
 
 pub type TowersAlone = yes | could | no
 
-pub fn Row.new(
-  design: Plant,
-  weather: Weather,
-  fixed_setpoint: FixedSetpoint?,
-  step: ControllerStep?,
-) -> Row {
+pub fn Row.new(design: Plant, weather: Weather, fixed_setpoint: Setpoint?, step: Step?) -> Row {
   plant = design.at_load(weather.heat_load_kw)
   inlet = Air(weather.dry_bulb_c, weather.humidity_percent, plant.bank.pressure)
   advice = plan.advise(plant, inlet.wet_bulb)
@@ -89,7 +84,7 @@ pub fn Answer.has_slowest_fans(self, plant: Plant) -> Bool {
   @shown.plan.towers.fan_speed == plant.bank.towers.min_fan_percent
 }
 
-pub fn Answer.is_unrounded(self, step: ControllerStep?) -> Bool {
+pub fn Answer.is_unrounded(self, step: Step?) -> Bool {
   step is some(size) and not @shown.plan.is_on_step(size) and not @stays_fixed
 }
 

@@ -2,7 +2,7 @@ import ./samples { plant_with }
 import ./tower { Rating, Towers }
 
 // The air is saturated, so its wet bulb is 3 °C.
-fn answer_in_fog(plant: Plant, fixed: FixedSetpoint) -> Answer {
+fn answer_in_fog(plant: Plant, fixed: Setpoint) -> Answer {
   fog = Weather { name: none, dry_bulb_c: 3.0, humidity_percent: 100.0 }
   Row(plant, fog, fixed, step: none).answer else panic("the plant should meet its load")
 }

@@ -4,6 +4,9 @@
 // compares temperatures.
 pub type Celsius = Decimal(2)
 
+// A temperature as it's given on the command line.
+pub type Tenths = Decimal(1)
+
 // Electric power, to the watt. It's exact, so any two totals can be compared.
 pub type Kilowatts = Decimal(3)
 
@@ -27,6 +30,13 @@ pub type Power = Kilowatts where 0 <= it <= 2_000_000_000_000
 // Converts a temperature for use in a formula.
 pub fn degrees(temperature: Celsius) -> F64 { F64(temperature.units) / 100.0 }
 
+// Returns none if it's too large to be held in hundredths.
+pub fn from_tenths(temperature: Tenths) -> Celsius? {
+  claim if result is some(exact) { exact.units == 10 * temperature.units }
+
+  Celsius.from_decimal(temperature, :down)
+}
+
 pub fn kilowatts(power: Kilowatts) -> F64 { F64(power.units) / 1000.0 }
 
 pub fn to_nearest_watt(power_kw: F64) -> Power {
@@ -34,4 +44,5 @@ pub fn to_nearest_watt(power_kw: F64) -> Power {
 }
 
 expect degrees(-12.25) == -12.25
+expect from_tenths(32.8) == 32.8
 expect to_nearest_watt(1.2346) == 1.235

@@ -79,7 +79,7 @@ test "a fixed setpoint has to be in tenths, above 0 and at most the chillers' wa
 
 test "a fixed setpoint in Fahrenheit is refused with the chillers' limit, even above 70"
     with scenarios {
-  for value in ["35.1", "65", "70", "85"] {
+  for value in ["35.1", "65", "70", "85", "922337203685477580.7"] {
     expect run_with("Mild,15,60\n", options: "--fixed {value}") == too_warm(35)
   }
 }
