@@ -5,6 +5,10 @@ fn complaint(source: Str) -> Text {
   "accepted"
 }
 
+test "the table of columns has just Weather's fields" {
+  expect Column.all.map(column => "{column.name}") == csv.column_names<Weather>()
+}
+
 test "columns are found by name, and others are ignored" {
   expect from_csv("humidity_percent,wind,dry_bulb_c,name\r\n80, 3, -2.5, Fog\r\n").rows
     == [Weather { name: "Fog", dry_bulb_c: -2.5, humidity_percent: 80.0 }]
@@ -91,6 +95,11 @@ test "a blank or bad load is refused, with its line and column" {
   )
   expect complaint("dry_bulb_c,humidity_percent,heat_load_kw\n20,50,900\n20,50,{cell}\n")
     == "heat_load_kw: {problem}, on line 3"
+}
+
+test "a blank load's column is named as its heading is written" {
+  expect complaint("dry_bulb_c, humidity_percent, heat_load_kw\n20, 50,\n")
+    == " heat_load_kw: is empty, but must be a number, on line 2"
 }
 
 test "an optional column can't be given twice either" {
