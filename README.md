@@ -1,10 +1,23 @@
 # Cooling Tower Setpoint
 
-Finds the cooling water temperature at which tower fans and chillers together use the least power,
-for each kind of weather. It prints the setpoint, fan speed and water use, and shows when the towers
-can cool the building alone. It can also add up a year, and show what's saved over a fixed setpoint.
+This command is for technicians who run a data center's cooling towers and chillers. Colder tower
+water makes the chillers more efficient, but it costs fan power and water. For each kind of weather,
+the command finds the water temperature, or *setpoint*, at which the fans and chillers together use
+the least power, and it shows when the towers can cool the building alone. It can also add up a year,
+and show what's saved over a fixed setpoint.
+
+The main safety rules are proved, and the physics is only tested. The
+[last section](#whats-proved-and-whats-tested) says just what that covers.
+
+## Running it
+
+Build the command in this folder:
 
     stet build -o tmp/tower-setpoint
+
+Then give it a file that describes [the plant](#the-plant), and one that lists
+[the weather](#the-weather):
+
     tmp/tower-setpoint example/plant.json example/weather.csv
 
 ```
@@ -23,15 +36,29 @@ The towers can cool the building alone at wet bulbs up to 4.57 °C.
 
 The setpoint is the average temperature of the water that leaves the towers. Run is the share of the
 time that the fans run, and is 100 if they never rest. Makeup is all the water used, by evaporation,
-blowdown and drift. Four more marks can appear:
+blowdown and drift.
 
-- `NONE`: the plant can't meet the load in that weather, within its limits.
-- `could`: the towers could do it alone, but running chillers takes less power.
-- `*`: the fans are at their slowest, so they may have to cycle to hold the setpoint.
-- `!`, as in `!5.0`: the fans would cool the water below `min_water_c`. Use a bypass, even if they
-  cycle, or the towers may freeze.
+The exit code is 1 if any row is `NONE`, 2 for bad input, 3 if the output couldn't be written, and
+otherwise 0.
 
-The exit code is 1 if any row is `NONE`, 2 for bad input, and 3 if the output couldn't be written.
+## Marks and notes
+
+Whenever one of these applies, the report explains it in a note below its rows.
+
+| Mark | Where | Meaning |
+|-|-|-|
+| `NONE` | Setpoint | The plant can't meet the load in that weather, within its limits. |
+| `!` | Setpoint, as in `!5.0` | The fans would cool the water below `min_water_c`. Use a bypass, even if they cycle, or the towers may freeze. |
+| `*` | Fans, as in `*20.0` | The fans are at their slowest, so they may have to cycle to hold the setpoint. |
+| `could` | Towers alone | The towers could do it alone, but running chillers takes less power. |
+| `Not rounded` | Only a note, with `--step` | It counts the rows in which no multiple of the step works without switching the chillers on or off. They keep their best plans. Don't round them by hand, since the plant can't hold the result. |
+| `Left fixed` | Only a note, with `--step` and `--fixed` | Rounding would have made the total saving negative. So the rows that would lose energy show their fixed plans, even if those aren't at a multiple. |
+
+**A row without `!` can still freeze if nothing holds the setpoint,** because the mark judges one pass
+through the towers, and water that leaves colder comes back colder. Take the example plant with
+`supply_c` 7, `return_c` 13, `approach_c` 2 and `min_fan_percent` 2. At -25 °C, 70% and a load of
+80 kW, its row shows 5.0 °C with `*` and no `!`. But if those fans ran on with no bypass, the water
+would go on cooling until it froze.
 
 ## What a year saves
 
@@ -74,7 +101,7 @@ whatever the weather, since it may be in °F. The `Fixed` columns give each row'
 - If no tenth works, it's the best plan.
 
 `Saved` is fixed minus best. It may be negative for fans, chillers or water, but never for total
-energy. The marks and notes speak of the best plan.
+energy. The marks and notes speak of the plan that's shown, and never of the `Fixed` columns.
 
 ## Whole or half degrees
 
@@ -107,15 +134,13 @@ Rounding gives way in three cases:
 
 - If no plan works at the nearest multiple, the nearest that works is taken. Above, Winter's 12.5 °C
   becomes 12 °C, since 13 °C is too warm for the exchanger.
-- If no multiple works with the chillers left on or off, the row keeps its best plan. The note
-  `Not rounded` counts those rows. Don't round them by hand: the plant can't hold the result.
-- If the saving in total energy would be negative, each row that loses energy to its fixed plan
-  shows that plan instead, even if it's not at a multiple. The note `Left fixed` counts those rows.
+- If no multiple works with the chillers left on or off, the row is `Not rounded`.
+- If the saving in total energy would be negative, each row that loses energy is `Left fixed`.
 
 ## The weather
 
-A CSV file with the columns `dry_bulb_c` (-70 to 60), `humidity_percent` (relative, 0 to 100) and,
-if you like, these:
+The weather is a CSV file with the columns `dry_bulb_c` (-70 to 60) and `humidity_percent` (relative,
+0 to 100). It may also have these:
 
 | Column | Meaning | Without it |
 |-|-|-|
@@ -143,8 +168,8 @@ and 1 are read as percents.
 
 ## The plant
 
-A JSON file: start from [example/plant.json](example/plant.json). Temperatures are in °C, with at
-most two decimal places.
+The plant is a JSON file, and [example/plant.json](example/plant.json) is a good one to start from.
+Temperatures are in °C, with at most two decimal places.
 
 | Field | Meaning | Default |
 |-|-|-|
@@ -173,8 +198,14 @@ most two decimal places.
 The wet bulb comes from ASHRAE's moist-air formulas. Every setpoint is tried, in steps of 0.1 °C,
 with the chillers on and off. At each, the chillers' power is read from their curves and added to
 the building's heat. Merkel's integral then gives the slowest fans, in steps of 0.1%, that get rid
-of that heat, for each number of cells that may run. If no setpoint works with the chillers on, or
-none with them off, that search is repeated in steps of 0.01 °C. So a setpoint may be 4.44.
+of that heat, for each number of cells that may run. *Merkel's test*, below, asks whether the towers
+can cool the water at least as far as a plan needs. If no setpoint works with the chillers on, or none
+with them off, the search is repeated in steps of 0.01 °C. So a setpoint may be 4.44.
+
+Power is compared in whole watts. In a tie, the towers alone win, then the warmer setpoint, then fewer
+cells and chillers, and then the shorter run. A load may be exactly at any of the plant's limits. To
+allow for rounding, the chillers' capacity is given a part in a trillion, and Merkel's test a part in
+a billion. The hot water, and the water that cycling fans make, are given a billionth of a degree.
 
 At a given speed, a fan moves the same volume in every weather. That air is taken as saturated at the
 row's wet bulb and the site's pressure, as the rating's air is at the rated wet bulb and sea level.
@@ -192,12 +223,7 @@ to. There the fan power errs high.
 
 A plan *needs a bypass*, and is marked `!`, if its cells, at its fan speed, pass Merkel's test for
 cooling its hot water to 0.1 °C below `min_water_c`, and that's above the wet bulb. The mark changes
-no plan or figure, and the `Fixed` columns never have it. It judges one pass through the towers.
-
-**A row without `!` can still freeze if nothing holds the setpoint,** because water that leaves
-colder comes back colder. Take the example plant with `supply_c` 7, `return_c` 13, `approach_c` 2
-and `min_fan_percent` 2. At -25 °C, 70% and a load of 80 kW, its row shows 5.0 °C with `*` and no `!`.
-But if those fans ran on with no bypass, the water would go on cooling until it froze.
+no plan or figure.
 
 Evaporation follows Merkel's theory too, and errs low. For the example plant, it's 3 to 6% below
 what Poppe's fuller method gives in the example's weather from 2 to 40 °C. It's further below where
@@ -206,86 +232,94 @@ fog forms in the towers. In saturated air, that's 7% at 27 °C and 10% at 2 °C.
 
 ## What's proved, and what's tested
 
-The report is proved to have a row for each kind of weather, in order, planned for the wet bulb and
-the load that the row holds. These are proved of every row's plans, best, rounded and fixed, for
-every plant:
+These are proved, for every plant and every kind of weather:
 
 - A whole number of cells runs, and the spare cells are left idle.
-- The setpoint is above the wet bulb, and no colder than `min_water_c`. So is the water that cycling
-  fans have to make while they run.
-- Fans cycle only at `min_fan_percent`, and pass Merkel's test for doing all of the cooling in the
-  time that they run.
-- The chillers are off only if there's a heat exchanger, the water is cold enough at both of its
-  ends, and the towers pass Merkel's test for the entire load.
-- Otherwise the running chillers have the capacity for the load, to a part in a trillion, and the
-  towers pass Merkel's test for the building's heat plus all of the chillers' power.
-- The towers are said to be able to work alone only if some plan works with the chillers off.
+- The setpoint is above the wet bulb, and no colder than `min_water_c`.
+- Every plan meets the entire load by the program's formulas. So the chillers are off only if the
+  towers can do it alone.
+- The search overlooks no better setpoint in tenths of a degree, provided that more air, a longer run
+  or less heat never hurts. That proviso is only tested.
+- The totals count every hour once, and the saving in total energy is never negative. With `--step`,
+  that's checked on every run.
 
-*Merkel's test* asks whether the towers can cool the water at least as far as a plan needs. It isn't
-proved that they cool it no further. But a row's setpoint is proved to be marked `!` exactly when the
-test for a bypass holds for the plan that it shows, at its own load and wet bulb. That test itself,
-and the note, are only tested.
+The formulas themselves are only tested, and so are water use, the reading of the files and the
+printing. **Nothing has been compared with a real plant.** The rest of this page gives the exact limits.
 
-That nothing better was missed is proved only against *rivals*. A rival is any plan that works, and
-would still work if its fans ran for longer, or ran faster without resting. If it has chillers on,
-their number is one that draws least power at its setpoint.
+### That each plan works
 
-- No rival whose setpoint is in tenths of a degree uses less power than the best plan. In a tie,
-  the towers alone win, then the warmer setpoint, then fewer cells and chillers, then a shorter run.
-- If there's a rival at any hundredth of a degree, a plan is found. If that rival's chillers are off,
-  the towers are said to be able to work alone.
-- The towers can work alone at the wet bulb that's given as their limit, and no rival does at
-  0.01 °C above it, unless the limit is 60 °C. If they're said never to, no rival does even at -71 °C.
-- A fixed plan with chillers is as near to `--fixed` as any rival with chillers at a tenth.
-- A rounded plan is as near to the best setpoint as any rival at a multiple of `--step` that leaves
-  the chillers on or off as they are. If there's such a rival, the rounded plan is at a multiple too.
-- For both, the warmer wins if two are as near, and no such rival at the same setpoint uses less power.
+The report is proved to have a row for each kind of weather, in order, planned for the wet bulb and
+the load that the row holds. The first three rules above hold for its best, rounded and fixed plans.
+In detail:
 
-These are proved of the comparison and the totals, before they're rounded for printing:
+- Fans cycle only at `min_fan_percent`, and pass Merkel's test for doing all of the cooling while they
+  run. The water that they then have to make is above the wet bulb, and no colder than `min_water_c`.
+- With the chillers off, there's a heat exchanger, the water is cold enough at both of its ends, and
+  the towers pass Merkel's test for the entire load. They're said to be able to work alone only if
+  there's such a plan.
+- Running chillers have the capacity for the load, and the towers pass Merkel's test for the
+  building's heat plus all of the chillers' power.
+- It isn't proved that the towers cool the water no further than the plan needs. A row is proved to be
+  marked `!` exactly when the test for a bypass holds for the plan that it shows, at its own load and
+  wet bulb. That test itself, and the note, are only tested.
+
+### That nothing better was missed
+
+The proofs compare the answer only with plans that work, and that would still work if their fans ran
+for longer, or ran faster without resting. If such a plan has chillers on, their number is one that
+draws least power at its setpoint. The code calls these plans *rivals*. Among them:
+
+- None at a tenth of a degree uses less power than the best plan, or beats it in a tie. A setpoint or
+  a fan speed between the steps may use less: a fifth less in one case, with the towers alone near
+  their limit.
+- If there's one at any hundredth of a degree, the row isn't `NONE`. If its chillers are off, the
+  towers are said to be able to work alone.
+- The towers can work alone at the wet bulb that's given as their limit, and none does so at 0.01 °C
+  above it, unless the limit is 60 °C. If they're said never to, none does even at -71 °C.
+- None with chillers at a tenth is nearer to `--fixed` than a fixed plan with chillers is.
+- None at a multiple of `--step`, with the chillers on or off as they are, is nearer to the best
+  setpoint than the rounded plan is. If there's one, the rounded plan is at a multiple too.
+- For those two, the warmer wins if two are as near, and none at the same setpoint uses less power.
+
+### The comparison and the totals
+
+These are proved of the figures before they're rounded for printing:
 
 - No comparison is made with a `--fixed` above the chillers' warmest curve. That the others are
   accepted is only tested.
 - Without `--step`, each row shows its best plan. With it, each shows its rounded plan, unless it's
   `Left fixed`.
-- A rounded plan is at a multiple of the step, or else is the best plan, unrounded. Its chillers are on
-  or off as the best plan's are. Nothing limits its power, which can be several times the best plan's.
+- A rounded plan is at a multiple of the step, or else is the best plan. Its chillers are on or off as
+  the best plan's are. Nothing limits its power, which can be several times the best plan's.
 - With the chillers off, the fixed plan is the one that's shown. Otherwise it has chillers, is the
   best plan or is at a tenth, and uses no less power than the best.
-- The saving in total energy is never negative. With `--step`, that's because it's checked on every
-  run: only if the rounded plans would lose in total are the rows that lose `Left fixed`. Otherwise a
-  single row may use more than its fixed plan.
-- Every hour is counted exactly once: as not met if its row is `NONE`, and otherwise as met.
-- On both sides, total energy is each shown or fixed plan's whole watts times its hours, over the
-  rows that are met.
+- Rows are `Left fixed` only if the rounded plans would lose in total. Otherwise a single rounded row
+  may use more than its fixed plan.
+- A row's hours count as not met if it's `NONE`, and otherwise as met. On both sides, total energy is
+  each plan's whole watts times its hours, over the rows that are met.
 
-A load may be exactly at any of the plant's limits. So Merkel's test is allowed a part in a billion
-for rounding, and the hot water a billionth of a degree, as is the water that cycling fans make.
-Power is compared in whole watts.
+### What's only tested
 
-The proofs stop there, and the rest is only tested:
+- **The physics** is shared by the proofs and the code. It includes the wet bulb, the air's density,
+  Merkel's test and the hot water that goes into it, a cell's flow limits, fan power, and the chillers'
+  capacity and power. It's compared with handbook values, cases worked by hand and the model below.
+- **Cells do exactly their rated duty for their rated fan power,** to the watt, in their rated weather
+  at sea level.
+- **More air, a longer run, less heat or colder air never hurts.** This is why the plans that the
+  proofs leave out do no better, and why the towers can work alone at every wet bulb up to the limit,
+  and at none above.
+- **Water use** is within 0.5% of the model's, and is compared with Poppe's method.
+- **The rest of the totals** are the towers' hours alone, the split between fans and chillers, the
+  water and the rounding. The choice of loads for the notes on the towers alone is only tested too.
+- **Reading the files, printing and the exit codes** are tested on chosen cases, which include the
+  three tables on this page. On generated weather files, each line gives one row or a refusal, blank
+  rows change nothing, and no nearly right heading is ignored.
 
-- **The physics,** which the claims share with the code: the wet bulb, the air's density, Merkel's
-  test and the hot water that goes into it, a cell's flow limits, fan power, cycling or not, and the
-  chillers' capacity and power. These are compared with handbook values, cases worked by hand and the
-  plain model below.
-- **That cells do exactly their rated duty for their rated fan power,** to the watt, in their rated
-  weather at sea level.
-- **That more air, a longer run, less heat or colder air never hurts.** This is why a plan that isn't
-  a rival does no better, and why the towers can work alone at every wet bulb up to the limit, and at
-  none above.
-- **Water use.** It's within 0.5% of the plain model's, and it's compared with Poppe's method.
-- **The rest of the totals:** the towers' hours alone, the split between fans and chillers, the water
-  and the rounding. So is the choice of loads for the notes on the towers alone.
-- **Reading the files, refusing fractions, printing the table and its notes, and the exit codes.** On
-  generated weather files, each line gives one row or a refusal, blank rows change nothing, and no
-  nearly right heading is ignored.
-
-The plain model shares no code with the program. On chosen and generated plants, from frost to
-desert heat and up to 5,000 m, it's asked whether each printed plan works and uses the least power,
-and whether `NONE`, `could`, `!`, the limit and the fixed and rounded plans' setpoints and power are
-true, all to within 0.3% of the air flow.
+The tests have a plain model that shares no code with the program. On chosen and generated plants,
+from frost to desert heat and up to 5,000 m, it's asked whether each printed plan works and uses the
+least power, and whether `NONE`, `could`, `!`, the limit and the fixed and rounded plans' setpoints
+and power are true, all to within 0.3% of the air flow. The handbook values and the model's formulas
+were written from memory.
 
 Overflow and indexes are checked as the program runs, and it isn't proved that those checks never
-stop it. A setpoint or a fan speed between the steps may use less power: a fifth less in one case, with
-the towers alone near their limit. The handbook values and the model's formulas were written from
-memory, and nothing has been compared with a real plant.
+stop it.

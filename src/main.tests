@@ -6,6 +6,7 @@ import server/scenarios { CommandResult }
 const example_plant: Str = embed "../example/plant.json"
 pub const example_weather: Str = embed "../example/weather.csv"
 pub const example_year: Str = embed "../example/year.csv"
+const readme: Str = embed "../README.md"
 const example_output: Str = embed "../test/example.out"
 
 // Runs a command line on a new machine, which has just the files "plant" and "weather".
@@ -53,6 +54,17 @@ pub fn printed(lines: Str, exit_code: u8 = 0) -> CommandResult {
 
 test "the example" with scenarios {
   expect run_on_files("plant weather", example_weather) == CommandResult { stdout: example_output }
+}
+
+test "README.md's examples run as shown" with scenarios {
+  (options, file_name, contents) = each(
+    ("", "weather.csv", example_weather),
+    ("--fixed 27 ", "year.csv", example_year),
+    ("--step 1 ", "weather.csv", example_weather),
+  )
+  ran = run_on_files("{options}plant weather", contents)
+  command = "tmp/tower-setpoint {options}example/plant.json example/{file_name}"
+  expect readme.contains("{command}\n\n```\n{ran.stdout}```")
 }
 
 test "a damaged plant file is refused or planned for, with no panic" (
